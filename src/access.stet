@@ -20,7 +20,18 @@ pub fn State.viewer(self, user: User) -> Viewer {
 
 pub fn State.own_section(self, user: User) -> Voice? { @seats.get(user.id) }
 
-pub fn State.section_of(self, _viewer: Viewer, person_id: Str) -> Voice? { @seats.get(person_id) }
+pub fn State.own_request(self, user: User) -> Voice? { @requests.get(user.id) }
+
+pub fn State.request_of(self, _director: Staff, person_id: Str) -> Voice? {
+  @requests.get(person_id)
+}
+
+// Each singer's section, by their id.
+pub fn State.sections(self, _viewer: Viewer) -> Map<Text, Voice> { @seats.all().to_map() }
+
+pub fn State.ask_for_section(edit self, user: User, section: Voice) {
+  @requests.put(user.id, section)
+}
 
 // Puts someone in a section, or with none, takes them out of theirs.
 pub fn State.seat(edit self, _director: Staff, person_id: Str, section: Voice?) {
@@ -28,5 +39,6 @@ pub fn State.seat(edit self, _director: Staff, person_id: Str, section: Voice?) 
     fail calls.not_found("That person no longer has an account.")
   }
 
+  @requests.remove(person_id)
   if section is some(voice) { @seats.put(person_id, voice) } else { @seats.remove(person_id) }
 }

@@ -1,19 +1,48 @@
 // Who sings in which section.
+import unicode
 import server/backend { Staff, User }
 import ../share/voices { Voice }
 import ./account
 import ./roles { Role }
-import ./state { State }
+import ./state { database, State }
 
-pub data Me { name: Text, section: Voice?, is_director: Bool }
+pub data Me { name: Text, section: Voice?, asked_for: Voice?, is_director: Bool }
+pub data Singer { key id: Text, name: Text, section: Voice }
+pub data Newcomer { key id: Text, name: Text, email: Text, asked_for: Voice? }
 
 // This is all that someone may see while they wait for a section.
 export query me(user: User, db: State) -> Me {
   Me {
     name: account.name_of(db, user.id),
     section: db.own_section(user),
+    asked_for: db.own_request(user),
     is_director: user.role >= Role.director.rank(),
   }
+}
+
+export query singers(user: User, db: State) -> List<Singer> {
+  everyone = db.sections(db.viewer(user))
+    .map((id, section) => Singer { id, name: account.name_of(db, id), section })
+  everyone.sorted_by(singer => unicode.name_key(singer.name))
+}
+
+// Anyone can join under any name, so a director goes by the address, which has been confirmed.
+export query newcomers(director: Staff) -> List<Newcomer> {
+  db = database.state()
+  sections = db.sections(db.viewer(User.of_staff(director)))
+  accounts = database.members().list().items
+  accounts
+    .filter(member => not member.disabled and not sections.has(member.id))
+    .map(member => Newcomer {
+      id: member.id,
+      name: account.name_of(db, member.id),
+      email: member.name,
+      asked_for: db.request_of(director, member.id),
+    })
+}
+
+export mutation ask_for(user: User, edit db: State, section: Voice) {
+  db.ask_for_section(user, section)
 }
 
 export mutation seat(director: Staff, edit db: State, id: Text, section: Voice?) {

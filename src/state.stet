@@ -18,7 +18,8 @@ pub type UserName = Text
 pub type State {
   // By user id. Show these to others, and not email addresses.
   pub names: store.Table<Text, UserName> = store.Table(),
-  seats: store.Table<Text, Voice> = store.Table(),  // each singer's section, by user id
+  seats: store.Table<Text, Voice> = store.Table(),     // each singer's section, by user id
+  requests: store.Table<Text, Voice> = store.Table(),  // the section that a newcomer would like
 }
 
 pub State is store.Tables
@@ -44,7 +45,7 @@ pub State is saved_state.Stored {
   // This runs after every change, whichever mutation, job or sign-up made it. If a rule is broken,
   // nothing is saved.
   fn rules(before: State, after: State, edit tx: saved_state.Tx) {
-    State { names, seats } = after
+    State { names, seats, requests } = after
     is_director = tx.role >= Role.director.rank()
 
     only_own_name = names.all_changes(before.names, (member_id, _, _) => member_id == tx.user_id)
@@ -54,5 +55,11 @@ pub State is saved_state.Stored {
     kept_seats =
       tx.keeps_rule("only a director decides who is in which section", is_director or same_seats)
     proved require kept_seats
+
+    only_own_request = requests.all_changes(before.requests, (id, _, request) => {
+      id == tx.user_id or (is_director and request is none)
+    })
+
+    tx.guard_rule("nobody asks for a section in someone else's name", only_own_request)
   }
 }

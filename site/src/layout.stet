@@ -28,7 +28,6 @@ pub view Lobby(children: view()) in Layout {
 // Goes around the screens that need an account.
 pub view Shell(children: view()) in Layout {
   live me = await Server.choir.me()
-  live area = router.segments().first() else "relays"
 
   // Shows what the rest of the choir does as it happens.
   task live { await Server.follow_changes() }
@@ -37,13 +36,12 @@ pub view Shell(children: view()) in Layout {
     <header>
       <a class="brand" href="/"><Logo/>"Four Voices"</a>
       <nav>
-        <a href="/" aria-current={if @area == "relays" { "page" }}>
-          <Icon name={icons.music}/>"Relays"
-        </a>
+        <NavLink area="relays" href="/"><Icon name={icons.music}/>"Relays"</NavLink>
+        if @me.is_director or @me.section is not none {
+          <NavLink area="choir" href="/choir"><Icon name={icons.users}/>"Choir"</NavLink>
+        }
         if @me.is_director {
-          <a href="/people" aria-current={if @area == "people" { "page" }}>
-            <Icon name={icons.contact}/>"People"
-          </a>
+          <NavLink area="people" href="/people"><Icon name={icons.contact}/>"People"</NavLink>
         }
       </nav>
       <div class="row">
@@ -56,6 +54,13 @@ pub view Shell(children: view()) in Layout {
     </header>
     <main class="flow">children()</main>
   </div>
+}
+
+// `area` is the first segment of the addresses that this link stands for.
+view NavLink(area: Str, children: view(), ...a) {
+  <a aria-current={if (router.segments().first() else "relays") == area { "page" }} ...>
+    children()
+  </a>
 }
 
 view Logo() {
