@@ -1,0 +1,58 @@
+// A piece is all that a director sets: a melody, and the limits within which it's harmonized.
+import ./chords { Chord }
+import ./pitches { Pitch, octave }
+import ./voices { Voice }
+
+pub const max_beats = 6
+pub const max_measures = 16
+pub const max_chords = 16
+
+// One voice's notes in one measure, with a note for each beat.
+pub type Measure = List<Pitch> where 1 <= it.size <= max_beats, "A measure has 1 to 6 beats."
+
+pub type Melody = List<Measure> where 1 <= it.size <= max_measures
+pub type Chords = List<Chord> where 1 <= it.size <= max_chords
+
+pub data Range { low: Pitch, high: Pitch }
+
+pub fn Range.has(self, note: Pitch) -> Bool { @low <= note <= @high }
+
+pub data Ranges { soprano: Range, alto: Range, tenor: Range, bass: Range }
+
+pub const usual_ranges = Ranges {
+  soprano: Range { low: 60, high: 79 },  // C4 to G5
+  alto: Range { low: 55, high: 74 },     // G3 to D5
+  tenor: Range { low: 48, high: 67 },    // C3 to G4
+  bass: Range { low: 40, high: 60 },     // E2 to C4
+}
+
+pub fn Ranges.get(self, voice: Voice) -> Range {
+  match voice {
+    :soprano => @soprano
+    :alto => @alto
+    :tenor => @tenor
+    :bass => @bass
+  }
+}
+
+pub table Leap | semitones: Int | phrase: Str {
+  third        | 4              | "a major third"
+  fourth       | 5              | "a fourth"
+  fifth        | 7              | "a fifth"
+  sixth        | 9              | "a major sixth"
+  full_octave  | octave         | "an octave"
+}
+
+pub data Limits { ranges: Ranges, chords: Chords, widest_leap: Leap }
+
+pub data Piece { melody: Melody, limits: Limits }
+
+// Spells a note as the allowed chords do, so that it's A♭ in F minor and G♯ in E major.
+pub fn Limits.spell(self, note: Pitch) -> Text {
+  pitches.name(note, @chords.flat_map(chord => chord.tones()))
+}
+
+pub fn Limits.spell_range(self, voice: Voice) -> Text {
+  range = @ranges.get(voice)
+  "{@spell(range.low)} to {@spell(range.high)}"
+}
