@@ -17,6 +17,13 @@ pub data Range { low: Pitch, high: Pitch }
 
 pub fn Range.has(self, note: Pitch) -> Bool { @low <= note <= @high }
 
+// From the lowest note up.
+pub fn Range.notes(self) -> List<Pitch> {
+  var notes = List<Pitch>()
+  for note in @low..@high + 1 { notes.push(note) }
+  notes
+}
+
 pub data Ranges { soprano: Range, alto: Range, tenor: Range, bass: Range }
 
 pub const usual_ranges = Ranges {

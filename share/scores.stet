@@ -1,0 +1,64 @@
+// A score is a piece, with all that the sections have written beneath it so far.
+import ./pieces { Measure, Piece }
+import ./pitches { Pitch }
+import ./voices { Voice }
+
+// The sections that write, in the order of their turns.
+pub const writers: [Voice] = [:alto, :tenor, :bass]
+
+// The entries are in the order that they were written, so each one's place says whose it is.
+pub data Score { piece: Piece, entries: List<Measure> = [] }
+
+// Measures and beats are counted from 0 in code, and from 1 when they're shown.
+pub data Turn { measure: Size, voice: Voice }
+pub data Place { measure: Size, beat: Size }
+
+pub fn Place.name(self) -> Text { "Measure {@measure + 1}, beat {@beat + 1}" }
+
+pub fn nth_turn(number: Size) -> Turn {
+  Turn { measure: number / writers.size, voice: writers[number % writers.size] }
+}
+
+// Whose turn it is, or none if the score is finished.
+pub fn Score.turn(self) -> Turn? {
+  next = nth_turn(@entries.size)
+  if next.measure < @piece.melody.size { next } else { none }
+}
+
+pub fn Score.with_entry(self, notes: Measure) -> Score {
+  Score { piece: @piece, entries: @entries + [notes] }
+}
+
+// What the voices sing on one beat. A voice that hasn't been written yet is none.
+pub data Beat { place: Place, soprano: Pitch, alto: Pitch?, tenor: Pitch?, bass: Pitch? }
+
+pub fn Beat.note(self, voice: Voice) -> Pitch? {
+  match voice {
+    :soprano => @soprano
+    :alto => @alto
+    :tenor => @tenor
+    :bass => @bass
+  }
+}
+
+// The notes that have been written, from the top down.
+pub fn Beat.notes(self) -> List<Pitch> { Voice.all.filter_map(voice => @note(voice)) }
+
+// Every beat of the piece, in order.
+pub fn Score.beats(self) -> List<Beat> {
+  var beats = List<Beat>()
+  for measure, notes in @piece.melody {
+    first_entry = measure * writers.size
+    for beat, soprano in notes {
+      beats.push(Beat {
+        place: Place { measure, beat },
+        soprano,
+        alto: @entries.get(first_entry)?.get(beat),
+        tenor: @entries.get(first_entry + 1)?.get(beat),
+        bass: @entries.get(first_entry + 2)?.get(beat),
+      })
+    }
+  }
+
+  beats
+}

@@ -1,0 +1,80 @@
+// The rules of harmony. Some are about one beat, and the rest about the move to the next.
+import ../share/pieces { Limits }
+import ../share/pitches { Pitch, octave }
+import ../share/scores { Beat }
+
+const perfect_fifth = 7
+
+// A note for each of the four voices.
+pub data Voicing { soprano: Pitch, alto: Pitch, tenor: Pitch, bass: Pitch }
+
+pub fn Voicing.notes(self) -> [Pitch; 4] { [@soprano, @alto, @tenor, @bass] }
+
+pub fn Voicing.is_in_order(self) -> Bool { @soprano >= @alto >= @tenor >= @bass }
+
+// Whether this has every note that's already written on the beat.
+fn Voicing.keeps(self, beat: Beat) -> Bool {
+  @soprano == beat.soprano
+    and @alto == (beat.alto else @alto)
+    and @tenor == (beat.tenor else @tenor)
+    and @bass == (beat.bass else @bass)
+}
+
+fn Voicing.is_in_range(self, limits: Limits) -> Bool {
+  limits.ranges.soprano.has(@soprano)
+    and limits.ranges.alto.has(@alto)
+    and limits.ranges.tenor.has(@tenor)
+    and limits.ranges.bass.has(@bass)
+}
+
+// Whether this is a way to fill in the beat that keeps every rule about one beat.
+pub fn Voicing.completes(self, limits: Limits, beat: Beat) -> Bool {
+  @keeps(beat)
+    and @is_in_range(limits)
+    and @is_in_order()
+    and limits.chords.any(chord => chord.is_made_by(@notes()))
+}
+
+// One voice's way from a beat to the next.
+pub data Move { from: Pitch, to: Pitch }
+
+pub fn Move.is_too_wide(self, limits: Limits) -> Bool {
+  (@to - @from).abs() > limits.widest_leap.semitones
+}
+
+fn is_fifth(upper: Pitch, lower: Pitch) -> Bool { (upper - lower) % octave == perfect_fifth }
+
+pub fn are_parallel_fifths(upper: Move, lower: Move) -> Bool {
+  both_rise = upper.to > upper.from and lower.to > lower.from
+  both_fall = upper.to < upper.from and lower.to < lower.from
+  (both_rise or both_fall) and is_fifth(upper.from, lower.from) and is_fifth(upper.to, lower.to)
+}
+
+fn moves(from: Voicing, to: Voicing) -> (Move, Move, Move, Move) {
+  (
+    Move { from: from.soprano, to: to.soprano },
+    Move { from: from.alto, to: to.alto },
+    Move { from: from.tenor, to: to.tenor },
+    Move { from: from.bass, to: to.bass },
+  )
+}
+
+// The melody is the director's, so it may leap as it likes.
+pub fn has_wide_leap(limits: Limits, from: Voicing, to: Voicing) -> Bool {
+  (_, alto, tenor, bass) = moves(from, to)
+  alto.is_too_wide(limits) or tenor.is_too_wide(limits) or bass.is_too_wide(limits)
+}
+
+fn has_parallel_fifths(from: Voicing, to: Voicing) -> Bool {
+  (soprano, alto, tenor, bass) = moves(from, to)
+  are_parallel_fifths(soprano, alto)
+    or are_parallel_fifths(soprano, tenor)
+    or are_parallel_fifths(soprano, bass)
+    or are_parallel_fifths(alto, tenor)
+    or are_parallel_fifths(alto, bass)
+    or are_parallel_fifths(tenor, bass)
+}
+
+pub fn may_follow(limits: Limits, from: Voicing, to: Voicing) -> Bool {
+  not has_wide_leap(limits, from, to) and not has_parallel_fifths(from, to)
+}

@@ -1,0 +1,38 @@
+import ../share/notation { piece_of }
+import ../share/pitches { notes }
+
+fn voicing(text: Str) -> Voicing {
+  [soprano, alto, tenor, bass] = notes(text) else panic("a voicing has four notes")
+  Voicing { soprano, alto, tenor, bass }
+}
+
+fn makes_fifths(from: Str, to: Str) -> Bool { has_parallel_fifths(voicing(from), voicing(to)) }
+
+test "parallel fifths are found between each pair of voices, rising or falling" {
+  (from, to) = each(
+    ("G4 C4 E3 E2", "A4 D4 E3 E2"),
+    ("G4 E4 C4 E2", "A4 E4 D4 E2"),
+    ("G4 E4 E3 C3", "A4 E4 E3 D3"),
+    ("E5 G4 C4 E2", "E5 A4 D4 E2"),
+    ("E5 G4 E4 C3", "E5 A4 E4 D3"),
+    ("E5 E4 G3 C3", "E5 E4 A3 D3"),
+  )
+  expect makes_fifths(from, to) and makes_fifths(to, from)
+}
+
+test "a fifth that's held, or that isn't perfect, or that's reached another way is allowed" {
+  start = "E5 E4 G3 C3"
+  expect not makes_fifths(start, start)
+  expect not makes_fifths(start, "E5 E4 F3 B2")          // to a diminished fifth
+  expect not makes_fifths(start, "E5 E4 C4 F2")          // by contrary motion
+  expect not makes_fifths(start, "E5 E4 G3 C2")          // with one voice still
+  expect not makes_fifths("E5 E4 C4 G3", "E5 E4 D4 A3")  // These are fourths.
+}
+
+test "a lower voice may leap just as far as the limit, and the melody any distance" {
+  limits = piece_of("C4", "C", :fourth).limits
+  start = voicing("C5 E4 G3 C3")
+  expect not has_wide_leap(limits, start, voicing(each("C6 A4 C4 F3", "C4 B3 D3 G2")))
+  too_far = voicing(each("C5 Bb4 G3 C3", "C5 E4 C#4 C3", "C5 E4 G3 F#3"))
+  expect has_wide_leap(limits, start, too_far) and has_wide_leap(limits, too_far, start)
+}
