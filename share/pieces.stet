@@ -54,6 +54,11 @@ pub data Limits { ranges: Ranges, chords: Chords, widest_leap: Leap }
 
 pub data Piece { melody: Melody, limits: Limits }
 
+// Whether some allowed chord has all of these notes, though they needn't be the whole of it.
+pub fn Limits.fits_a_chord(self, notes: [Pitch]) -> Bool {
+  @chords.any(chord => notes.all(note => chord.has(note)))
+}
+
 // Spells a note as the allowed chords do, so that it's A♭ in F minor and G♯ in E major.
 pub fn Limits.spell(self, note: Pitch) -> Text {
   pitches.name(note, @chords.flat_map(chord => chord.tones()))

@@ -1,0 +1,133 @@
+// Decides whether a score may stand, and if not, says which beat and which rule stop it.
+import ../share/pieces { Limits }
+import ../share/scores { Beat, Place, Score, writers }
+import ../share/voices { Voice }
+import ../share/wording { listed }
+import ./harmony { Move, Voicing }
+import ./lookahead
+
+pub table Rule | title: Str {
+  range        | "out of range"
+  order        | "crossed voices"
+  chord        | "no allowed chord"
+  leap         | "too large a leap"
+  fifths       | "parallel fifths"
+}
+
+pub data Fault { rule: Rule, detail: Text }
+pub data Refusal { place: Place, fault: Fault }
+
+pub fn Refusal.message(self) -> Text { "{@place.name()}: {@fault.rule.title}. {@fault.detail}" }
+
+// Returns none if the score can be finished. The search alone decides that, and the rest of this
+// file only finds the words.
+pub fn judge(score: Score) -> Refusal? {
+  (limits, beats) = (score.piece.limits, score.beats())
+  dead_end = try lookahead.find_dead_end(limits, beats)
+  Refusal { place: beats[dead_end.at].place, fault: explain(limits, beats, dead_end) }
+}
+
+// A fault in the notes that are written is the easiest to mend, so those are looked for first.
+fn explain(limits: Limits, beats: [Beat], dead_end: lookahead.DeadEnd) -> Fault {
+  beat = beats[dead_end.at]
+
+  // The first beat is compared with itself, since no voice moves to reach it.
+  before = beats[max(0, dead_end.at - 1)]
+  out_of_range(limits, beat)
+    else crossed_voices(limits, beat)
+    else outside_the_chords(limits, beat)
+    else wide_leap(limits, before, beat)
+    else parallel_fifths(limits, before, beat)
+    else no_way_forward(limits, dead_end.reachable, beat)
+}
+
+fn out_of_range(limits: Limits, beat: Beat) -> Fault? {
+  for voice in Voice.all {
+    note = beat.note(voice) else continue
+    if limits.ranges.get(voice).has(note) { continue }
+    detail = "The {voice.singers} sing from {limits.spell_range(voice)}, so they can't reach {limits.spell(note)}."
+    return Fault { rule: :range, detail }
+  }
+
+  none
+}
+
+fn crossed_voices(limits: Limits, beat: Beat) -> Fault? {
+  for i in 1..Voice.all.size {
+    (upper, lower) = (Voice.all[i - 1], Voice.all[i])
+    (some(high), some(low)) = (beat.note(upper), beat.note(lower)) else continue
+    if low <= high { continue }
+    detail =
+      "The {lower.singers}' {limits.spell(low)} is above the {upper.singers}' {limits.spell(high)}."
+    return Fault { rule: :order, detail }
+  }
+
+  none
+}
+
+fn outside_the_chords(limits: Limits, beat: Beat) -> Fault? {
+  notes = beat.notes()
+  if limits.fits_a_chord(notes) { return none }
+  Fault { rule: :chord, detail: "None of the chords has {spell_notes(limits, beat)}." }
+}
+
+fn written_move(voice: Voice, before: Beat, beat: Beat) -> Move? {
+  Move { from: try before.note(voice), to: try beat.note(voice) }
+}
+
+fn wide_leap(limits: Limits, before: Beat, beat: Beat) -> Fault? {
+  for voice in writers {
+    move = written_move(voice, before, beat) else continue
+    if not move.is_too_wide(limits) { continue }
+    detail = "The {voice.singers} leap from {spell_move(limits, move)}, which is more than {limits.widest_leap.phrase}."
+    return Fault { rule: :leap, detail }
+  }
+
+  none
+}
+
+fn parallel_fifths(limits: Limits, before: Beat, beat: Beat) -> Fault? {
+  for i, upper in Voice.all {
+    high = written_move(upper, before, beat) else continue
+    for lower in Voice.all[i + 1..] {
+      low = written_move(lower, before, beat) else continue
+      if not harmony.are_parallel_fifths(high, low) { continue }
+      pair = "{upper.singers} ({spell_move(limits, high)}) and the {lower.singers} ({spell_move(limits, low)})"
+      return Fault { rule: :fifths, detail: "The {pair} move together, a fifth apart." }
+    }
+  }
+
+  none
+}
+
+// The written notes break no rule by themselves, so this says what stops the voices still to come.
+fn no_way_forward(limits: Limits, reachable: [Voicing], beat: Beat) -> Fault {
+  waiting = writers.filter(voice => beat.note(voice) is none)
+  if waiting.is_empty() {
+    return Fault {
+      rule: :chord,
+      detail: "{spell_notes(limits, beat)} leave out a note of the chord.",
+    }
+  }
+
+  stuck = "The {listed(waiting.map(voice => Text(voice.singers)))} would have no way to complete a chord there"
+  voicings = lookahead.voicings(limits, beat)
+  if voicings.is_empty() {
+    Fault { rule: :chord, detail: "{stuck} in their range, beneath {spell_notes(limits, beat)}." }
+  } else if voicings.all(to => reachable.all(from => harmony.has_wide_leap(limits, from, to))) {
+    Fault { rule: :leap, detail: "{stuck} without leaping more than {limits.widest_leap.phrase}." }
+  } else {
+    Fault {
+      rule: :fifths,
+      detail: "{stuck}, since each one within their reach makes parallel fifths.",
+    }
+  }
+}
+
+fn spell_move(limits: Limits, move: Move) -> Text {
+  "{limits.spell(move.from)} to {limits.spell(move.to)}"
+}
+
+fn spell_notes(limits: Limits, beat: Beat) -> Text {
+  listed(beat.notes().map(note => limits.spell(note)))
+}
