@@ -17,6 +17,9 @@ pub data Range { low: Pitch, high: Pitch }
 
 pub fn Range.has(self, note: Pitch) -> Bool { @low <= note <= @high }
 
+// The limit also keeps the search for a way forward quick.
+pub fn Range.is_singable(self) -> Bool { @low <= @high <= @low + 2 * octave }
+
 // From the lowest note up.
 pub fn Range.notes(self) -> List<Pitch> {
   var notes = List<Pitch>()
@@ -51,6 +54,7 @@ pub table Leap | semitones: Int | phrase: Str {
 }
 
 pub data Limits { ranges: Ranges, chords: Chords, widest_leap: Leap }
+  where Voice.all.all(voice => ranges.get(voice).is_singable())
 
 pub data Piece { melody: Melody, limits: Limits }
 

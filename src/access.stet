@@ -42,3 +42,15 @@ pub fn State.seat(edit self, _director: Staff, person_id: Str, section: Voice?) 
   @requests.remove(person_id)
   if section is some(voice) { @seats.put(person_id, voice) } else { @seats.remove(person_id) }
 }
+
+// ## Relays
+
+pub fn State.relay(self, _viewer: Viewer, id: Str) -> Relay {
+  @relays.get(id) else fail calls.not_found("There's no such relay. It may have been deleted.")
+}
+
+pub fn State.add_relay(edit self, _director: Staff, id: Str, take relay: Relay) {
+  @relays.insert(id, relay)
+}
+
+pub fn State.remove_relay(edit self, _director: Staff, id: Str) { @relays.remove(id) }

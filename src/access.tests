@@ -3,8 +3,10 @@ import server/scenarios { anonymous }
 import server/two_worlds
 import ./account { joined, signed_in }
 import ./choir { singer }
+import ./directing { cadence }
 import ./main { play }
 import ./people { invited }
+import ./relays
 
 // This finds each export by itself, and fails if one lets a singer see or change what's another's,
 // or use what's only for directors. What the whole choir shares is listed here.
@@ -14,6 +16,7 @@ test "each route keeps users apart" with scenarios {
     :shared("/_calls/account/join"),
     :shared("/_calls/reset/*"),
     :shared("/_calls/choir/singers"),
+    :shared("/_calls/relays/*"),
   ])
 }
 
@@ -51,10 +54,14 @@ fn set_up_users(name: Str) -> Customer {
   expect signed_out.post("/_calls/sign_out", "").status() == 204
   ((clerk, _), (leaver, leaver_id)) =
     (invited("clerk-{name}", :director), invited("left-{name}", :director))
+  relay_id = admin.send(Server.directing.start(cadence))
+  _ = user.send(Server.relays.one(relay_id))
   Customer {
     people: [user],
     staff: [copy admin, copy clerk],  // They may see every user's data.
-    staff_only: ["/_calls/people/*", "/_calls/choir/seat", "/_calls/choir/newcomers"],
+    staff_only: [
+      "/_calls/people/*", "/_calls/directing/*", "/_calls/choir/seat", "/_calls/choir/newcomers",
+    ],
     refused: [
       (signed_out, "/_calls/choir/me"),
       (joined("new-{name}"), only_for_the_choir),

@@ -4,7 +4,9 @@ import server/http
 import ./account
 import ./account_mail
 import ./choir
+import ./directing
 import ./people
+import ./relays
 import ./reset
 import ./state { database }
 
@@ -19,7 +21,9 @@ pub fn config() -> http.Config {
 pub fn add(edit router: backend.Router) {
   account.add_routes(edit router)
   choir.add_routes(edit router)
+  directing.add_routes(edit router)
   people.add_routes(edit router)
+  relays.add_routes(edit router)
   reset.add_routes(edit router)
   backend.add_sign_out(edit router, database)
   router.background(() => account_mail.send_codes(database))

@@ -7,12 +7,26 @@ import server/backend { Staff, User }
 import server/members
 import server/saved_state
 import server/store
+import ../share/pieces { Measure, Piece }
+import ../share/scores { Score }
 import ../share/voices { Voice }
+import ./refusals
 import ./roles { Role }
 
 // A form shows the message that follows each `where`.
 pub type UserName = Text
   where not it.is_blank() and it.char_count() <= 100, "Enter a name of up to 100 characters."
+
+pub type Title = Text where not it.is_blank() and it.char_count() <= 80
+
+// A measure that was accepted. Its place in the relay's list says which measure and voice it's for.
+pub data Entry { notes: Measure, author_id: Text, written_at: Moment }
+
+pub data Relay { title: Title, piece: Piece, started_at: Moment, entries: List<Entry> = [] }
+
+pub fn Relay.score(self) -> Score {
+  Score { piece: @piece, entries: @entries.map(entry => entry.notes) }
+}
 
 // Only access.stet can reach the tables that aren't `pub`.
 pub type State {
@@ -20,6 +34,7 @@ pub type State {
   pub names: store.Table<Text, UserName> = store.Table(),
   seats: store.Table<Text, Voice> = store.Table(),     // each singer's section, by user id
   requests: store.Table<Text, Voice> = store.Table(),  // the section that a newcomer would like
+  relays: store.Table<Text, Relay> = store.Table(),    // by id
 }
 
 pub State is store.Tables
@@ -45,7 +60,7 @@ pub State is saved_state.Stored {
   // This runs after every change, whichever mutation, job or sign-up made it. If a rule is broken,
   // nothing is saved.
   fn rules(before: State, after: State, edit tx: saved_state.Tx) {
-    State { names, seats, requests } = after
+    State { names, seats, requests, relays } = after
     is_director = tx.role >= Role.director.rank()
 
     only_own_name = names.all_changes(before.names, (member_id, _, _) => member_id == tx.user_id)
@@ -61,5 +76,27 @@ pub State is saved_state.Stored {
     })
 
     tx.guard_rule("nobody asks for a section in someone else's name", only_own_request)
+
+    same_relays =
+      relays.all_changes(before.relays, (_, was, now) => was is not none and now is not none)
+    kept_relays =
+      tx.keeps_rule("only a director starts or deletes a relay", is_director or same_relays)
+    proved require kept_relays
+
+    same_pieces = relays.all_changes(before.relays, (_, was, now) => {
+      (some(old_relay), some(new_relay)) = (was, now) else return true
+      new_relay.piece == old_relay.piece
+    })
+
+    kept_pieces = tx.keeps_rule("a relay's melody and limits never change", same_pieces)
+    proved require kept_pieces
+
+    has_way_forward = relays.all_new_values(
+      before.relays,
+      relay => relay.score(),
+      score => refusals.judge(score) is none,
+    )
+    kept_way_forward = tx.keeps_rule("a relay never gets stuck", has_way_forward)
+    proved require kept_way_forward
   }
 }

@@ -1,12 +1,18 @@
 // These tests break each rule in `State.rules` on purpose. The mutations never do, so nothing else
 // would notice if a rule were weakened or removed.
+import ../share/notation { piece_of }
 
 // Ann and Amy are altos, and Tom is a tenor. Dee directs.
 fn sample_state() -> State {
   var sample = State {}
   for id in ["ann", "amy"] { sample.seats.put(id, :alto) }
   sample.seats.put("tom", :tenor)
+  sample.relays.put("new", relay_on("C5 D5"))
   sample
+}
+
+fn relay_on(melody: Str) -> Relay {
+  Relay { title: "Amen", piece: piece_of(melody, "C G"), started_at: Moment.epoch() }
 }
 
 // Returns the name of the rule that stops this edit, or none if it's allowed.
@@ -31,4 +37,28 @@ test "only a director decides who is in which section" {
   expect broken_rule("ann", db => db.seats.put("ann", :bass)) == rule
   expect broken_rule("mal", db => db.seats.put("mal", :bass)) == rule
   expect broken_rule("ann", db => db.seats.remove("tom")) == rule
+}
+
+test "nobody asks for a section in someone else's name" {
+  expect broken_rule("mal", db => db.requests.put("mal", :bass)) is none
+  expect broken_rule(each("ann", "dee"), db => db.requests.put("mal", :bass))
+    == "nobody asks for a section in someone else's name"
+}
+
+test "only a director starts or deletes a relay" {
+  rule = "only a director starts or deletes a relay"
+  expect broken_rule("dee", db => db.relays.put("other", relay_on("C5"))) is none
+  expect broken_rule("dee", db => db.relays.remove("new")) is none
+  expect broken_rule("ann", db => db.relays.put("other", relay_on("C5"))) == rule
+  expect broken_rule("ann", db => db.relays.remove("new")) == rule
+}
+
+test "a relay's melody and limits never change" {
+  expect broken_rule("dee", db => db.relays.put("new", relay_on("C5")))
+    == "a relay's melody and limits never change"
+}
+
+test "a relay never gets stuck" {
+  rule = "a relay never gets stuck"
+  expect broken_rule("dee", db => db.relays.put("other", relay_on("C5 A4"))) == rule
 }

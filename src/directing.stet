@@ -1,0 +1,50 @@
+// Starting a relay, and deleting one.
+import calls { Seen }
+import server/backend { Staff, Tx, User }
+import ../share/notation
+import ../share/pieces { Limits, Piece }
+import ../share/scores { Score }
+import ../share/setups { Setup }
+import ../share/voices { Voice }
+import ./refusals
+import ./state { Relay, State, Title }
+
+// Returns the new relay's id.
+export mutation start(director: Staff, edit db: State, edit tx: Tx, setup: Setup) -> Text {
+  title = Title.of(Text(setup.title.trim()))
+    else fail calls.invalid("Enter a title of up to 80 characters.", field: "title")
+  piece = read_piece(setup)
+  if refusals.judge(Score { piece }) is some(refusal) {
+    fail calls.invalid(refusal.message(), field: "melody")
+  }
+
+  id = tx.new_id()
+  db.add_relay(director, id, Relay { title, piece, started_at: tx.now })
+  id
+}
+
+fn read_piece(setup: Setup) -> Piece {
+  melody = notation.read_melody(setup.melody) catch e {
+    fail calls.invalid(e.message, field: "melody")
+  }
+
+  chords = notation.read_chords(setup.chords) catch e {
+    fail calls.invalid(e.message, field: "chords")
+  }
+
+  if Voice.all.first_where(voice => not setup.ranges.get(voice).is_singable()) is some(voice) {
+    fail calls.invalid("The {voice.singers}' range has to run upward, for two octaves at most.")
+  }
+
+  Piece { melody, limits: Limits { ranges: setup.ranges, chords, widest_leap: setup.widest_leap } }
+}
+
+// How much work a director saw that they'd be deleting.
+pub data Progress { id: Text, entry_count: Int }
+
+export mutation delete(director: Staff, edit db: State, seen: Seen<Progress>) {
+  id = seen.value.id
+  relay = db.relay(db.viewer(User.of_staff(director)), id)
+  seen.check_unchanged(Progress { id, entry_count: relay.entries.size })
+  db.remove_relay(director, id)
+}
