@@ -2,6 +2,8 @@
 // get their rows from these functions, and don't test the caller themselves.
 part of state
 
+const needs_a_section = "A director has to give you a section first."
+
 // A caller who belongs to the choir. Only `viewer` makes one, so a query can't skip the check.
 pub check Viewer { pub readonly section: Voice?, pub readonly is_director: Bool }
 
@@ -9,10 +11,7 @@ pub fn State.viewer(self, user: User) -> Viewer {
   claim succeeds == (@seats.has(user.id) or user.role >= Role.director.rank())
 
   (section, is_director) = (@own_section(user), user.role >= Role.director.rank())
-  if section is none and not is_director {
-    fail calls.forbidden("A director has to give you a section before you can see this.")
-  }
-
+  if section is none and not is_director { fail calls.forbidden(needs_a_section) }
   Viewer { section, is_director }
 }
 
@@ -54,3 +53,50 @@ pub fn State.add_relay(edit self, _director: Staff, id: Str, take relay: Relay) 
 }
 
 pub fn State.remove_relay(edit self, _director: Staff, id: Str) { @relays.remove(id) }
+
+// ## Turns
+
+// Returns the relay if `turn` is the one that it has come to, and is this singer's to take.
+pub fn State.relay_to_write(self, viewer: Viewer, id: Str, turn: Turn) -> Relay {
+  // The rules would all hold if nobody could write, so this says exactly who can.
+  claim succeeds == (@relays.get(id)?.score().turn() == turn and viewer.section == turn.voice)
+
+  relay = @relay(viewer, id)
+  for number, entry in relay.entries {
+    if scores.nth_turn(number) != turn { continue }
+    author = @names.get(entry.author_id) else "Someone"
+    fail calls.invalid(
+      "{author} has already written measure {turn.measure + 1} for the {turn.voice.singers}, and the first accepted entry stands."
+    )
+  }
+
+  current = relay.score().turn() else fail calls.invalid("This relay is finished.")
+  if viewer.section != current.voice {
+    fail calls.forbidden("It's the {current.voice.singers}' turn, so only they can write.")
+  }
+
+  if turn != current { fail calls.invalid("That turn hasn't come yet.") }
+  relay
+}
+
+// Adds the notes to the relay, or else returns why they would leave no way forward.
+pub fn State.take_turn(
+  edit self,
+  viewer: Viewer,
+  id: Str,
+  turn: Turn,
+  entry: Entry,
+) -> refusals.Refusal? {
+  var relay = @relay_to_write(viewer, id, turn)
+  beat_count = relay.piece.melody[turn.measure].size
+  if entry.notes.size != beat_count {
+    fail calls.invalid(
+      "Measure {turn.measure + 1} takes {beat_count.with_noun("note", "notes")}, one for each beat."
+    )
+  }
+
+  relay.entries.push(entry)
+  refusal = refusals.judge(relay.score())
+  if refusal is none { @relays.put(id, relay) }
+  refusal
+}

@@ -6,6 +6,9 @@ import ./choir { singer }
 import ./directing { cadence }
 import ./main { play }
 import ./people { invited }
+import ./turns { answers }
+import ../share/pitches { notes }
+import ../share/scores { nth_turn }
 import ./relays
 
 // This finds each export by itself, and fails if one lets a singer see or change what's another's,
@@ -17,6 +20,7 @@ test "each route keeps users apart" with scenarios {
     :shared("/_calls/reset/*"),
     :shared("/_calls/choir/singers"),
     :shared("/_calls/relays/*"),
+    :shared("/_calls/turns/*"),
   ])
 }
 
@@ -56,6 +60,7 @@ fn set_up_users(name: Str) -> Customer {
     (invited("clerk-{name}", :director), invited("left-{name}", :director))
   relay_id = admin.send(Server.directing.start(cadence))
   _ = user.send(Server.relays.one(relay_id))
+  _ = user.send(Server.turns.write(relay_id, nth_turn(0), notes(answers[0])))
   Customer {
     people: [user],
     staff: [copy admin, copy clerk],  // They may see every user's data.

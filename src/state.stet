@@ -8,7 +8,7 @@ import server/members
 import server/saved_state
 import server/store
 import ../share/pieces { Measure, Piece }
-import ../share/scores { Score }
+import ../share/scores { Score, Turn }
 import ../share/voices { Voice }
 import ./refusals
 import ./roles { Role }
@@ -26,6 +26,16 @@ pub data Relay { title: Title, piece: Piece, started_at: Moment, entries: List<E
 
 pub fn Relay.score(self) -> Score {
   Score { piece: @piece, entries: @entries.map(entry => entry.notes) }
+}
+
+// Whether the entry with this number is a whole measure, in this singer's name and for their
+// section.
+fn Relay.is_turn_of(self, number: Size, singer_id: Str, section: Voice?) -> Bool {
+  entry = @entries.get(number) else return false
+  turn = scores.nth_turn(number)
+  entry.author_id == singer_id
+    and section == turn.voice
+    and @piece.melody.get(turn.measure)?.size == entry.notes.size
 }
 
 // Only access.stet can reach the tables that aren't `pub`.
@@ -90,6 +100,25 @@ pub State is saved_state.Stored {
 
     kept_pieces = tx.keeps_rule("a relay's melody and limits never change", same_pieces)
     proved require kept_pieces
+
+    entries_stand = relays.all_changes(before.relays, (_, was, now) => {
+      (some(old_relay), some(new_relay)) = (was, now) else return true
+      new_relay.entries.starts_with(old_relay.entries)
+    })
+
+    kept_entries = tx.keeps_rule("an accepted entry stands", entries_stand)
+    proved require kept_entries
+
+    in_turn = relays.all_changes(before.relays, (_, was, now) => {
+      relay = now else return true
+      old_count = was?.entries.size else 0
+      relay.entries.size <= old_count
+        or (relay.entries.size == old_count + 1
+          and relay.is_turn_of(old_count, tx.user_id, before.seats.get(tx.user_id)))
+    })
+
+    kept_turns = tx.keeps_rule("only the section whose turn it is writes a measure", in_turn)
+    proved require kept_turns
 
     has_way_forward = relays.all_new_values(
       before.relays,

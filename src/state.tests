@@ -1,6 +1,7 @@
 // These tests break each rule in `State.rules` on purpose. The mutations never do, so nothing else
 // would notice if a rule were weakened or removed.
 import ../share/notation { piece_of }
+import ../share/pitches
 
 // Ann and Amy are altos, and Tom is a tenor. Dee directs.
 fn sample_state() -> State {
@@ -8,7 +9,15 @@ fn sample_state() -> State {
   for id in ["ann", "amy"] { sample.seats.put(id, :alto) }
   sample.seats.put("tom", :tenor)
   sample.relays.put("new", relay_on("C5 D5"))
+  sample.relays.put("begun", relay_on("C5 D5"))
+  force_entry(edit sample, "begun", "ann", "G4 G4")
   sample
+}
+
+// Adds an entry without any of take_turn's checks.
+fn force_entry(edit db: State, id: Str, author_id: Str, notes: Str) {
+  entry = Entry { notes: pitches.notes(notes), author_id, written_at: Moment.epoch() }
+  expect db.relays.update(id, relay => relay.entries.push(entry))
 }
 
 fn relay_on(melody: Str) -> Relay {
@@ -61,4 +70,30 @@ test "a relay's melody and limits never change" {
 test "a relay never gets stuck" {
   rule = "a relay never gets stuck"
   expect broken_rule("dee", db => db.relays.put("other", relay_on("C5 A4"))) == rule
+  expect broken_rule("ann", db => force_entry(edit db, "new", "ann", "G4 A4")) == rule
+}
+
+test "an accepted entry stands" {
+  rule = "an accepted entry stands"
+  user_id = each("ann", "amy", "dee")
+  expect broken_rule(user_id, db => db.relays.put("begun", relay_on("C5 D5"))) == rule
+  expect broken_rule(user_id, db => {
+    db.relays.put("begun", relay_on("C5 D5"))
+    force_entry(edit db, "begun", "ann", "E4 G4")
+  }) == rule
+}
+
+test "only the section whose turn it is writes a measure" {
+  rule = "only the section whose turn it is writes a measure"
+  expect broken_rule("amy", db => force_entry(edit db, "new", "amy", "G4 G4")) is none
+  expect broken_rule("tom", db => force_entry(edit db, "begun", "tom", "E4 B3")) is none
+
+  other = each("tom", "dee", "mal")
+  expect broken_rule(other, db => force_entry(edit db, "new", other, "G4 G4")) == rule
+  expect broken_rule("amy", db => force_entry(edit db, "new", "ann", "G4 G4")) == rule
+  expect broken_rule("amy", db => force_entry(edit db, "new", "amy", "G4")) == rule
+  expect broken_rule("amy", db => {
+    force_entry(edit db, "new", "amy", "G4 G4")
+    force_entry(edit db, "new", "amy", "E4 B3")
+  }) == rule
 }

@@ -1,0 +1,144 @@
+import calls { ExportCall, Seen }
+import tasks
+import server/scenarios { TestClient, anonymous, kill, start }
+import ../share/pitches
+import ../share/scores { nth_turn }
+import ./account { joined, signed_in }
+import ./choir { singer }
+import ./directing { Progress, cadence }
+import ./main { play }
+import ./people { invited }
+import ./relays
+
+// One way to harmonize `cadence`, a turn at a time.
+pub const answers: [Str] = ["G4 A4 G4", "E4 F4 B3", "C3 C3 G2", "G4 G4 E4", "C4 B3 G3", "C3 G2 C3"]
+
+// A relay on `cadence`, with an alto, a tenor and a bass.
+pub data Rehearsal {
+  id: Text,
+  director: TestClient,
+  ann: TestClient,
+  tom: TestClient,
+  ben: TestClient,
+}
+
+pub fn rehearsal(turns_taken: Int = 0) -> Rehearsal {
+  director = signed_in("admin")
+  id = director.send(Server.directing.start(cadence))
+  it = Rehearsal {
+    id,
+    director,
+    ann: singer("ann", :alto),
+    tom: singer("tom", :tenor),
+    ben: singer("ben", :bass),
+  }
+
+  for number in 0..turns_taken { it.take_turn(number) }
+  it
+}
+
+pub fn Rehearsal.writing(self, number: Int, notes: Str) -> ExportCall<Verdict> {
+  Server.turns.write(@id, nth_turn(number), pitches.notes(notes))
+}
+
+pub fn Rehearsal.take_turn(self, number: Int) {
+  expect [@ann, @tom, @ben][number % 3].send(@writing(number, answers[number])) is :accepted
+}
+
+pub fn Rehearsal.entries(self) -> List<Text> {
+  score = @director.send(Server.relays.one(@id)).score
+  score.entries.map(entry => entry.map(note => pitches.name(note)).join(" "))
+}
+
+test "the sections finish a relay in turn, and then nobody can add to it" with scenarios {
+  play(() => {
+    relay = rehearsal(turns_taken: 6)
+    expect relay.ann.send(relay.writing(6, "E4")) fails e and e.message == "This relay is finished."
+    kill()
+    start([])
+    expect relay.entries().join(", ") == answers.join(", ")
+  })
+}
+
+test "only the section whose turn it is can write" with scenarios {
+  play(() => {
+    relay = rehearsal()
+    writing = relay.writing(0, answers[0])
+    for other in [relay.tom, relay.ben, relay.director, singer("sue", :soprano)] {
+      expect other.send(writing) fails e
+        and e.message == "It's the altos' turn, so only they can write."
+    }
+
+    expect relay.tom.send(relay.writing(1, answers[1])) fails e and e.kind is :forbidden
+    expect relay.ann.send(relay.writing(3, answers[0])) fails e
+      and e.message == "That turn hasn't come yet."
+    expect joined("mal").send(writing) fails e and e.kind is :forbidden
+    expect anonymous().send(writing) fails e and e.kind is :signed_out
+    expect relay.entries().is_empty()
+  })
+}
+
+test "a singer who has been moved can't write for their old section" with scenarios {
+  play(() => {
+    (relay, (amy, amy_id)) = (rehearsal(), invited("amy"))
+    relay.director.send(Server.choir.seat(amy_id, :alto))
+    relay.director.send(Server.choir.seat(amy_id, :tenor))
+    expect amy.send(relay.writing(0, answers[0])) fails e and e.kind is :forbidden
+  })
+}
+
+test "a refused measure isn't saved, and the section keeps its turn" with scenarios {
+  play(() => {
+    relay = rehearsal()
+    expect relay.ann.send(relay.writing(0, "G4 A4 A4")) is :refused(objection)
+      and objection.place.name() == "Measure 1, beat 3"
+      and objection.rule == "no allowed chord"
+    expect relay.ann.send(relay.writing(0, each("G4 A4", "G4 A4 G4 G4"))) fails e
+      and e.message == "Measure 1 takes 3 notes, one for each beat."
+    expect relay.entries().is_empty()
+    relay.take_turn(0)
+  })
+}
+
+test "a late entry neither replaces the first nor lands in the next measure" with scenarios {
+  play(() => {
+    relay = rehearsal(turns_taken: each(1, 3))
+    before = relay.entries()
+    expect singer("amy", :alto).send(relay.writing(0, "G4 G4 G4")) fails e
+      and e.message
+        == "ann has already written measure 1 for the altos, and the first accepted entry stands."
+    expect relay.entries() == before
+  })
+}
+
+test "of three altos who write at once, just one is accepted, and theirs stands" with scenarios {
+  play(() => {
+    relay = rehearsal()
+    altos = [relay.ann, singer("amy", :alto), singer("ada", :alto)]
+    offers: [Str] = ["G4 A4 G4", "G4 G4 G4", "G4 A4 B4"]
+    simulate(only: [], () => {
+      replies = tasks.map_index(3, i => altos[i].post_call(relay.writing(0, offers[i])))
+      expect replies.count(reply => reply.status() == 200) == 1
+      winner = replies.find_where(reply => reply.status() == 200) else never
+      expect relay.entries() == [Text(offers[winner])]
+    })
+  })
+}
+
+test "an entry is saved once, even if the server crashes or its disk fails" with scenarios {
+  play(() => {
+    relay = rehearsal()
+    same_call = relay.ann.with_header("idempotency-key", "first-entry")
+    _ = simulate(() => same_call.post_call(relay.writing(0, answers[0])))
+    expect same_call.send(relay.writing(0, answers[0])) is :accepted
+    expect relay.entries().size == 1
+  })
+}
+
+test "a director can't delete work that they haven't seen" with scenarios {
+  play(() => {
+    relay = rehearsal(turns_taken: 1)
+    deleting = Server.directing.delete(Seen.of(Progress { id: relay.id, entry_count: 0 }))
+    expect relay.director.send(deleting) fails e and e.code == "changed_elsewhere"
+  })
+}
