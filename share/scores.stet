@@ -1,5 +1,6 @@
 // A score is a piece, with all that the sections have written beneath it so far.
-import ./pieces { Measure, Piece }
+import ./chords { Chord }
+import ./pieces { Limits, Measure, Piece }
 import ./pitches { Pitch }
 import ./voices { Voice }
 
@@ -43,6 +44,12 @@ pub fn Beat.note(self, voice: Voice) -> Pitch? {
 
 // The notes that have been written, from the top down.
 pub fn Beat.notes(self) -> List<Pitch> { Voice.all.filter_map(voice => @note(voice)) }
+
+// This is none until the basses have written, since they could still add a seventh.
+pub fn Beat.chord(self, limits: Limits) -> Chord? {
+  if @bass is none { return none }
+  limits.chords.first_where(chord => chord.is_made_by(@notes()))
+}
 
 // Every beat of the piece, in order.
 pub fn Score.beats(self) -> List<Beat> {

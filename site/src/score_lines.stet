@@ -1,0 +1,93 @@
+// Draws the four parts as lines. Each beat is a small drawing of its own, whose lines meet its
+// neighbors' halfway, so that the measures can wrap as they do in printed music.
+import ../../share/pieces { Limits }
+import ../../share/pitches { octave }
+import ../../share/scores { Beat, Turn }
+import ../../share/voices { Voice }
+
+const pixels_per_semitone = 7.0
+const margin = 2
+
+// The pitches at the drawing's top and bottom edges.
+data Scale { top: Int, bottom: Int }
+
+// There's room for the basses from the start, so that the drawing doesn't grow as it's filled in.
+fn Scale.new(limits: Limits, beats: [Beat]) -> Scale {
+  floor = limits.ranges.bass.low
+  notes = beats.flat_map(beat => beat.notes())
+  Scale {
+    top: (notes.max() else floor) + margin,
+    bottom: min(notes.min() else floor, floor) - margin,
+  }
+}
+
+fn Scale.y(self, pitch: Int) -> F64 { F64(@top - pitch) * pixels_per_semitone }
+
+pub view ScoreLines(limits: Limits, beats: List<Beat>, turn: Turn? = none) {
+  live scale = Scale(limits, beats)
+  live measure_count = (beats.last()?.place.measure else 0) + 1
+
+  <div class="score">
+    for measure in 0..@measure_count {
+      writer = if turn?.measure == measure { turn?.voice } else { none }
+      <div
+        class="measure"
+        class.current={writer is not none}
+        style.--beats={beats.count(beat => beat.place.measure == measure)}
+      >
+        <span class="measure-number" aria-hidden="true">"{measure + 1}"</span>
+        for at, beat in beats if beat.place.measure == measure key at {
+          <div class="beat">
+            <BeatLines
+              limits={limits}
+              scale={@scale}
+              before={beats.get(at - 1)}
+              beat={beat}
+              after={beats.get(at + 1)}
+              writer={writer}
+            />
+            <span class="chord">{beat.chord(limits)?.name() else ""}</span>
+          </div>
+        }
+      </div>
+    }
+  </div>
+}
+
+// `writer` is the voice whose turn it is in this measure. Its range is shaded.
+view BeatLines(
+  limits: Limits,
+  scale: Scale,
+  before: Beat?,
+  beat: Beat,
+  after: Beat?,
+  writer: Voice?,
+) {
+  live names = beat.notes().map(note => limits.spell(note)).join(", ")
+
+  <svg height={scale.y(scale.bottom)} role="img" aria-label="{beat.place.name()}: {@names}">
+    if writer is some(voice) {
+      range = limits.ranges.get(voice)
+      (top, bottom) =
+        (scale.y(min(range.high + 1, scale.top)), scale.y(max(range.low - 1, scale.bottom)))
+      <rect class="range {voice.name}" width="100%" y={top} height={bottom - top}/>
+    }
+    for pitch in scale.bottom..scale.top if pitch % octave == 0 {
+      <line class="guide" x2="100%" y1={scale.y(pitch)} y2={scale.y(pitch)}/>
+    }
+    for voice in Voice.all {
+      note = beat.note(voice) else continue
+      y = scale.y(note)
+      <g class="part {voice.name}" class.draft={writer == voice}>
+        if before?.note(voice) is some(from) {
+          <line x1="50%" y1={y} x2="0" y2={(y + scale.y(from)) / 2.0}/>
+        }
+        if after?.note(voice) is some(to) {
+          <line x1="50%" y1={y} x2="100%" y2={(y + scale.y(to)) / 2.0}/>
+        }
+        <rect x="50%" y={y} width="30" height="16" rx="8" transform="translate(-15 -8)"/>
+        <text x="50%" y={y}>{limits.spell(note)}</text>
+      </g>
+    }
+  </svg>
+}

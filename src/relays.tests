@@ -1,0 +1,53 @@
+import test_tabs { BrowserTab, css }
+import server/scenarios { becomes_true }
+import ./choir { singer }
+import ./main { play }
+import ./turns { rehearsal }
+
+// The names on one voice's line, from left to right.
+pub fn drawn_line(tab: BrowserTab, voice: Str) -> Text {
+  tab.texts(css(".part.{voice} text")).join(" ")
+}
+
+test "everyone sees the four parts, and each new measure as it's written"
+    with scenarios, test_tabs {
+  play(() => {
+    relay = rehearsal(turns_taken: 4)
+    tab = singer("sue", :soprano).open_tab("/relays/{relay.id}")
+    expect tab.is_visible("Measure 2 of 2 · Tenors' turn")
+    expect drawn_line(tab, "soprano") == "C5 C5 D5 E5 D5 C5"
+    expect drawn_line(tab, "alto") == "G4 A4 G4 G4 G4 E4"
+    expect drawn_line(tab, "tenor") == "E4 F4 B3" and drawn_line(tab, "bass") == "C3 C3 G2"
+
+    relay.take_turn(4)
+    expect becomes_true(15s, () => drawn_line(tab, "tenor") == "E4 F4 B3 C4 B3 G3")
+    expect tab.texts(css(".chord")).join("") == "CFG"
+  })
+}
+
+test "a line's height follows its pitch, and it joins up across a bar line"
+    with scenarios, test_tabs {
+  play(() => {
+    relay = rehearsal(turns_taken: 6)
+    tab = relay.ann.open_tab("/relays/{relay.id}")
+    (g2, c3) =
+      (`[aria-label^="Measure 1, beat 3"] .bass`, `[aria-label^="Measure 2, beat 1"] .bass`)
+
+    // The top edge is two semitones over E5, so G2 is 35 below it and C3 is 30, at 7 pixels each.
+    expect tab.attribute(css("{g2} text"), "y") == "245"
+      and tab.attribute(css("{c3} text"), "y") == "210"
+    expect tab.attribute(css("{g2} line[x2='100%']"), "y2") == "227.5"
+    expect tab.attribute(css("{c3} line[x2='0']"), "y2") == "227.5"
+  })
+}
+
+test "the director's limits are shown with the relay" with scenarios, test_tabs {
+  play(() => {
+    relay = rehearsal()
+    tab = relay.tom.open_tab("/relays/{relay.id}")
+    expect tab.texts(css(".chords li")) == ["C C E G", "F F A C", "G G B D"]
+    expect tab.texts(css(".ranges li"))
+      == ["Soprano C4 to G5", "Alto G3 to D5", "Tenor C3 to G4", "Bass E2 to C4"]
+    expect tab.is_visible("Leap no more than a fifth.")
+  })
+}
