@@ -42,6 +42,15 @@ pub fn Beat.note(self, voice: Voice) -> Pitch? {
   }
 }
 
+pub fn Beat.set(edit self, voice: Voice, note: Pitch) {
+  match voice {
+    :soprano => @soprano = note
+    :alto => @alto = note
+    :tenor => @tenor = note
+    :bass => @bass = note
+  }
+}
+
 // The notes that have been written, from the top down.
 pub fn Beat.notes(self) -> List<Pitch> { Voice.all.filter_map(voice => @note(voice)) }
 
@@ -68,4 +77,9 @@ pub fn Score.beats(self) -> List<Beat> {
   }
 
   beats
+}
+
+// One voice's notes so far.
+pub fn Score.line(self, voice: Voice) -> List<Pitch> {
+  @beats().filter_map(beat => beat.note(voice))
 }

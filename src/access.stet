@@ -56,6 +56,10 @@ pub fn State.remove_relay(edit self, _director: Staff, id: Str) { @relays.remove
 
 // ## Turns
 
+pub fn Viewer.has_turn(self, relay: Relay) -> Bool {
+  relay.score().turn() is some(turn) and @section == turn.voice
+}
+
 // Returns the relay if `turn` is the one that it has come to, and is this singer's to take.
 pub fn State.relay_to_write(self, viewer: Viewer, id: Str, turn: Turn) -> Relay {
   // The rules would all hold if nobody could write, so this says exactly who can.
@@ -71,7 +75,7 @@ pub fn State.relay_to_write(self, viewer: Viewer, id: Str, turn: Turn) -> Relay 
   }
 
   current = relay.score().turn() else fail calls.invalid("This relay is finished.")
-  if viewer.section != current.voice {
+  if not viewer.has_turn(relay) {
     fail calls.forbidden("It's the {current.voice.singers}' turn, so only they can write.")
   }
 

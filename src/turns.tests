@@ -1,6 +1,7 @@
 import calls { ExportCall, Seen }
 import tasks
-import server/scenarios { TestClient, anonymous, kill, start }
+import test_tabs { BrowserTab, css }
+import server/scenarios { TestClient, anonymous, becomes_true, kill, start, wait }
 import ../share/pitches
 import ../share/scores { nth_turn }
 import ./account { joined, signed_in }
@@ -8,7 +9,7 @@ import ./choir { singer }
 import ./directing { Progress, cadence }
 import ./main { play }
 import ./people { invited }
-import ./relays
+import ./relays { drawn_line }
 
 // One way to harmonize `cadence`, a turn at a time.
 pub const answers: [Str] = ["G4 A4 G4", "E4 F4 B3", "C3 C3 G2", "G4 G4 E4", "C4 B3 G3", "C3 G2 C3"]
@@ -140,5 +141,76 @@ test "a director can't delete work that they haven't seen" with scenarios {
     relay = rehearsal(turns_taken: 1)
     deleting = Server.directing.delete(Seen.of(Progress { id: relay.id, entry_count: 0 }))
     expect relay.director.send(deleting) fails e and e.code == "changed_elsewhere"
+  })
+}
+
+// ## Through the page
+
+pub fn choose(tab: BrowserTab, notes: Str) {
+  for i, note in notes.words().list() { tab.click("{note} on beat {i + 1}") }
+}
+
+test "a singer is shown the beat and the rule, mends the note, and is accepted"
+    with scenarios, test_tabs {
+  play(() => {
+    relay = rehearsal(turns_taken: 2)
+    tab = relay.ben.open_tab("/relays/{relay.id}")
+    choose(tab, "C3 F3")
+    expect tab.is_disabled("Send measure") and drawn_line(tab, "bass") == "C3 F3"
+
+    tab.click("G3 on beat 3")
+    tab.click("Send measure")
+    expect tab.is_visible("Measure 1, beat 3: parallel fifths.")
+    expect tab.attribute(css(".beat.refused svg"), "aria-label")
+      == "Measure 1, beat 3: D5, G4, B3, G3"
+    expect tab.attribute(css(".beat-keys.refused"), "aria-label") == "Beat 3"
+
+    choose(tab, "C3 C3 G2")
+    expect tab.count(css(".refused")) == 0
+    tab.click("Send measure")
+    expect tab.is_visible("Measure 1 is accepted.") and tab.is_visible("Over to the altos")
+    expect relay.entries()[2] == "C3 C3 G2" and not tab.is_visible("Send measure")
+  })
+}
+
+test "the tinted notes are those that fit a chord beneath the voices above"
+    with scenarios, test_tabs {
+  play(() => {
+    relay = rehearsal(turns_taken: 1)
+    tinted = css(`[aria-label="Beat 1"] .fits`)
+    expect relay.tom.open_tab("/relays/{relay.id}").texts(tinted)
+      == ["G4", "E4", "C4", "G3", "E3", "C3"]
+
+    // The chord still lacks its E, so that's all that the basses can sing.
+    expect relay.tom.send(relay.writing(1, "C4 C4 B3")) is :accepted
+    expect relay.ben.open_tab("/relays/{relay.id}").texts(tinted) == ["E3", "E2"]
+  })
+}
+
+test "a singer who is beaten to it is told by whom, and their sketch goes"
+    with scenarios, test_tabs {
+  play(() => {
+    relay = rehearsal()
+    tab = singer("amy", :alto).open_tab("/relays/{relay.id}")
+    choose(tab, "G4 G4 G4")
+    tab.set_network(:late_request(2s))
+    tab.click("Send measure")
+    relay.take_turn(0)
+    expect becomes_true(15s, () => tab.has_text(css("body"), "ann has already written measure 1"))
+    expect becomes_true(15s, () => drawn_line(tab, "alto") == answers[0])
+    expect drawn_line(tab, "tenor") == ""
+  })
+}
+
+test "a measure is accepted once, whatever the network does" with scenarios, test_tabs {
+  play(() => {
+    relay = rehearsal()
+    tab = relay.ann.open_tab("/relays/{relay.id}")
+    choose(tab, answers[0])
+    tab.set_network(each(:lost_request(1), :lost_reply(1), :repeat(5s)), only: "turns/write")
+    tab.click("Send measure")
+    expect becomes_true(45s, () => tab.is_visible("Measure 1 is accepted."))
+    wait(45s)
+    expect relay.entries().size == 1 and not tab.has_text(css("body"), "already written")
   })
 }

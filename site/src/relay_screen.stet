@@ -1,9 +1,11 @@
 // One relay: its four parts, whose turn it is, and how the sections are doing.
-import ../../share/scores { Score }
-import ../../src/relays
+import ../../share/scores { Score, Turn }
+import ../../src/relays { RelayView }
+import ./composer { Composer }
 import ./layout { Shell }
 import ./rules_card { RulesCard }
 import ./score_lines { ScoreLines }
+import ./sketches { Sketch }
 
 view RelayScreen(id: Text) at "/relays/{id}" in Shell {
   live relay = await Server.relays.one(id)
@@ -16,10 +18,47 @@ view RelayScreen(id: Text) at "/relays/{id}" in Shell {
       <p role="status">{progress(@score)}</p>
     </hgroup>
   </header>
-  <div class="card">
-    <ScoreLines limits={@score.piece.limits} beats={@score.beats()} turn={@score.turn()}/>
+  <Workspace key={@score.entries.size} relay={@relay}/>
+}
+
+// This starts over at each turn, so that a sketch can't outlive the turn that it was for.
+view Workspace(relay: RelayView) {
+  var sketch = Sketch(relay.score)
+  live limits = relay.score.piece.limits
+  live turn = relay.score.turn()
+  live beats = @sketch.laid_over(relay.score)
+
+  <div class="workspace">
+    <div class="stack">
+      <div class="card stack">
+        <ScoreLines
+          limits={@limits}
+          beats={@beats}
+          turn={@turn}
+          refused={@sketch.objection?.place}
+        />
+      </div>
+    </div>
+    <div class="stack">
+      if @turn is some(turn) {
+        <div class="turn">
+          if relay.is_my_turn {
+            <Composer relay_id={relay.id} score={relay.score} turn={turn} sketch={edit @sketch}/>
+          } else {
+            <Waiting turn={turn}/>
+          }
+        </div>
+      }
+      <RulesCard limits={@limits}/>
+    </div>
   </div>
-  <RulesCard limits={@score.piece.limits}/>
+}
+
+view Waiting(turn: Turn) {
+  <hgroup class="card waiting {turn.voice.name}">
+    <h2>"Over to the {turn.voice.singers}"</h2>
+    <p>"Their measure {turn.measure + 1} will appear as soon as it's accepted."</p>
+  </hgroup>
 }
 
 pub fn progress(score: Score) -> Text {

@@ -2,7 +2,7 @@
 // neighbors' halfway, so that the measures can wrap as they do in printed music.
 import ../../share/pieces { Limits }
 import ../../share/pitches { octave }
-import ../../share/scores { Beat, Turn }
+import ../../share/scores { Beat, Place, Turn }
 import ../../share/voices { Voice }
 
 const pixels_per_semitone = 7.0
@@ -23,7 +23,7 @@ fn Scale.new(limits: Limits, beats: [Beat]) -> Scale {
 
 fn Scale.y(self, pitch: Int) -> F64 { F64(@top - pitch) * pixels_per_semitone }
 
-pub view ScoreLines(limits: Limits, beats: List<Beat>, turn: Turn? = none) {
+pub view ScoreLines(limits: Limits, beats: List<Beat>, turn: Turn? = none, refused: Place? = none) {
   live scale = Scale(limits, beats)
   live measure_count = (beats.last()?.place.measure else 0) + 1
 
@@ -37,7 +37,7 @@ pub view ScoreLines(limits: Limits, beats: List<Beat>, turn: Turn? = none) {
       >
         <span class="measure-number" aria-hidden="true">"{measure + 1}"</span>
         for at, beat in beats if beat.place.measure == measure key at {
-          <div class="beat">
+          <div class="beat" class.refused={refused == beat.place}>
             <BeatLines
               limits={limits}
               scale={@scale}

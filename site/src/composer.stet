@@ -1,0 +1,96 @@
+// Where a singer chooses the notes for their section's turn.
+import widgets/toasts
+import ../../share/pieces { Limits }
+import ../../share/pitches { Pitch }
+import ../../share/scores { Beat, Score, Turn }
+import ../../share/voices { Voice }
+import ../../src/turns
+import ./sketches { Sketch }
+
+pub view Composer(relay_id: Text, score: Score, turn: Turn, edit sketch: Sketch) {
+  live limits = score.piece.limits
+  live beats = score.beats().filter(beat => beat.place.measure == turn.measure)
+
+  fn send() {
+    notes = @sketch.measure() else return
+    match await Server.turns.write(relay_id, turn, notes) {
+      :accepted => toasts.show("Measure {turn.measure + 1} is accepted.", kind: :success)
+      :refused(objection) => @sketch.objection = objection
+    }
+  }
+
+  <form class="card composer {turn.voice.name}" data-never-store="" on.submit={await send()}>
+    <hgroup>
+      <h2>"Your turn, {turn.voice.singers}"</h2>
+      <p>
+        "Choose a note for each beat of measure {turn.measure + 1}. The tinted ones fit a chord with the voices above."
+        if score.line(turn.voice).last() is some(last) {
+          " You're coming from " <b>{@limits.spell(last)}</b> "."
+        }
+      </p>
+    </hgroup>
+    <div class="keys">
+      for i, beat in @beats key i {
+        <BeatKeys
+          limits={@limits}
+          voice={turn.voice}
+          beat={beat}
+          chosen={@sketch.notes[i]}
+          class.refused={@sketch.objection?.place == beat.place}
+          on.choose={@sketch.choose(i, value)}
+        />
+      }
+    </div>
+    if @sketch.objection is some(objection) {
+      <div class="alert danger" role="alert">
+        <p><strong>"{objection.place.name()}: {objection.rule}."</strong>" {objection.detail}"</p>
+      </div>
+    }
+    <footer>
+      <button class="primary" disabled={@sketch.measure() is none}>"Send measure"</button>
+    </footer>
+    <small class="muted">
+      "Your section's first accepted entry stands. A refusal costs nothing."
+    </small>
+  </form>
+}
+
+// A column of the notes for one beat, from the highest down, under those that are already written.
+view BeatKeys(limits: Limits, voice: Voice, beat: Beat, chosen: Pitch?, on.choose: Pitch, ...div) {
+  live number = beat.place.beat + 1
+  live notes = limits.ranges.get(voice).notes().filter(note => limits.fits_a_chord([note]))
+
+  <div class="beat-keys" role="radiogroup" aria-label="Beat {@number}" ...>
+    <div class="above">
+      <small>"Beat {@number}"</small>
+      for upper in Voice.all {
+        if beat.note(upper) is some(note) { <span class={upper.name}>{limits.spell(note)}</span> }
+      }
+    </div>
+    for note in @notes.reversed() {
+      <label class="key" class.fits={fits(limits, beat, voice, note)}>
+        <input
+          type="radio"
+          name="beat-{@number}"
+          aria-label="{limits.spell(note)} on beat {@number}"
+          checked={chosen == note}
+          on.change={on.choose(note)}
+        />
+        {limits.spell(note)}
+      </label>
+    }
+  </div>
+}
+
+// This looks at one beat only. Finding a way from beat to beat is the singer's job.
+fn fits(limits: Limits, beat: Beat, voice: Voice, note: Pitch) -> Bool {
+  var filled = copy beat
+  filled.set(voice, note)
+  is_in_chord = if voice == :bass {
+    filled.chord(limits) is not none
+  } else {
+    limits.fits_a_chord(filled.notes())
+  }
+
+  is_in_chord and beat.notes().all(above => note <= above)
+}
