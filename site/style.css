@@ -13,6 +13,7 @@
 .logo { width: 1.6em; height: 1.6em }
 .logo polyline { fill: none; stroke: var(--voice); stroke-width: 3; stroke-linecap: round; stroke-linejoin: round }
 .account-link { color: inherit; text-decoration: none }
+.voice-text { color: var(--voice); font-weight: 600 }
 .voice-badge { color: var(--voice); background: color-mix(in srgb, var(--voice) 12%, transparent) }
 .waiting-room { max-width: 30rem; margin: 8vh auto 0; justify-items: center; align-items: center; text-align: center }
 .short-form { max-width: 28rem }

@@ -51,3 +51,23 @@ test "the director's limits are shown with the relay" with scenarios, test_tabs 
     expect tab.is_visible("Leap no more than a fifth.")
   })
 }
+
+test "each section's points are shown, with who earned them, and then the winner"
+    with scenarios, test_tabs {
+  play(() => {
+    relay = rehearsal(turns_taken: 4)
+    tab = relay.ann.open_tab("/relays/{relay.id}")
+    expect tab.texts(css(".scoreboard dd")) == ["14 of 15", "3 of 6", "4 of 6"]
+    expect tab.texts(css(".turn-log td:nth-child(1)"))
+      == ["2 · Altos", "1 · Basses", "1 · Tenors", "1 · Altos"]
+    expect tab.texts(css(".turn-log td:nth-child(2)")) == ["ann", "ben", "tom", "ann"]
+    expect tab.texts(css(".turn-log td:nth-child(3)"))
+      == ["G4 G4 E4", "C3 C3 G2", "E4 F4 B3", "G4 A4 G4"]
+    expect tab.texts(css(".turn-log td:nth-child(5)")) == ["8", "4", "3", "6"]
+
+    for number in 4..6 { relay.take_turn(number) }
+    expect becomes_true(15s, () => tab.is_visible("The altos win"))
+    expect tab.texts(css(".scoreboard dd")) == ["14 of 15", "11 of 15", "7 of 15"]
+    expect not tab.is_visible("Send measure")
+  })
+}

@@ -167,8 +167,10 @@ test "a singer is shown the beat and the rule, mends the note, and is accepted"
 
     choose(tab, "C3 C3 G2")
     expect tab.count(css(".refused")) == 0
+    expect tab.texts(css(".earned")).join("") == "+3+1" and tab.is_visible("4 points")
     tab.click("Send measure")
-    expect tab.is_visible("Measure 1 is accepted.") and tab.is_visible("Over to the altos")
+    expect tab.is_visible("Measure 1 is accepted, for 4 points.")
+      and tab.is_visible("Over to the altos")
     expect relay.entries()[2] == "C3 C3 G2" and not tab.is_visible("Send measure")
   })
 }
@@ -209,7 +211,7 @@ test "a measure is accepted once, whatever the network does" with scenarios, tes
     choose(tab, answers[0])
     tab.set_network(each(:lost_request(1), :lost_reply(1), :repeat(5s)), only: "turns/write")
     tab.click("Send measure")
-    expect becomes_true(45s, () => tab.is_visible("Measure 1 is accepted."))
+    expect becomes_true(45s, () => tab.is_visible("Measure 1 is accepted, for 6 points."))
     wait(45s)
     expect relay.entries().size == 1 and not tab.has_text(css("body"), "already written")
   })

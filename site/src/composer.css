@@ -1,7 +1,9 @@
 .composer { gap: .75rem; border-top: 4px solid var(--voice) }
 .composer h2, hgroup b { color: var(--voice) }
 hgroup p { font-size: .875rem }
-footer .primary { flex: 1 }
+footer { align-items: center }
+output { margin-inline-end: auto; font-weight: 600; color: var(--voice) }
+.earned { min-height: 1.25rem; font-weight: 600; color: var(--voice) }
 
 .keys { display: flex; gap: 2px; direction: ltr }
 .beat-keys { flex: 1; min-width: 0; display: grid; gap: 2px; padding: 3px; border-radius: 8px; text-align: center }

@@ -2,6 +2,7 @@
 import widgets/toasts
 import ../../share/pieces { Limits }
 import ../../share/pitches { Pitch }
+import ../../share/points
 import ../../share/scores { Beat, Score, Turn }
 import ../../share/voices { Voice }
 import ../../src/turns
@@ -10,11 +11,14 @@ import ./sketches { Sketch }
 pub view Composer(relay_id: Text, score: Score, turn: Turn, edit sketch: Sketch) {
   live limits = score.piece.limits
   live beats = score.beats().filter(beat => beat.place.measure == turn.measure)
+  live earned = points.for_each_beat(@sketch.laid_over(score), turn)
+  live worth = @earned.sum(it => it else 0).with_noun("point", "points")
 
   fn send() {
     notes = @sketch.measure() else return
+    good_news = "Measure {turn.measure + 1} is accepted, for {@worth}."
     match await Server.turns.write(relay_id, turn, notes) {
-      :accepted => toasts.show("Measure {turn.measure + 1} is accepted.", kind: :success)
+      :accepted => toasts.show(good_news, kind: :success)
       :refused(objection) => @sketch.objection = objection
     }
   }
@@ -36,6 +40,7 @@ pub view Composer(relay_id: Text, score: Score, turn: Turn, edit sketch: Sketch)
           voice={turn.voice}
           beat={beat}
           chosen={@sketch.notes[i]}
+          earned={@earned[i]}
           class.refused={@sketch.objection?.place == beat.place}
           on.choose={@sketch.choose(i, value)}
         />
@@ -47,6 +52,7 @@ pub view Composer(relay_id: Text, score: Score, turn: Turn, edit sketch: Sketch)
       </div>
     }
     <footer>
+      <output>{@worth}</output>
       <button class="primary" disabled={@sketch.measure() is none}>"Send measure"</button>
     </footer>
     <small class="muted">
@@ -56,7 +62,15 @@ pub view Composer(relay_id: Text, score: Score, turn: Turn, edit sketch: Sketch)
 }
 
 // A column of the notes for one beat, from the highest down, under those that are already written.
-view BeatKeys(limits: Limits, voice: Voice, beat: Beat, chosen: Pitch?, on.choose: Pitch, ...div) {
+view BeatKeys(
+  limits: Limits,
+  voice: Voice,
+  beat: Beat,
+  chosen: Pitch?,
+  earned: Int?,
+  on.choose: Pitch,
+  ...div,
+) {
   live number = beat.place.beat + 1
   live notes = limits.ranges.get(voice).notes().filter(note => limits.fits_a_chord([note]))
 
@@ -79,6 +93,9 @@ view BeatKeys(limits: Limits, voice: Voice, beat: Beat, chosen: Pitch?, on.choos
         {limits.spell(note)}
       </label>
     }
+    <small class="earned">
+      if earned is some(count) { "+{count}" }
+    </small>
   </div>
 }
 

@@ -1,10 +1,11 @@
 // One relay: its four parts, whose turn it is, and how the sections are doing.
-import ../../share/scores { Score, Turn }
+import ../../share/scores { Turn }
 import ../../src/relays { RelayView }
 import ./composer { Composer }
 import ./layout { Shell }
 import ./rules_card { RulesCard }
 import ./score_lines { ScoreLines }
+import ./scoreboard { Scoreboard, TurnLog, standing }
 import ./sketches { Sketch }
 
 view RelayScreen(id: Text) at "/relays/{id}" in Shell {
@@ -15,8 +16,9 @@ view RelayScreen(id: Text) at "/relays/{id}" in Shell {
   <header>
     <hgroup>
       <h1>{@relay.title}</h1>
-      <p role="status">{progress(@score)}</p>
+      <p role="status">{standing(@score)}</p>
     </hgroup>
+    <Scoreboard score={@score}/>
   </header>
   <Workspace key={@score.entries.size} relay={@relay}/>
 }
@@ -38,6 +40,7 @@ view Workspace(relay: RelayView) {
           refused={@sketch.objection?.place}
         />
       </div>
+      if not relay.credits.is_empty() { <TurnLog relay={relay}/> }
     </div>
     <div class="stack">
       if @turn is some(turn) {
@@ -59,9 +62,4 @@ view Waiting(turn: Turn) {
     <h2>"Over to the {turn.voice.singers}"</h2>
     <p>"Their measure {turn.measure + 1} will appear as soon as it's accepted."</p>
   </hgroup>
-}
-
-pub fn progress(score: Score) -> Text {
-  turn = score.turn() else return "Finished"
-  "Measure {turn.measure + 1} of {score.piece.melody.size} · {turn.voice.section}' turn"
 }

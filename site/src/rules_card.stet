@@ -25,5 +25,8 @@ pub view RulesCard(limits: Limits) {
       "No parallel fifths: two voices a fifth apart can't move up or down together to another fifth."
     </p>
     <p>"Leave a way forward. A measure is accepted only if the rest can still be written."</p>
+    <p>
+      "Score by moving smoothly: 3 points for staying or a step, 2 for a third and 1 for a fourth."
+    </p>
   </section>
 }
