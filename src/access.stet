@@ -2,17 +2,20 @@
 // get their rows from these functions, and don't test the caller themselves.
 part of state
 
-const needs_a_section = "A director has to give you a section first."
-
 // A caller who belongs to the choir. Only `viewer` makes one, so a query can't skip the check.
-pub check Viewer { pub readonly section: Voice?, pub readonly is_director: Bool }
+pub check Viewer { pub readonly section: Voice? }
+
+pub fn directs(user: User) -> Bool { user.role >= Role.director.rank() }
 
 pub fn State.viewer(self, user: User) -> Viewer {
   claim succeeds == (@seats.has(user.id) or user.role >= Role.director.rank())
 
-  (section, is_director) = (@own_section(user), user.role >= Role.director.rank())
-  if section is none and not is_director { fail calls.forbidden(needs_a_section) }
-  Viewer { section, is_director }
+  section = @own_section(user)
+  if section is none and not directs(user) {
+    fail calls.forbidden("A director has to give you a section first.")
+  }
+
+  Viewer { section }
 }
 
 // ## Sections
@@ -46,6 +49,18 @@ pub fn State.seat(edit self, _director: Staff, person_id: Str, section: Voice?) 
 
 pub fn State.relay(self, _viewer: Viewer, id: Str) -> Relay {
   @relays.get(id) else fail calls.not_found("There's no such relay. It may have been deleted.")
+}
+
+// The finished relays, or else those that are under way, with the newest first.
+pub fn State.relay_list(
+  self,
+  _viewer: Viewer,
+  is_finished: Bool,
+) -> store.Iter<Text, Relay, store.InMemory, store.ByIndex<Text>> {
+  from self
+
+  if is_finished { return @relays.all_by(it => it.finished).reversed() }
+  @relays.all_by(it => it.under_way).reversed()
 }
 
 pub fn State.add_relay(edit self, _director: Staff, id: Str, take relay: Relay) {

@@ -3,7 +3,6 @@ import unicode
 import server/backend { Staff, User }
 import ../share/voices { Voice }
 import ./account
-import ./roles { Role }
 import ./state { database, State }
 
 pub data Me { name: Text, section: Voice?, asked_for: Voice?, is_director: Bool }
@@ -16,7 +15,7 @@ export query me(user: User, db: State) -> Me {
     name: account.name_of(db, user.id),
     section: db.own_section(user),
     asked_for: db.own_request(user),
-    is_director: user.role >= Role.director.rank(),
+    is_director: state.directs(user),
   }
 }
 

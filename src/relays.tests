@@ -1,8 +1,10 @@
 import test_tabs { BrowserTab, css }
 import server/scenarios { becomes_true }
+import ../share/setups { Setup }
 import ./choir { singer }
+import ./directing { cadence }
 import ./main { play }
-import ./turns { rehearsal }
+import ./turns { Rehearsal, rehearsal }
 
 // The names on one voice's line, from left to right.
 pub fn drawn_line(tab: BrowserTab, voice: Str) -> Text {
@@ -69,5 +71,41 @@ test "each section's points are shown, with who earned them, and then the winner
     expect becomes_true(15s, () => tab.is_visible("The altos win"))
     expect tab.texts(css(".scoreboard dd")) == ["14 of 15", "11 of 15", "7 of 15"]
     expect not tab.is_visible("Send measure")
+  })
+}
+
+// ## The list
+
+test "the list begins with the relays that are waiting for you" with scenarios, test_tabs {
+  play(() => {
+    relay = rehearsal(turns_taken: 4)
+    _ = relay.director.send(Server.directing.start(Setup { ..cadence, title: "Newer" }))
+    (tom, ann) = (relay.tom.open_tab("/"), relay.ann.open_tab("/"))
+    expect tom.texts(css("h3")) == ["Cadence", "Newer"]
+      and tom.texts(css(".mine h3")) == ["Cadence"]
+    expect ann.texts(css("h3")) == ["Newer", "Cadence"] and ann.texts(css(".mine h3")) == ["Newer"]
+    expect tom.texts(css(".mine .totals span")) == ["Altos 14", "Tenors 3", "Basses 4"]
+    expect tom.attribute(css(".mine polyline.tenor"), "points") == "0,12 1,11 2,17"
+
+    for number in 4..6 { relay.take_turn(number) }
+    expect becomes_true(15s, () => tom.texts(css("[aria-label=Finished] p")) == ["The altos win"])
+    expect tom.texts(css("[aria-label='Under way'] h3")) == ["Newer"]
+      and not tom.is_visible("Your turn")
+  })
+}
+
+test "older finished relays are on a second page" with scenarios, test_tabs {
+  play(() => {
+    first = rehearsal(turns_taken: 6)
+    for count in 1..=12 {
+      id = first.director.send(Server.directing.start(Setup { ..cadence, title: "No. {count}" }))
+      later = Rehearsal { ..first, id }
+      for number in 0..6 { later.take_turn(number) }
+    }
+
+    tab = first.ann.open_tab("/")
+    expect tab.count(css("h3")) == 12 and tab.has_text(css(".empty"), "No relay is under way.")
+    tab.click("Older relays")
+    expect tab.texts(css("h3")) == ["Cadence"] and not tab.is_visible("Older relays")
   })
 }

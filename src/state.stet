@@ -38,13 +38,21 @@ fn Relay.is_turn_of(self, number: Size, singer_id: Str, section: Voice?) -> Bool
     and @piece.melody.get(turn.measure)?.size == entry.notes.size
 }
 
+pub data RelayIndexes { under_way: store.Index<Text>, finished: store.Index<Text> }
+
+pub RelayIndexes is store.Indexes<Text, Relay> {
+  fn add_keys(edit self, id: Text, relay: Relay) {
+    if relay.score().turn() is none { @finished.add(id) } else { @under_way.add(id) }
+  }
+}
+
 // Only access.stet can reach the tables that aren't `pub`.
 pub type State {
   // By user id. Show these to others, and not email addresses.
   pub names: store.Table<Text, UserName> = store.Table(),
-  seats: store.Table<Text, Voice> = store.Table(),     // each singer's section, by user id
+  seats: store.Table<Text, Voice> = store.Table(),  // each singer's section, by user id
   requests: store.Table<Text, Voice> = store.Table(),  // the section that a newcomer would like
-  relays: store.Table<Text, Relay> = store.Table(),    // by id
+  relays: store.Table<Text, Relay, store.InMemory, RelayIndexes> = store.Table(),  // by id
 }
 
 pub State is store.Tables
