@@ -1,4 +1,25 @@
 // What a director fills in to start a relay.
-import ./pieces { Leap, Ranges }
+import ./pieces { Leap, Ranges, usual_ranges }
 
 pub data Setup { title: Text, melody: Text, chords: Text, ranges: Ranges, widest_leap: Leap }
+
+pub fn Setup.new(title: Str, melody: Str, chords: Str) -> Setup {
+  Setup { title, melody, chords, ranges: usual_ranges, widest_leap: :fifth }
+}
+
+// Tunes to begin from, with their rhythms evened out to a note on each beat.
+pub const samples: List<Setup> = [
+  Setup("A first cadence", "C5 C5 D5 E5 | F5 E5 D5 - | C5 - - -", "C F G Am"),
+  Setup(
+    "Ode to Joy",
+    "B4 B4 C5 D5 | D5 C5 B4 A4 | G4 G4 A4 B4 | B4 A4 A4 -\n"
+      + "B4 B4 C5 D5 | D5 C5 B4 A4 | G4 G4 A4 B4 | A4 G4 G4 -",
+    "G Am C D D7",
+  ),
+  Setup("Old Hundredth", "G4 | G4 F#4 E4 D4 | G4 A4 B4 B4 | B4 B4 A4 G4 | C5 B4 A4", "G C D Em Bm"),
+  Setup(
+    "Greensleeves",
+    "A4 | C5 - D5 | E5 F5 E5 | D5 - B4 | G4 A4 B4 | C5 B4 A4 | G#4 F#4 G#4 | A4 -",
+    "Am C D Dm E F G",
+  ),
+]

@@ -1,18 +1,13 @@
+import test_tabs { css }
 import server/scenarios { anonymous }
-import ../share/pieces { Range, usual_ranges }
+import ../share/pieces { Range }
 import ./account { joined, signed_in }
 import ./choir { singer }
 import ./main { play }
 import ./people { invited }
-import ./relays
+import ./relays { drawn_line }
 
-pub const cadence = Setup {
-  title: "Cadence",
-  melody: "C5 C5 D5 | E5 D5 C5",
-  chords: "C F G",
-  ranges: usual_ranges,
-  widest_leap: :fifth,
-}
+pub const cadence: Setup = Setup("Cadence", "C5 C5 D5 | E5 D5 C5", "C F G")
 
 test "a director starts a relay, which only the choir can see" with scenarios {
   play(() => {
@@ -55,4 +50,58 @@ test "a range has to run upward, for two octaves at most" {
   expect read_piece(setup).limits.ranges == setup.ranges
   setup.ranges.bass.high = each(39, 65)
   expect read_piece(setup) fails e and e.message.starts_with("The basses' range has to run upward")
+}
+
+test "each sample tune can be finished" {
+  for sample in setups.samples {
+    expect refusals.judge(Score { piece: read_piece(sample) }) is none
+  }
+}
+
+// ## Through the page
+
+test "a director's mistakes are explained, and what they set is what's played"
+    with scenarios, test_tabs {
+  play(() => {
+    tab = signed_in("admin").open_tab("/")
+    tab.click("Start a relay")
+    tab.click("Start the relay")
+    expect tab.is_visible("Enter a title of up to 80 characters.")
+
+    tab.type("Title", "Amen")
+    tab.type("Melody", "F4 | H4")
+    tab.type("Allowed chords", "F Bb")
+    tab.click("Start the relay")
+    expect tab.has_text(css(".field-error"), "Measure 2, beat 1: “H4” isn't a note")
+
+    tab.type("Melody", "F4 | G4")
+    expect drawn_line(tab, "soprano") == "F4 G4"
+    tab.click("Start the relay")
+    expect tab.is_visible("Measure 2, beat 1: no allowed chord. None of the chords has G4.")
+
+    tab.type("Melody", "Bb4 | A4")
+    tab.type("Lowest tenor note", "50")
+    tab.type("Highest bass note", "57")
+    tab.type("Widest leap", "Up to a fourth")
+    tab.click("Start the relay")
+    expect tab.is_visible("Measure 1 of 2 · Altos' turn") and drawn_line(tab, "soprano") == "B♭4 A4"
+    expect tab.texts(css(".ranges li"))
+      == ["Soprano C4 to G5", "Alto G3 to D5", "Tenor D3 to G4", "Bass E2 to A3"]
+    expect tab.is_visible("Leap no more than a fourth.")
+  })
+}
+
+test "a director can start from a sample, and a singer isn't offered the form"
+    with scenarios, test_tabs {
+  play(() => {
+    office = signed_in("admin").open_tab("/relays/new")
+    office.click("Use a sample tune")
+    office.click("Ode to Joy")
+    office.click("Start the relay")
+
+    tab = singer("ann", :alto).open_tab("/")
+    expect tab.is_visible("Measure 1 of 8 · Altos' turn") and not tab.is_visible("Start a relay")
+    tab.visit("/relays/new")
+    expect tab.is_visible("Only a director can start a relay.")
+  })
 }

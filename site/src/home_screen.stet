@@ -29,6 +29,9 @@ view Relays(me: Me, before: Text?) {
         </p>
       }
     </hgroup>
+    if me.is_director {
+      <a class="button primary" href="/relays/new">"Start a relay"</a>
+    }
   </header>
   if @overview is some(overview) { <Lists overview={overview}/> }
 }

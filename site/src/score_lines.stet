@@ -11,20 +11,19 @@ const margin = 2
 // The pitches at the drawing's top and bottom edges.
 data Scale { top: Int, bottom: Int }
 
-// There's room for the basses from the start, so that the drawing doesn't grow as it's filled in.
-fn Scale.new(limits: Limits, beats: [Beat]) -> Scale {
-  floor = limits.ranges.bass.low
-  notes = beats.flat_map(beat => beat.notes())
-  Scale {
-    top: (notes.max() else floor) + margin,
-    bottom: min(notes.min() else floor, floor) - margin,
-  }
+// While a relay is under way there's room for the basses, so the drawing doesn't grow as it's
+// filled in.
+fn Scale.new(limits: Limits, beats: [Beat], is_under_way: Bool) -> Scale {
+  var notes = beats.flat_map(beat => beat.notes())
+  if is_under_way { notes.push(limits.ranges.bass.low) }
+  (some(lowest), some(highest)) = (notes.min(), notes.max()) else panic("a melody has notes")
+  Scale { top: highest + margin, bottom: lowest - margin }
 }
 
 fn Scale.y(self, pitch: Int) -> F64 { F64(@top - pitch) * pixels_per_semitone }
 
 pub view ScoreLines(limits: Limits, beats: List<Beat>, turn: Turn? = none, refused: Place? = none) {
-  live scale = Scale(limits, beats)
+  live scale = Scale(limits, beats, is_under_way: turn is not none)
   live measure_count = (beats.last()?.place.measure else 0) + 1
 
   <div class="score">

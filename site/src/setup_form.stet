@@ -1,0 +1,144 @@
+// The form for a relay's melody and limits.
+import icons { Icon }
+import router
+import widgets/menus
+import widgets/range_slider
+import ../../share/chords { Chord }
+import ../../share/notation
+import ../../share/pieces { Leap, Limits, Piece, Range, Ranges, usual_ranges }
+import ../../share/pitches
+import ../../share/scores { Score }
+import ../../share/setups { Setup }
+import ../../share/voices { Voice }
+import ../../src/directing
+import ./layout { Field }
+import ./score_lines { ScoreLines }
+
+pub view SetupForm(first: Setup) {
+  var setup = copy first
+  var sliders = to_sliders(first.ranges)
+
+  fn start() {
+    id = await Server.directing.start(Setup { ..@setup, ranges: from_sliders(@sliders) })
+    router.push("/relays/{id}")
+  }
+
+  <header>
+    <hgroup>
+      <h1>"Start a relay"</h1>
+      <p>"None of this can change once it has started."</p>
+    </hgroup>
+    <SampleMenu on.pick={@setup = Setup { ..value, widest_leap: @setup.widest_leap }}/>
+  </header>
+  <form on.submit={await start()}>
+    <div class="panels">
+      <section class="card stack">
+        <h2>"The tune"</h2>
+        <TuneFields setup={edit @setup}/>
+      </section>
+      <section class="card stack">
+        <h2>"The voices"</h2>
+        for i, voice in Voice.all key i { <RangeField voice={voice} range={edit @sliders[i]}/> }
+        <label>
+          "Widest leap"
+          <select value={edit @setup.widest_leap}>
+            for leap in Leap.all { <option value={leap.name}>"Up to {leap.phrase}"</option> }
+          </select>
+        </label>
+      </section>
+    </div>
+    if preview(@setup) is some(score) {
+      <section class="card stack" aria-label="Preview">
+        <ScoreLines limits={score.piece.limits} beats={score.beats()}/>
+      </section>
+    }
+    <footer>
+      <button type="button" on.click={router.push("/")}>"Cancel"</button>
+      <button class="primary">"Start the relay"</button>
+    </footer>
+  </form>
+}
+
+view SampleMenu(on.pick: Setup) {
+  <menus.Menu>
+    view label() { "Use a sample tune" <Icon name={icons.chevron_down}/> }
+    for sample in setups.samples key sample.title {
+      <menus.MenuItem on.click={on.pick(sample)}>{sample.title}</menus.MenuItem>
+    }
+  </menus.Menu>
+}
+
+view TuneFields(edit setup: Setup) {
+  <Field label="Title" name="title" value={edit @setup.title} autocomplete="off"/>
+  <div>
+    <label>
+      "Melody"
+      <textarea
+        name="melody"
+        aria-label="Melody"
+        value={edit @setup.melody}
+        spellcheck="false"
+        placeholder="E4 E4 F4 G4 | G4 F4 E4 D4"
+      ></textarea>
+      <small>
+        "Give each beat a note, such as G4, F#4 or Bb4, where C4 is middle C. Put | between measures, and - to repeat a note."
+      </small>
+    </label>
+  </div>
+  <div>
+    <label>
+      "Allowed chords"
+      <input
+        name="chords"
+        aria-label="Allowed chords"
+        value={edit @setup.chords}
+        spellcheck="false"
+        autocomplete="off"
+        placeholder="C Dm F G7 Am"
+      />
+      <small>"Write them like C, F#m, Bdim, Dsus4, G7, Am7 or Bbmaj7."</small>
+    </label>
+  </div>
+}
+
+view RangeField(voice: Voice, edit range: range_slider.Range) {
+  <div class="range-field {voice.name}">
+    <div class="row">
+      <span class="voice-text">{voice.title}</span>
+      if not from_slider(@range).is_singable() {
+        <small class="danger">"That's over two octaves."</small>
+      }
+      <output class="end">"{pitches.name(@range.low)} to {pitches.name(@range.high)}"</output>
+    </div>
+    <range_slider.Slider
+      aria-label="{voice.title} range"
+      low_label="Lowest {voice.name} note"
+      high_label="Highest {voice.name} note"
+      min={pitches.lowest}
+      max={pitches.highest}
+      value={edit @range}
+    />
+  </div>
+}
+
+// A melody is drawn as soon as it can be read. The chords only spell it, so any will do until then.
+fn preview(setup: Setup) -> Score? {
+  melody = notation.read_melody(setup.melody) catch _ { return none }
+  allowed = notation.read_chords(setup.chords) catch _ { [Chord { root: 0, quality: :major }] }
+  limits = Limits { ranges: usual_ranges, chords: allowed, widest_leap: setup.widest_leap }
+  Score { piece: Piece { melody, limits } }
+}
+
+fn to_sliders(ranges: Ranges) -> List<range_slider.Range> {
+  Voice.all.map(voice => range_slider.Range {
+    low: ranges.get(voice).low,
+    high: ranges.get(voice).high,
+  })
+}
+
+fn from_slider(slider: range_slider.Range) -> Range { Range { low: slider.low, high: slider.high } }
+
+fn from_sliders(sliders: [range_slider.Range]) -> Ranges {
+  [soprano, alto, tenor, bass] = sliders.map(from_slider) else panic("each voice has a slider")
+  Ranges { soprano, alto, tenor, bass }
+}
