@@ -1,10 +1,21 @@
 // What a director fills in to start a relay.
-import ./pieces { Leap, Ranges, usual_ranges }
+import ./notation
+import ./pieces { Leap, Piece, Ranges, usual_ranges }
 
 pub data Setup { title: Text, melody: Text, chords: Text, ranges: Ranges, widest_leap: Leap }
 
 pub fn Setup.new(title: Str, melody: Str, chords: Str) -> Setup {
   Setup { title, melody, chords, ranges: usual_ranges, widest_leap: :fifth }
+}
+
+pub fn Setup.of_piece(title: Str, piece: Piece) -> Setup {
+  Setup {
+    title,
+    melody: notation.write_melody(piece),
+    chords: notation.write_chords(piece.limits.chords),
+    ranges: piece.limits.ranges,
+    widest_leap: piece.limits.widest_leap,
+  }
 }
 
 // Tunes to begin from, with their rhythms evened out to a note on each beat.

@@ -1,11 +1,12 @@
 import test_tabs { css }
-import server/scenarios { anonymous }
+import server/scenarios { anonymous, becomes_true }
 import ../share/pieces { Range }
 import ./account { joined, signed_in }
 import ./choir { singer }
 import ./main { play }
 import ./people { invited }
 import ./relays { drawn_line }
+import ./turns { rehearsal }
 
 pub const cadence: Setup = Setup("Cadence", "C5 C5 D5 | E5 D5 C5", "C F G")
 
@@ -103,5 +104,39 @@ test "a director can start from a sample, and a singer isn't offered the form"
     expect tab.is_visible("Measure 1 of 8 · Altos' turn") and not tab.is_visible("Start a relay")
     tab.visit("/relays/new")
     expect tab.is_visible("Only a director can start a relay.")
+  })
+}
+
+test "a relay that's played again has the same melody and limits" with scenarios, test_tabs {
+  play(() => {
+    admin = signed_in("admin")
+    var setup = Setup { ..cadence, widest_leap: :sixth }
+    setup.ranges.alto.low = 53
+    id = admin.send(Server.directing.start(setup))
+    tab = admin.open_tab("/relays/{id}")
+    tab.click("More")
+    tab.click("Start a new relay from this")
+    tab.click("Start the relay")
+
+    [second, first] = admin.send(Server.relays.overview(none)).under_way else never
+    expect first.id == id and second.score == first.score and tab.address() == "/relays/{second.id}"
+  })
+}
+
+test "a director deletes a relay, and a singer who has it open is told" with scenarios, test_tabs {
+  play(() => {
+    relay = rehearsal(turns_taken: 2)
+    (office, tab) =
+      (relay.director.open_tab("/relays/{relay.id}"), relay.ben.open_tab("/relays/{relay.id}"))
+    expect not tab.is_visible("More")
+    office.click("More")
+    office.click("Delete this relay")
+    expect office.is_visible("It has 2 accepted entries. This can't be undone.")
+    office.click("Delete")
+    expect office.address() == "/" and not office.is_visible("Cadence")
+    expect becomes_true(
+      15s,
+      () => tab.is_visible("There's no such relay. It may have been deleted."),
+    )
   })
 }

@@ -1,3 +1,4 @@
+.heading { display: flex; flex: 1 1 auto; align-items: start; gap: .5rem; min-width: 0; overflow-wrap: anywhere }
 .workspace { display: grid; gap: 1.25rem; align-items: start; grid-template-columns: minmax(0, 1fr) }
 .workspace > .stack { --gap: 1.25rem }
 .waiting { border-top: 4px solid var(--voice) }

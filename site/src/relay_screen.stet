@@ -1,23 +1,29 @@
 // One relay: its four parts, whose turn it is, and how the sections are doing.
 import ../../share/scores { Turn }
+import ../../src/choir
 import ../../src/relays { RelayView }
 import ./composer { Composer }
 import ./layout { Shell }
+import ./relay_menu { RelayMenu }
 import ./rules_card { RulesCard }
 import ./score_lines { ScoreLines }
 import ./scoreboard { Scoreboard, TurnLog, standing }
 import ./sketches { Sketch }
 
 view RelayScreen(id: Text) at "/relays/{id}" in Shell {
+  live me = await Server.choir.me()
   live relay = await Server.relays.one(id)
   live score = @relay.score
 
   <title>{@relay.title}</title>
   <header>
-    <hgroup>
-      <h1>{@relay.title}</h1>
-      <p role="status">{standing(@score)}</p>
-    </hgroup>
+    <div class="heading">
+      <hgroup>
+        <h1>{@relay.title}</h1>
+        <p role="status">{standing(@score)}</p>
+      </hgroup>
+      if @me.is_director { <RelayMenu relay={@relay}/> }
+    </div>
     <Scoreboard score={@score}/>
   </header>
   <Workspace key={@score.entries.size} relay={@relay}/>

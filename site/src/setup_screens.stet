@@ -1,6 +1,7 @@
-// Where a director starts a relay.
+// Where a director starts a relay, from nothing or from an earlier one.
 import ../../share/setups { Setup }
 import ../../src/choir
+import ../../src/relays
 import ./layout { Shell }
 import ./setup_form { SetupForm }
 
@@ -16,3 +17,9 @@ view SetupLayout(children: view()) in Shell {
 }
 
 view NewRelay() at "/relays/new" in SetupLayout { <SetupForm first={Setup("", "", "")}/> }
+
+view RepeatRelay(id: Text) at "/relays/{id}/again" in SetupLayout {
+  live relay = await Server.relays.one(id)
+
+  <SetupForm first={Setup.of_piece(@relay.title, @relay.score.piece)}/>
+}
