@@ -1,5 +1,5 @@
 import test_tabs { BrowserTab, css }
-import server/scenarios { becomes_true }
+import server/scenarios { becomes_true, wait }
 import ../share/setups { Setup }
 import ./choir { singer }
 import ./directing { cadence }
@@ -107,5 +107,30 @@ test "older finished relays are on a second page" with scenarios, test_tabs {
     expect tab.count(css("h3")) == 12 and tab.has_text(css(".empty"), "No relay is under way.")
     tab.click("Older relays")
     expect tab.texts(css("h3")) == ["Cadence"] and not tab.is_visible("Older relays")
+  })
+}
+
+// ## Listening
+
+fn sounding_beat(tab: BrowserTab) -> Text? { tab.attribute(css(".sounding svg"), "aria-label") }
+
+test "playing goes a beat at a time, carries on through a new entry, and ends"
+    with scenarios, test_tabs {
+  play(() => {
+    relay = rehearsal(turns_taken: 3)
+    tab = relay.ben.open_tab("/relays/{relay.id}")
+    tab.type("Beats a minute", "40")
+    tab.click("Play")
+    expect sounding_beat(tab) == "Measure 1, beat 1: C5, G4, E4, C3"
+    relay.take_turn(3)
+    wait(5s)
+    expect sounding_beat(tab) == "Measure 2, beat 1: E5, G4"
+    wait(5s)
+    expect tab.count(css(".sounding")) == 0
+
+    tab.click("From measure 2")
+    expect sounding_beat(tab) == "Measure 2, beat 1: E5, G4"
+    tab.click("Stop")
+    expect tab.count(css(".sounding")) == 0
   })
 }

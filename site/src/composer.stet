@@ -7,12 +7,18 @@ import ../../share/scores { Beat, Score, Turn }
 import ../../share/voices { Voice }
 import ../../src/turns
 import ./sketches { Sketch }
+import ./synth
 
 pub view Composer(relay_id: Text, score: Score, turn: Turn, edit sketch: Sketch) {
   live limits = score.piece.limits
   live beats = score.beats().filter(beat => beat.place.measure == turn.measure)
   live earned = points.for_each_beat(@sketch.laid_over(score), turn)
   live worth = @earned.sum(it => it else 0).with_noun("point", "points")
+
+  fn choose(beat: Size, note: Pitch) {
+    @sketch.choose(beat, note)
+    for heard in @beats[beat].notes() + [note] { synth.sound(heard, 600ms) }
+  }
 
   fn send() {
     notes = @sketch.measure() else return
@@ -42,7 +48,7 @@ pub view Composer(relay_id: Text, score: Score, turn: Turn, edit sketch: Sketch)
           chosen={@sketch.notes[i]}
           earned={@earned[i]}
           class.refused={@sketch.objection?.place == beat.place}
-          on.choose={@sketch.choose(i, value)}
+          on.choose={choose(i, value)}
         />
       }
     </div>

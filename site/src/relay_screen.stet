@@ -4,6 +4,7 @@ import ../../src/choir
 import ../../src/relays { RelayView }
 import ./composer { Composer }
 import ./layout { Shell }
+import ./player { Player }
 import ./relay_menu { RelayMenu }
 import ./rules_card { RulesCard }
 import ./score_lines { ScoreLines }
@@ -14,6 +15,7 @@ view RelayScreen(id: Text) at "/relays/{id}" in Shell {
   live me = await Server.choir.me()
   live relay = await Server.relays.one(id)
   live score = @relay.score
+  var sounding: Size? = none
 
   <title>{@relay.title}</title>
   <header>
@@ -26,11 +28,11 @@ view RelayScreen(id: Text) at "/relays/{id}" in Shell {
     </div>
     <Scoreboard score={@score}/>
   </header>
-  <Workspace key={@score.entries.size} relay={@relay}/>
+  <Workspace key={@score.entries.size} relay={@relay} sounding={edit @sounding}/>
 }
 
 // This starts over at each turn, so that a sketch can't outlive the turn that it was for.
-view Workspace(relay: RelayView) {
+view Workspace(relay: RelayView, edit sounding: Size?) {
   var sketch = Sketch(relay.score)
   live limits = relay.score.piece.limits
   live turn = relay.score.turn()
@@ -39,10 +41,12 @@ view Workspace(relay: RelayView) {
   <div class="workspace">
     <div class="stack">
       <div class="card stack">
+        <Player beats={@beats} position={edit @sounding} cue={@turn?.measure}/>
         <ScoreLines
           limits={@limits}
           beats={@beats}
           turn={@turn}
+          sounding={@sounding}
           refused={@sketch.objection?.place}
         />
       </div>

@@ -10,6 +10,7 @@
 
 .beat { flex: 1; min-width: 0; padding-top: 1.1rem; border-radius: 6px }
 .beat svg { display: block; width: 100%; overflow: visible }
+.sounding { background: color-mix(in srgb, var(--primary) 16%, transparent) }
 .refused { background: color-mix(in srgb, var(--destructive) 10%, transparent); outline: 2px solid var(--destructive); outline-offset: -2px }
 .chord { display: block; height: 1.5em; text-align: center; font: 600 .8rem/1.5 var(--font-heading) }
 

@@ -22,7 +22,13 @@ fn Scale.new(limits: Limits, beats: [Beat], is_under_way: Bool) -> Scale {
 
 fn Scale.y(self, pitch: Int) -> F64 { F64(@top - pitch) * pixels_per_semitone }
 
-pub view ScoreLines(limits: Limits, beats: List<Beat>, turn: Turn? = none, refused: Place? = none) {
+pub view ScoreLines(
+  limits: Limits,
+  beats: List<Beat>,
+  turn: Turn? = none,
+  sounding: Size? = none,
+  refused: Place? = none,
+) {
   live scale = Scale(limits, beats, is_under_way: turn is not none)
   live measure_count = (beats.last()?.place.measure else 0) + 1
 
@@ -36,7 +42,7 @@ pub view ScoreLines(limits: Limits, beats: List<Beat>, turn: Turn? = none, refus
       >
         <span class="measure-number" aria-hidden="true">"{measure + 1}"</span>
         for at, beat in beats if beat.place.measure == measure key at {
-          <div class="beat" class.refused={refused == beat.place}>
+          <div class="beat" class.sounding={sounding == at} class.refused={refused == beat.place}>
             <BeatLines
               limits={limits}
               scale={@scale}

@@ -12,6 +12,7 @@ import ../../share/setups { Setup }
 import ../../share/voices { Voice }
 import ../../src/directing
 import ./layout { Field }
+import ./player { Player }
 import ./score_lines { ScoreLines }
 
 pub view SetupForm(first: Setup) {
@@ -47,11 +48,7 @@ pub view SetupForm(first: Setup) {
         </label>
       </section>
     </div>
-    if preview(@setup) is some(score) {
-      <section class="card stack" aria-label="Preview">
-        <ScoreLines limits={score.piece.limits} beats={score.beats()}/>
-      </section>
-    }
+    if preview(@setup) is some(score) { <Preview score={score}/> }
     <footer>
       <button type="button" on.click={router.push("/")}>"Cancel"</button>
       <button class="primary">"Start the relay"</button>
@@ -119,6 +116,15 @@ view RangeField(voice: Voice, edit range: range_slider.Range) {
       value={edit @range}
     />
   </div>
+}
+
+view Preview(score: Score) {
+  var sounding: Size? = none
+
+  <section class="card stack" aria-label="Preview">
+    <Player beats={score.beats()} position={edit @sounding} has_voice_switches={false}/>
+    <ScoreLines limits={score.piece.limits} beats={score.beats()} sounding={@sounding}/>
+  </section>
 }
 
 // A melody is drawn as soon as it can be read. The chords only spell it, so any will do until then.
