@@ -79,6 +79,19 @@ pub fn Score.beats(self) -> List<Beat> {
   beats
 }
 
+// Every beat, with the notes that have been chosen so far for the turn that's being taken.
+pub fn Score.beats_with(self, chosen: [Pitch?]) -> List<Beat> {
+  var beats = @beats()
+  turn = @turn() else return beats
+  for edit beat in beats {
+    if beat.place.measure == turn.measure and chosen.get(beat.place.beat) is some(some(note)) {
+      beat.set(turn.voice, note)
+    }
+  }
+
+  beats
+}
+
 // One voice's notes so far.
 pub fn Score.line(self, voice: Voice) -> List<Pitch> {
   @beats().filter_map(beat => beat.note(voice))

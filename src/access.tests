@@ -9,7 +9,7 @@ import ./people { invited }
 import ./turns { answers }
 import ../share/pitches { notes }
 import ../share/scores { nth_turn }
-import ./relays
+import ./hints
 
 // This finds each export by itself, and fails if one lets a singer see or change what's another's,
 // or use what's only for directors. What the whole choir shares is listed here.
@@ -19,6 +19,7 @@ test "each route keeps users apart" with scenarios {
     :shared("/_calls/account/join"),
     :shared("/_calls/reset/*"),
     :shared("/_calls/choir/singers"),
+    :shared("/_calls/hints/*"),
     :shared("/_calls/relays/*"),
     :shared("/_calls/turns/*"),
   ])
@@ -59,7 +60,8 @@ fn set_up_users(name: Str) -> Customer {
   ((clerk, _), (leaver, leaver_id)) =
     (invited("clerk-{name}", :director), invited("left-{name}", :director))
   relay_id = admin.send(Server.directing.start(cadence))
-  _ = user.send(Server.relays.one(relay_id))
+  waiting_id = admin.send(Server.directing.start(cadence))
+  _ = user.send(Server.hints.ask(waiting_id, nth_turn(0), []))
   _ = user.send(Server.turns.write(relay_id, nth_turn(0), notes(answers[0])))
   Customer {
     people: [user],

@@ -21,8 +21,9 @@ pub fn Refusal.message(self) -> Text { "{@place.name()}: {@fault.rule.title}. {@
 
 // Returns none if the score can be finished. The search alone decides that, and the rest of this
 // file only finds the words.
-pub fn judge(score: Score) -> Refusal? {
-  (limits, beats) = (score.piece.limits, score.beats())
+pub fn judge(score: Score) -> Refusal? { judge_beats(score.piece.limits, score.beats()) }
+
+pub fn judge_beats(limits: Limits, beats: [Beat]) -> Refusal? {
   dead_end = try lookahead.find_dead_end(limits, beats)
   Refusal { place: beats[dead_end.at].place, fault: explain(limits, beats, dead_end) }
 }

@@ -5,6 +5,7 @@ import ./account
 import ./account_mail
 import ./choir
 import ./directing
+import ./hints
 import ./people
 import ./relays
 import ./reset
@@ -23,6 +24,7 @@ pub fn add(edit router: backend.Router) {
   account.add_routes(edit router)
   choir.add_routes(edit router)
   directing.add_routes(edit router)
+  hints.add_routes(edit router)
   people.add_routes(edit router)
   relays.add_routes(edit router)
   reset.add_routes(edit router)

@@ -8,7 +8,7 @@ import ./state { Entry, State }
 // Why some notes can't stand, as the singer is told.
 pub data Objection { place: Place, rule: Text, detail: Text }
 
-fn Objection.new(refusal: Refusal) -> Objection {
+pub fn Objection.new(refusal: Refusal) -> Objection {
   Objection { place: refusal.place, rule: refusal.fault.rule.title, detail: refusal.fault.detail }
 }
 

@@ -5,6 +5,7 @@ import ../../share/pitches { Pitch }
 import ../../share/points
 import ../../share/scores { Beat, Score, Turn }
 import ../../share/voices { Voice }
+import ../../src/hints
 import ../../src/turns
 import ./sketches { Sketch }
 import ./synth
@@ -12,12 +13,25 @@ import ./synth
 pub view Composer(relay_id: Text, score: Score, turn: Turn, edit sketch: Sketch) {
   live limits = score.piece.limits
   live beats = score.beats().filter(beat => beat.place.measure == turn.measure)
-  live earned = points.for_each_beat(@sketch.laid_over(score), turn)
+  live earned = points.for_each_beat(score.beats_with(@sketch.notes), turn)
   live worth = @earned.sum(it => it else 0).with_noun("point", "points")
 
   fn choose(beat: Size, note: Pitch) {
     @sketch.choose(beat, note)
     for heard in @beats[beat].notes() + [note] { synth.sound(heard, 600ms) }
+  }
+
+  fn ask_for_hint() {
+    chosen = copy @sketch.notes
+    hint = await Server.hints.ask(relay_id, turn, chosen)
+
+    // The answer is no use if the singer has chosen another note meanwhile.
+    if chosen != @sketch.notes { return }
+    match hint {
+      :suggested(beat, note) => choose(beat, note)
+      :stuck(objection) => @sketch.objection = objection
+      :ready => toasts.show("This measure would be accepted.")
+    }
   }
 
   fn send() {
@@ -59,6 +73,9 @@ pub view Composer(relay_id: Text, score: Score, turn: Turn, edit sketch: Sketch)
     }
     <footer>
       <output>{@worth}</output>
+      <button type="button" on.click={await ask_for_hint()}>
+        if @sketch.measure() is none { "Hint" } else { "Check" }
+      </button>
       <button class="primary" disabled={@sketch.measure() is none}>"Send measure"</button>
     </footer>
     <small class="muted">

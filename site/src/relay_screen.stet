@@ -36,7 +36,7 @@ view Workspace(relay: RelayView, edit sounding: Size?) {
   var sketch = Sketch(relay.score)
   live limits = relay.score.piece.limits
   live turn = relay.score.turn()
-  live beats = @sketch.laid_over(relay.score)
+  live beats = relay.score.beats_with(@sketch.notes)
 
   <div class="workspace">
     <div class="stack">

@@ -1,7 +1,7 @@
 // A sketch is the measure that a singer is working on. Nobody else sees it until it's accepted.
 import ../../share/pieces { Measure }
 import ../../share/pitches { Pitch }
-import ../../share/scores { Beat, Score }
+import ../../share/scores { Score }
 import ../../src/turns { Objection }
 
 // A beat's note is none until it's chosen. `objection` is why these notes were refused.
@@ -20,17 +20,4 @@ pub fn Sketch.choose(edit self, beat: Size, note: Pitch) {
 // This is none until every beat has a note.
 pub fn Sketch.measure(self) -> Measure? {
   if @notes.has(none) { none } else { Measure.of(@notes.filter_map(note => note)) }
-}
-
-// The score's beats, with the sketch's notes among them.
-pub fn Sketch.laid_over(self, score: Score) -> List<Beat> {
-  var beats = score.beats()
-  turn = score.turn() else return beats
-  for edit beat in beats {
-    if beat.place.measure == turn.measure and @notes.get(beat.place.beat) is some(some(note)) {
-      beat.set(turn.voice, note)
-    }
-  }
-
-  beats
 }
