@@ -15,7 +15,7 @@
 .account-link { color: inherit; text-decoration: none }
 .voice-text { color: var(--voice); font-weight: 600 }
 .voice-badge { color: var(--voice); background: color-mix(in srgb, var(--voice) 12%, transparent) }
-.waiting-room { max-width: 30rem; margin: 8vh auto 0; justify-items: center; align-items: center; text-align: center }
+.notice-card { max-width: 30rem; margin: 8vh auto 0; justify-items: center; align-items: center; text-align: center }
 .relay-list { display: grid; grid-template-columns: repeat(auto-fill, minmax(min(18rem, 100%), 1fr)); gap: 1rem; padding: 0; list-style: none }
 .short-form { max-width: 28rem }
 

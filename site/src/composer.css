@@ -1,7 +1,7 @@
 .composer { gap: .75rem; border-top: 4px solid var(--voice) }
 .composer h2, hgroup b { color: var(--voice) }
 hgroup p { font-size: .875rem }
-footer { align-items: center }
+footer { margin-top: 0; align-items: center }
 output { margin-inline-end: auto; font-weight: 600; color: var(--voice) }
 .earned { min-height: 1.25rem; font-weight: 600; color: var(--voice) }
 

@@ -20,7 +20,9 @@ pub view Layout(children: view()) {
 }
 
 // Goes around the screens that a visitor can open.
-pub view Lobby(children: view()) in Layout {
+pub view VisitorLayout(children: view()) in Layout { <Lobby>children()</Lobby> }
+
+pub view Lobby(children: view()) {
   <main class="flow narrow lobby">
     <a class="brand" href="/"><Logo/>"Four Voices in Turn"</a>
     children()

@@ -50,7 +50,9 @@ view Workspace(relay: RelayView, edit sounding: Size?) {
           refused={@sketch.objection?.place}
         />
       </div>
-      if not relay.credits.is_empty() { <TurnLog relay={relay}/> }
+      if not relay.credits.is_empty() {
+        <section class="card stack"><h2>"Turns taken"</h2><TurnLog relay={relay}/></section>
+      }
     </div>
     <div class="stack">
       if @turn is some(turn) {

@@ -6,3 +6,8 @@ dd { margin: 0; font-size: .8rem; white-space: nowrap; color: var(--muted-foregr
 dd b { font-size: 1.5rem; line-height: 1.2; font-variant-numeric: tabular-nums; color: var(--foreground) }
 
 @media (min-width: 60rem) { .scoreboard { flex-grow: 0 } }
+
+/* A phone has no room for the notes and the time. */
+@media (max-width: 36rem) {
+  .turn-log :global(tr > :is(:nth-child(3), :nth-child(4))) { display: none }
+}

@@ -38,7 +38,7 @@ pub view Scoreboard(score: Score) {
 
 data TurnRow {
   number: Int,
-  measure: Int,
+  turn: Text,
   voice: Voice,
   notes: Text,
   author: Text,
@@ -55,7 +55,7 @@ fn turn_rows(relay: RelayView) -> List<TurnRow> {
     turn = nth_turn(number)
     rows.push(TurnRow {
       number,
-      measure: turn.measure + 1,
+      turn: "{turn.measure + 1} · {turn.voice.section}",
       voice: turn.voice,
       notes: relay.score.entries[number]
         .map(note => relay.score.piece.limits.spell(note))
@@ -72,7 +72,7 @@ fn turn_rows(relay: RelayView) -> List<TurnRow> {
 // Who wrote what, newest first.
 pub view TurnLog(relay: RelayView) {
   live columns = [
-    data_table.column("measure", "Measure"),
+    data_table.column("turn", "Measure", sortable: false),
     data_table.column("author", "Written by"),
     data_table.column("notes", "Notes", sortable: false),
     data_table.column("written_at", "When", sortable: false),
@@ -80,12 +80,10 @@ pub view TurnLog(relay: RelayView) {
   ]
   live table = data_table.table(turn_rows(relay), row => "{row.number}", @columns)
 
-  <data_table.Table table={@table} label="Turns taken" class="turn-log">
+  <data_table.Table table={@table} label="Turns taken" class="turn-log" cards={false}>
     view cell(row, field) {
       match field {
-        "measure" => <span class="voice-text {row.voice.name}">
-          "{row.measure} · {row.voice.section}"
-        </span>
+        "turn" => <span class="voice-text {row.voice.name}">{row.turn}</span>
         "written_at" => <RelativeTime at={row.written_at} is_past={true} class="muted"/>
         else => "{@table.cell_text(row, field)}"
       }

@@ -1,7 +1,6 @@
 .panels { display: grid; gap: 1.25rem; grid-template-columns: minmax(0, 1fr) }
 .panels > section { align-content: start }
 textarea { min-height: 7.5rem; word-spacing: .25em }
-.range-field { --primary: var(--voice) }
 output { font-variant-numeric: tabular-nums }
 
 @media (min-width: 52rem) { .panels { grid-template-columns: minmax(0, 3fr) minmax(0, 2fr) } }

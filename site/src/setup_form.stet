@@ -99,7 +99,7 @@ view TuneFields(edit setup: Setup) {
 }
 
 view RangeField(voice: Voice, edit range: range_slider.Range) {
-  <div class="range-field {voice.name}">
+  <div class={voice.name}>
     <div class="row">
       <span class="voice-text">{voice.title}</span>
       if not from_slider(@range).is_singable() {

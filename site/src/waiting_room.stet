@@ -3,7 +3,7 @@ import ../../share/voices { Voice }
 import ../../src/choir { Me }
 
 pub view WaitingRoom(me: Me) {
-  <div class="card stack waiting-room">
+  <div class="card stack notice-card">
     <h1>"Welcome, {me.name}"</h1>
     <p>"Which part do you sing?"</p>
     <div class="segmented" role="group" aria-label="Your part">
