@@ -3,11 +3,12 @@ import unicode
 import server/backend { Staff, User }
 import ../share/voices { Voice }
 import ./account
+import ./roles { Role }
 import ./state { database, State }
 
 pub data Me { name: Text, section: Voice?, asked_for: Voice?, is_director: Bool }
 pub data Singer { key id: Text, name: Text, section: Voice }
-pub data Newcomer { key id: Text, name: Text, email: Text, asked_for: Voice? }
+pub data Newcomer { key id: Text, name: Text, email: Text, asked_for: Voice?, is_director: Bool }
 
 // This is all that someone may see while they wait for a section.
 export query me(user: User, db: State) -> Me {
@@ -37,6 +38,7 @@ export query newcomers(director: Staff) -> List<Newcomer> {
       name: account.name_of(db, member.id),
       email: member.name,
       asked_for: db.request_of(director, member.id),
+      is_director: member.role >= Role.director.rank(),
     })
 }
 

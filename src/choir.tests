@@ -34,7 +34,7 @@ test "a newcomer asks for a section, and is let in by a director" with scenarios
     expect ann.send(Server.choir.singers()) fails e and e.kind is :forbidden
 
     office = signed_in("admin").open_tab("/choir")
-    expect office.texts(css(".newcomers .badge")) == ["Sings alto"]
+    expect office.texts(css(".newcomers .badge")) == ["Director", "Sings alto"]
     office.click("Put ann@example.com in the altos")
     expect office.texts(css(".alto .name")) == ["ann"]
     expect office.texts(css(".newcomers small")) == ["admin@example.com"]
@@ -75,5 +75,22 @@ test "a withdrawn invitation leaves no seat behind" with scenarios {
     admin.send(Server.people.withdraw(cy.id))
     expect admin.send(Server.choir.singers()).is_empty()
     expect admin.send(Server.choir.seat(cy.id, :bass)) fails e and e.kind is :not_found
+  })
+}
+
+test "a director is told who is waiting, and which sections are empty" with scenarios, test_tabs {
+  play(() => {
+    _ = (singer("tom", :tenor), joined("ann"))
+    office = signed_in("admin").open_tab("/")
+    expect office.has_text(
+      css(".alert"),
+      "1 singer is waiting for a section. The altos and basses have nobody",
+    )
+
+    office.click("Arrange the choir")
+    office.click("Put ann@example.com in the altos")
+    office.click("Put admin@example.com in the basses")
+    office.click("Relays")
+    expect office.is_visible("You sing with the basses.") and office.count(css(".alert")) == 0
   })
 }

@@ -83,6 +83,7 @@ view NewcomerRow(newcomer: Newcomer) {
   <li>
     <Avatar name={newcomer.name}/>
     <div class="name">{newcomer.name}<small>{newcomer.email}</small></div>
+    if newcomer.is_director { <span class="badge">"Director"</span> }
     if newcomer.asked_for is some(voice) {
       <span class="badge voice-badge {voice.name}">"Sings {voice.name}"</span>
     }

@@ -1,6 +1,7 @@
 // The first screen, which lists the choir's relays.
 import ../../src/choir { Me }
 import ../../src/relays { ListedRelay, Overview }
+import ./director_notice { DirectorNotice }
 import ./layout { Shell }
 import ./relay_card { RelayCard }
 import ./waiting_room { WaitingRoom }
@@ -33,6 +34,7 @@ view Relays(me: Me, before: Text?) {
       <a class="button primary" href="/relays/new">"Start a relay"</a>
     }
   </header>
+  if me.is_director { <DirectorNotice/> }
   if @overview is some(overview) { <Lists overview={overview}/> }
 }
 
