@@ -18,15 +18,13 @@ const config = site.Config {}
 // This takes a screen's place if there's no such address, or if a query that the screen awaits is
 // refused.
 view ErrorPage(error: CallError) at else in Layout {
-  <Lobby>
-    // If a session has just ended, the layout is already offering a sign-in.
-    if error.kind is :signed_out and not Server.session_ended {
-      <SignInForm/>
-    } else {
-      <div class="card stack notice-card">
-        <h1>{error.message}</h1>
-        <a class="button" href="/">"Go to the relays"</a>
-      </div>
-    }
-  </Lobby>
+  // If a session has just ended, the layout is already offering a sign-in.
+  if error.kind is :signed_out and not Server.session_ended {
+    <Lobby><SignInForm/></Lobby>
+  } else {
+    <div class="card stack notice-card">
+      <h1>{error.message}</h1>
+      <a class="button" href="/">"Go to the relays"</a>
+    </div>
+  }
 }

@@ -41,7 +41,7 @@ view PeopleScreen() at "/people" in Shell {
 
 view PersonRow(person: Person, is_admin: Bool) {
   <li tabindex="-1">
-    <div>
+    <div style.flex-basis="18rem">
       "{person.name} ({person.email})"
       <small>
         {person.role.name}
