@@ -106,6 +106,12 @@ pub fn State.take_turn(
   turn: Turn,
   entry: Entry,
 ) -> refusals.Refusal? {
+  claim if fails or result is not none { identical(self, old self) }
+  claim if succeeds and result is none { @relays.get(id)?.entries.last() == entry }
+  claim if succeeds and result is none {
+    @relays.get(id) is some(saved) and refusals.judge(saved.score()) is none
+  }
+
   var relay = @relay_to_write(viewer, id, turn)
   beat_count = relay.piece.melody[turn.measure].size
   if entry.notes.size != beat_count {

@@ -1,5 +1,5 @@
 // The rules of harmony. Some are about one beat, and the rest about the move to the next.
-import ../share/pieces { Limits }
+import ../share/pieces { Limits, Ranges }
 import ../share/pitches { Pitch, octave }
 import ../share/scores { Beat }
 
@@ -20,19 +20,21 @@ fn Voicing.keeps(self, beat: Beat) -> Bool {
     and @bass == (beat.bass else @bass)
 }
 
-fn Voicing.is_in_range(self, limits: Limits) -> Bool {
-  limits.ranges.soprano.has(@soprano)
-    and limits.ranges.alto.has(@alto)
-    and limits.ranges.tenor.has(@tenor)
-    and limits.ranges.bass.has(@bass)
+fn Voicing.is_in_range(self, ranges: Ranges) -> Bool {
+  ranges.soprano.has(@soprano)
+    and ranges.alto.has(@alto)
+    and ranges.tenor.has(@tenor)
+    and ranges.bass.has(@bass)
+}
+
+// Whether the choir could sing this on the beat, whatever chord it makes.
+pub fn Voicing.fits(self, ranges: Ranges, beat: Beat) -> Bool {
+  @keeps(beat) and @is_in_range(ranges) and @is_in_order()
 }
 
 // Whether this is a way to fill in the beat that keeps every rule about one beat.
 pub fn Voicing.completes(self, limits: Limits, beat: Beat) -> Bool {
-  @keeps(beat)
-    and @is_in_range(limits)
-    and @is_in_order()
-    and limits.chords.any(chord => chord.is_made_by(@notes()))
+  @fits(limits.ranges, beat) and limits.chords.any(chord => chord.is_made_by(@notes()))
 }
 
 // One voice's way from a beat to the next.
@@ -45,6 +47,10 @@ pub fn Move.is_too_wide(self, limits: Limits) -> Bool {
 fn is_fifth(upper: Pitch, lower: Pitch) -> Bool { (upper - lower) % octave == perfect_fifth }
 
 pub fn are_parallel_fifths(upper: Move, lower: Move) -> Bool {
+  // The brief's words are "two voices move together while staying a fifth apart".
+  spec stay_a_fifth_apart = upper.from - lower.from == 7 and upper.to - lower.to == 7
+  claim if stay_a_fifth_apart { result == (upper.to != upper.from) }
+
   both_rise = upper.to > upper.from and lower.to > lower.from
   both_fall = upper.to < upper.from and lower.to < lower.from
   (both_rise or both_fall) and is_fifth(upper.from, lower.from) and is_fifth(upper.to, lower.to)
@@ -76,5 +82,24 @@ fn has_parallel_fifths(from: Voicing, to: Voicing) -> Bool {
 }
 
 pub fn may_follow(limits: Limits, from: Voicing, to: Voicing) -> Bool {
+  // No lower voice and no pair of voices is left out, and nothing else is refused.
+  spec was = from.notes()
+  spec now = to.notes()
+  spec leaps = any i in 1..4 { (now[i] - was[i]).abs() > limits.widest_leap.semitones }
+  spec makes_fifths = any i in 0..4 {
+    any j in i + 1..4 {
+      are_parallel_fifths(Move { from: was[i], to: now[i] }, Move { from: was[j], to: now[j] })
+    }
+  }
+
+  claim result == (not leaps and not makes_fifths)
+
   not has_wide_leap(limits, from, to) and not has_parallel_fifths(from, to)
+}
+
+// Whether `path` fills in the first few beats, or all of them, without breaking any rule.
+pub spec fn is_legal(limits: Limits, beats: [Beat], path: [Voicing]) -> Bool {
+  path.size <= beats.size
+    and every i in 0..path.size { path[i].completes(limits, beats[i]) }
+    and every i in 1..path.size { may_follow(limits, path[i - 1], path[i]) }
 }

@@ -24,6 +24,10 @@ pub fn Refusal.message(self) -> Text { "{@place.name()}: {@fault.rule.title}. {@
 pub fn judge(score: Score) -> Refusal? { judge_beats(score.piece.limits, score.beats()) }
 
 pub fn judge_beats(limits: Limits, beats: [Beat]) -> Refusal? {
+  claim (result is none) == any path: List<Voicing> {
+    harmony.is_legal(limits, beats, path) and path.size == beats.size
+  }
+
   dead_end = try lookahead.find_dead_end(limits, beats)
   Refusal { place: beats[dead_end.at].place, fault: explain(limits, beats, dead_end) }
 }

@@ -128,11 +128,11 @@ pub State is saved_state.Stored {
     kept_turns = tx.keeps_rule("only the section whose turn it is writes a measure", in_turn)
     proved require kept_turns
 
-    has_way_forward = relays.all_new_values(
-      before.relays,
-      relay => relay.score(),
-      score => refusals.judge(score) is none,
-    )
+    has_way_forward = relays.all_changes(before.relays, (_, _, now) => {
+      relay = now else return true
+      refusals.judge(relay.score()) is none
+    })
+
     kept_way_forward = tx.keeps_rule("a relay never gets stuck", has_way_forward)
     proved require kept_way_forward
   }
