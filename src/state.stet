@@ -1,6 +1,7 @@
 // What the server saves, and the rules that it follows. Rows are held in memory, and each change is
 // synced to a log on disk before the reply is sent.
 part access
+part relay_rules
 
 import calls
 import server/backend { Staff, User }
@@ -26,16 +27,6 @@ pub data Relay { title: Title, piece: Piece, started_at: Moment, entries: List<E
 
 pub fn Relay.score(self) -> Score {
   Score { piece: @piece, entries: @entries.map(entry => entry.notes) }
-}
-
-// Whether the entry with this number is a whole measure, in this singer's name and for their
-// section.
-fn Relay.is_turn_of(self, number: Size, singer_id: Str, section: Voice?) -> Bool {
-  entry = @entries.get(number) else return false
-  turn = scores.nth_turn(number)
-  entry.author_id == singer_id
-    and section == turn.voice
-    and @piece.melody.get(turn.measure)?.size == entry.notes.size
 }
 
 pub data RelayIndexes { under_way: store.Index<Text>, finished: store.Index<Text> }
@@ -65,7 +56,7 @@ pub const store_options: saved_state.Options = saved_state.Options {
     token_transport: :cookie,
     names: :confirmed_emails,
     // So that an admin who leaves can be removed by another. Any admin can then demote or disable
-    // the rest, so say that in your README.
+    // the rest.
     top_role: Role.admin.rank(),
   },
 }
@@ -95,45 +86,29 @@ pub State is saved_state.Stored {
 
     tx.guard_rule("nobody asks for a section in someone else's name", only_own_request)
 
-    same_relays =
-      relays.all_changes(before.relays, (_, was, now) => was is not none and now is not none)
+    same_relays = relays.all_changes(before.relays, (_, was, now) => is_only_edited(was, now))
     kept_relays =
       tx.keeps_rule("only a director starts or deletes a relay", is_director or same_relays)
     proved require kept_relays
 
-    same_pieces = relays.all_changes(before.relays, (_, was, now) => {
-      (some(old_relay), some(new_relay)) = (was, now) else return true
-      new_relay.piece == old_relay.piece
-    })
-
+    same_pieces = relays.all_changes(before.relays, (_, was, now) => keeps_its_piece(was, now))
     kept_pieces = tx.keeps_rule("a relay's melody and limits never change", same_pieces)
     proved require kept_pieces
 
-    entries_stand = relays.all_changes(before.relays, (_, was, now) => {
-      (some(old_relay), some(new_relay)) = (was, now) else return true
-      new_relay.entries.starts_with(old_relay.entries)
-    })
-
+    entries_stand = relays.all_changes(before.relays, (_, was, now) => keeps_its_entries(was, now))
     kept_entries = tx.keeps_rule("an accepted entry stands", entries_stand)
     proved require kept_entries
 
+    section = before.seats.get(tx.user_id)
     in_turn = relays.all_changes(before.relays, (_, was, now) => {
-      relay = now else return true
-      old_count = was?.entries.size else 0
-      relay.entries.size <= old_count
-        or (relay.entries.size == old_count + 1
-          and relay.is_turn_of(old_count, tx.user_id, before.seats.get(tx.user_id)))
+      is_written_in_turn(was, now, tx.user_id, section)
     })
 
     kept_turns = tx.keeps_rule("only the section whose turn it is writes a measure", in_turn)
     proved require kept_turns
 
-    has_way_forward = relays.all_changes(before.relays, (_, _, now) => {
-      relay = now else return true
-      refusals.judge(relay.score()) is none
-    })
-
-    kept_way_forward = tx.keeps_rule("a relay never gets stuck", has_way_forward)
+    never_stuck = relays.all_changes(before.relays, (_, _, now) => has_way_forward(now))
+    kept_way_forward = tx.keeps_rule("a relay never gets stuck", never_stuck)
     proved require kept_way_forward
   }
 }
