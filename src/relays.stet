@@ -26,10 +26,22 @@ export query one(user: User, db: State, id: Text) -> RelayView {
   }
 }
 
-pub data ListedRelay { key id: Text, title: Text, score: Score, is_my_turn: Bool }
+pub data ListedRelay {
+  key id: Text,
+  title: Text,
+  started_at: Moment,
+  score: Score,
+  is_my_turn: Bool,
+}
 
 fn listed(viewer: Viewer, id: Str, relay: Relay) -> ListedRelay {
-  ListedRelay { id, title: relay.title, score: relay.score(), is_my_turn: viewer.has_turn(relay) }
+  ListedRelay {
+    id,
+    title: relay.title,
+    started_at: relay.started_at,
+    score: relay.score(),
+    is_my_turn: viewer.has_turn(relay),
+  }
 }
 
 // `older` is what to pass as `before` for more finished relays, if there are any.

@@ -79,12 +79,14 @@ test "each section's points are shown, with who earned them, and then the winner
 test "the list begins with the relays that are waiting for you" with scenarios, test_tabs {
   play(() => {
     relay = rehearsal(turns_taken: 4)
+    wait(2h)
     _ = relay.director.send(Server.directing.start(Setup { ..cadence, title: "Newer" }))
     (tom, ann) = (relay.tom.open_tab("/"), relay.ann.open_tab("/"))
     expect tom.texts(css("h3")) == ["Cadence", "Newer"]
       and tom.texts(css(".mine h3")) == ["Cadence"]
     expect ann.texts(css("h3")) == ["Newer", "Cadence"] and ann.texts(css(".mine h3")) == ["Newer"]
     expect tom.texts(css(".mine .totals span")) == ["Altos 14", "Tenors 3", "Basses 4"]
+    expect tom.texts(css(".mine small")) == ["Started 2 hours ago"]
     expect tom.attribute(css(".mine polyline.tenor"), "points") == "0,12 1,11 2,17"
 
     for number in 4..6 { relay.take_turn(number) }

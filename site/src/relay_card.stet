@@ -1,4 +1,5 @@
 // A relay in the list on the first screen, with a small picture of its lines.
+import widgets/relative_time { RelativeTime }
 import ../../share/pitches { Pitch }
 import ../../share/points
 import ../../share/scores { Score, writers }
@@ -21,6 +22,7 @@ pub view RelayCard(relay: ListedRelay) {
         </span>
       }
     </div>
+    <small class="muted">"Started " <RelativeTime at={relay.started_at} is_past={true}/></small>
   </li>
 }
 
