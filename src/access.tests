@@ -1,14 +1,14 @@
 import server/access_test { Customer }
 import server/scenarios { anonymous }
 import server/two_worlds
+import ../share/pitches { notes }
+import ../share/scores { nth_turn }
 import ./account { joined, signed_in }
 import ./choir { singer }
 import ./directing { cadence }
 import ./main { play }
 import ./people { invited }
-import ./turns { answers }
-import ../share/pitches { notes }
-import ../share/scores { nth_turn }
+import ./turns { answers, rehearsal }
 import ./hints
 
 // This finds each export by itself, and fails if one lets a singer see or change what's another's,
@@ -25,10 +25,27 @@ test "each route keeps users apart" with scenarios {
   ])
 }
 
-// The test above lets a `:shared` route send anything. This one plays a scene twice, changing only
-// a secret, and fails if any route then sends an outsider something different. Copy it for each
-// thing that your app hides, such as a private title or a bid.
-test "only staff can tell what a member's email address is" with scenarios {
+// The test above lets a `:shared` route send anything. The next two play a scene twice, changing
+// only a secret, and fail if any route then sends an outsider something different.
+test "only the choir can tell what has been written in a relay" with scenarios {
+  set_time_limit(5m)
+  two_worlds.run(play, worlds => {
+    (relay, stranger) = (rehearsal(), joined("mal"))
+    _ = worlds.secretly(
+      owner: relay.ann,
+      outsiders: [copy stranger, anonymous()],
+      () => relay.ann.post_call(relay.writing(0, answers[0])),
+    )
+
+    for outsider in [stranger, anonymous()] {
+      _ = outsider.post_call(relay.writing(0, answers[0]))
+      _ = outsider.post_call(Server.hints.ask(relay.id, nth_turn(0), []))
+      _ = outsider.post_call(Server.directing.start(cadence))
+    }
+  })
+}
+
+test "only directors can tell what a member's email address is" with scenarios {
   set_time_limit(5m)
   two_worlds.run(play, worlds => {
     (admin, (bo, _)) = (signed_in("admin"), invited("bo"))

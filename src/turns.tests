@@ -205,6 +205,7 @@ test "a singer who is beaten to it is told by whom, and their sketch goes"
 }
 
 test "a measure is accepted once, whatever the network does" with scenarios, test_tabs {
+  set_time_limit(3m)
   play(() => {
     relay = rehearsal()
     tab = relay.ann.open_tab("/relays/{relay.id}")
