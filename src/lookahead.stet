@@ -113,6 +113,8 @@ proof fn extends(limits: Limits, beats: [Beat], at: Size, reachable: [Voicing], 
   if at == 0 {
     ends_on(limits, beats, [to], to)
   } else if reachable.first_where(it => may_follow(limits, it, to)) is some(from) {
+    // Take any legal way to `from`, and add `to` to its end.
+    prove can_end_on(limits, beats, at, from)
     prove every path: List<Voicing> {
       if is_legal(limits, beats, path) and path.size == at and path.last() == from {
         can_end_on(limits, beats, at + 1, to)
