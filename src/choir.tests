@@ -94,3 +94,12 @@ test "a director is told who is waiting, and which sections are empty" with scen
     expect office.is_visible("You sing with the basses.") and office.count(css(".alert")) == 0
   })
 }
+
+test "someone whose account is disabled is no longer in a section" with scenarios {
+  play(() => {
+    (admin, (_, id)) = (signed_in("admin"), invited("ann"))
+    admin.send(Server.choir.seat(id, :alto))
+    admin.send(Server.people.set_disabled(id, true))
+    expect admin.send(Server.choir.singers()).is_empty()
+  })
+}

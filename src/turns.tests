@@ -79,11 +79,16 @@ test "only the section whose turn it is can write" with scenarios {
   })
 }
 
-test "a singer who has been moved can't write for their old section" with scenarios {
+test "a singer who has been moved can't write for their old section" with scenarios, test_tabs {
   play(() => {
     (relay, (amy, amy_id)) = (rehearsal(), invited("amy"))
     relay.director.send(Server.choir.seat(amy_id, :alto))
+    tab = amy.open_tab("/relays/{relay.id}")
+    choose(tab, answers[0])
+
     relay.director.send(Server.choir.seat(amy_id, :tenor))
+    expect becomes_true(15s, () => tab.is_visible("Over to the altos"))
+    expect drawn_line(tab, "alto") == ""
     expect amy.send(relay.writing(0, answers[0])) fails e and e.kind is :forbidden
   })
 }

@@ -28,7 +28,11 @@ view RelayScreen(id: Text) at "/relays/{id}" in Shell {
     </div>
     <Scoreboard score={@score}/>
   </header>
-  <Workspace key={@score.entries.size} relay={@relay} sounding={edit @sounding}/>
+  <Workspace
+    key={(@score.entries.size, @relay.is_my_turn)}
+    relay={@relay}
+    sounding={edit @sounding}
+  />
 }
 
 // This starts over at each turn, so that a sketch can't outlive the turn that it was for.
