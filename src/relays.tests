@@ -74,6 +74,20 @@ test "each section's points are shown, with who earned them, and then the winner
   })
 }
 
+test "sections that tie are both shown as winners" with scenarios, test_tabs {
+  play(() => {
+    var relay = rehearsal()
+    relay.id = relay.director.send(Server.directing.start(Setup("Amen", "C5 C5", "C F")))
+    expect relay.ann.send(relay.writing(0, "A4 G4")) is :accepted
+    expect relay.tom.send(relay.writing(1, "F4 E4")) is :accepted
+    expect relay.ben.send(relay.writing(2, "F3 C3")) is :accepted
+
+    tab = relay.ben.open_tab("/relays/{relay.id}")
+    expect tab.is_visible("The altos and tenors share the win")
+    expect tab.texts(css(".lit dt")) == ["Altos", "Tenors"]
+  })
+}
+
 // ## The list
 
 test "the list begins with the relays that are waiting for you" with scenarios, test_tabs {

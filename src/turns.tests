@@ -180,6 +180,23 @@ test "a singer is shown the beat and the rule, mends the note, and is accepted"
   })
 }
 
+test "a later measure shows its own upper notes, and where the section is coming from"
+    with scenarios, test_tabs {
+  play(() => {
+    relay = rehearsal(turns_taken: 4)
+    tab = relay.tom.open_tab("/relays/{relay.id}")
+    expect tab.texts(css(".above span")).join(" ") == "E5 G4 D5 G4 C5 E4"
+    expect tab.has_text(css(".composer"), "You're coming from B3.")
+
+    // The shading runs from a semitone over G4 to one under C3.
+    shading = css(`[aria-label^="Measure 2, beat 1"] .range`)
+    expect tab.attribute(shading, "y") == "70" and tab.attribute(shading, "height") == "147"
+
+    choose(tab, answers[4])
+    expect tab.texts(css(".earned")) == ["+3", "+3", "+2"]
+  })
+}
+
 test "the tinted notes are those that fit a chord beneath the voices above"
     with scenarios, test_tabs {
   play(() => {
