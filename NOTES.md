@@ -42,4 +42,4 @@ One server is one choir.
 - Notes are judged by how they sound, so F♯ and G♭ are the same. They're shown as the first allowed chord that has them spells them.
 - Each move from one note to the next scores for its section: 3 points for staying or a step, 2 for a third, 1 for a fourth, and none for more. A move across a bar line counts for the later measure.
 - The section with the most points wins a finished relay. Sections that tie share the win.
-- A hint is free. It gives a note that leaves a way forward, nearest the middle of the range, so it isn't always the smoothest.
+- A hint is free. It gives a note that leaves a way forward, nearest the middle of the range, so it isn't always the smoothest. Checking a whole measure before sending it is free too. Only the section whose turn it is can do either.
