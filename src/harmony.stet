@@ -1,7 +1,9 @@
 // The rules of harmony. Some are about one beat, and the rest about the move to the next.
+import ../share/chords { Chord }
 import ../share/pieces { Limits, Ranges }
 import ../share/pitches { Pitch, octave }
 import ../share/scores { Beat }
+import ./rulebook
 
 const perfect_fifth = 7
 
@@ -34,6 +36,14 @@ pub fn Voicing.fits(self, ranges: Ranges, beat: Beat) -> Bool {
 
 // Whether this is a way to fill in the beat that keeps every rule about one beat.
 pub fn Voicing.completes(self, limits: Limits, beat: Beat) -> Bool {
+  claim result == (@keeps(beat) and rulebook.allows_beat(limits, self))
+
+  prove every chord in limits.chords {
+    chord.is_made_by(@notes()) == rulebook.sings(chord, self)
+  } by {
+    chords_agree(chord, self)
+  }
+
   @fits(limits.ranges, beat) and limits.chords.any(chord => chord.is_made_by(@notes()))
 }
 
@@ -41,6 +51,8 @@ pub fn Voicing.completes(self, limits: Limits, beat: Beat) -> Bool {
 pub data Move { from: Pitch, to: Pitch }
 
 pub fn Move.is_too_wide(self, limits: Limits) -> Bool {
+  claim result == rulebook.leaps_too_far(limits.widest_leap, @from, @to)
+
   (@to - @from).abs() > limits.widest_leap.semitones
 }
 
@@ -50,6 +62,11 @@ pub fn are_parallel_fifths(upper: Move, lower: Move) -> Bool {
   // The brief's words are "two voices move together while staying a fifth apart".
   spec stay_a_fifth_apart = upper.from - lower.from == 7 and upper.to - lower.to == 7
   claim if stay_a_fifth_apart { result == (upper.to != upper.from) }
+  claim result == rulebook.move_in_fifths(upper.from, upper.to, lower.from, lower.to)
+
+  // Nobody is refused for holding a note, for contrary motion, or for parallel fourths or octaves.
+  claim if (upper.to - upper.from) * (lower.to - lower.from) <= 0 { not result }
+  claim if (upper.to - lower.to) % 12 is 0 | 5 { not result }
 
   both_rise = upper.to > upper.from and lower.to > lower.from
   both_fall = upper.to < upper.from and lower.to < lower.from
@@ -67,6 +84,8 @@ fn moves(from: Voicing, to: Voicing) -> (Move, Move, Move, Move) {
 
 // The melody is the director's, so it may leap as it likes.
 pub fn has_wide_leap(limits: Limits, from: Voicing, to: Voicing) -> Bool {
+  claim result == rulebook.has_leap(limits, from, to)
+
   (_, alto, tenor, bass) = moves(from, to)
   alto.is_too_wide(limits) or tenor.is_too_wide(limits) or bass.is_too_wide(limits)
 }
@@ -93,6 +112,7 @@ pub fn may_follow(limits: Limits, from: Voicing, to: Voicing) -> Bool {
   }
 
   claim result == (not leaps and not makes_fifths)
+  claim result == rulebook.allows_move(limits, from, to)
 
   not has_wide_leap(limits, from, to) and not has_parallel_fifths(from, to)
 }
@@ -102,4 +122,20 @@ pub spec fn is_legal(limits: Limits, beats: [Beat], path: [Voicing]) -> Bool {
   path.size <= beats.size
     and every i in 0..path.size { path[i].completes(limits, beats[i]) }
     and every i in 1..path.size { may_follow(limits, path[i - 1], path[i]) }
+}
+
+// ## For the proof
+
+// The code counts a chord's notes in fifths, and the rulebook counts them in semitones.
+proof fn chords_agree(chord: Chord, voicing: Voicing) {
+  claim chord.is_made_by(voicing.notes()) == rulebook.sings(chord, voicing)
+
+  prove every note in voicing.notes() {
+    every interval in chord.quality.intervals {
+      (pitches.pitch_class(chord.root + interval) == note % 12)
+        == (rulebook.above_root(chord, note) == (7 * interval).floor_mod(12))
+    }
+  }
+
+  cases chord.quality
 }

@@ -1,5 +1,6 @@
 import ../share/notation { piece_of }
-import ../share/pitches { notes }
+import ../share/pieces { Leap }
+import ../share/pitches { note, notes }
 
 fn voicing(text: Str) -> Voicing {
   [soprano, alto, tenor, bass] = notes(text) else panic("a voicing has four notes")
@@ -35,4 +36,29 @@ test "a lower voice may leap just as far as the limit, and the melody any distan
   expect not has_wide_leap(limits, start, voicing(each("C6 A4 C4 F3", "C4 B3 D3 G2")))
   too_far = voicing(each("C5 Bb4 G3 C3", "C5 E4 C#4 C3", "C5 E4 G3 F#3"))
   expect has_wide_leap(limits, start, too_far) and has_wide_leap(limits, too_far, start)
+}
+
+test "each widest leap allows the interval that it's named for, and not a semitone more" {
+  (leap, phrase, farthest) = each(
+    (Leap.third, "a major third", "E3"),
+    (Leap.fourth, "a fourth", "F3"),
+    (Leap.fifth, "a fifth", "G3"),
+    (Leap.sixth, "a major sixth", "A3"),
+    (Leap.full_octave, "an octave", "C4"),
+  )
+  expect leap.phrase == phrase
+
+  (limits, beyond) = (piece_of("C4", "C", leap).limits, each(0, 1))
+  (low, high) = (note("C3"), note(farthest) + beyond)
+  expect Move { from: low, to: high }.is_too_wide(limits) == (beyond == 1)
+  expect Move { from: high, to: low }.is_too_wide(limits) == (beyond == 1)
+}
+
+test "a fifth counts with any octaves added, even if their number changes on the way" {
+  from = each("G2 C2 C2 C2", "G3 C2 C2 C2", "G4 C2 C2 C2", "G5 C2 C2 C2")
+  expect makes_fifths(from, "A5 E2 E2 D2") and makes_fifths("A5 E2 E2 D2", from)
+}
+
+test "parallel octaves are allowed" {
+  expect may_follow(piece_of("C4", "C").limits, voicing("C5 E4 E3 C3"), voicing("D5 F4 F3 D3"))
 }

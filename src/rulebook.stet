@@ -1,0 +1,89 @@
+// The rules of harmony in NOTES.md, written out a second time for claims to use. None of this runs.
+// It calls none of the code that it checks, so that one slip can't change both.
+import ../share/chords { Chord, Quality }
+import ../share/pieces { Leap, Limits, Range }
+import ./harmony { Voicing }
+
+// ## One beat
+
+pub spec fn is_within(range: Range, note: Int) -> Bool { range.low <= note <= range.high }
+
+// A chord's notes, in semitones above its root.
+spec fn shape(quality: Quality) -> [Int] {
+  match quality {
+    :major => [0, 4, 7]
+    :minor => [0, 3, 7]
+    :diminished => [0, 3, 6]
+    :suspended => [0, 5, 7]
+    :dominant_7 => [0, 4, 7, 10]
+    :minor_7 => [0, 3, 7, 10]
+    :major_7 => [0, 4, 7, 11]
+  }
+}
+
+// A root is counted in fifths from C, and a fifth is seven semitones.
+pub spec fn above_root(chord: Chord, note: Int) -> Int { (note - 7 * chord.root).floor_mod(12) }
+
+// The voices sing all of the chord's notes, and no others.
+pub spec fn sings(chord: Chord, voicing: Voicing) -> Bool {
+  sung = [
+    above_root(chord, voicing.soprano),
+    above_root(chord, voicing.alto),
+    above_root(chord, voicing.tenor),
+    above_root(chord, voicing.bass),
+  ]
+  every step in sung { shape(chord.quality).has(step) }
+    and every step in shape(chord.quality) { sung.has(step) }
+}
+
+pub spec fn allows_beat(limits: Limits, voicing: Voicing) -> Bool {
+  is_within(limits.ranges.soprano, voicing.soprano)
+    and is_within(limits.ranges.alto, voicing.alto)
+    and is_within(limits.ranges.tenor, voicing.tenor)
+    and is_within(limits.ranges.bass, voicing.bass)
+    and voicing.soprano >= voicing.alto >= voicing.tenor >= voicing.bass
+    and any chord in limits.chords { sings(chord, voicing) }
+}
+
+// ## From one beat to the next
+
+pub spec fn leaps_too_far(widest: Leap, from: Int, to: Int) -> Bool {
+  semitones = match widest {
+    :third => 4
+    :fourth => 5
+    :fifth => 7
+    :sixth => 9
+    :full_octave => 12
+  }
+
+  to > from + semitones or to < from - semitones
+}
+
+// A perfect fifth, with as many octaves added as fit between C2 and C6.
+spec fn is_fifth(semitones: Int) -> Bool { semitones is 7 | 19 | 31 | 43 }
+
+pub spec fn move_in_fifths(upper_was: Int, upper: Int, lower_was: Int, lower: Int) -> Bool {
+  is_fifth(upper_was - lower_was)
+    and is_fifth(upper - lower)
+    and upper != upper_was
+    and lower != lower_was
+    and (upper > upper_was) == (lower > lower_was)
+}
+
+pub spec fn has_leap(limits: Limits, from: Voicing, to: Voicing) -> Bool {
+  leaps_too_far(limits.widest_leap, from.alto, to.alto)
+    or leaps_too_far(limits.widest_leap, from.tenor, to.tenor)
+    or leaps_too_far(limits.widest_leap, from.bass, to.bass)
+}
+
+pub spec fn has_fifths(from: Voicing, to: Voicing) -> Bool {
+  was = [from.soprano, from.alto, from.tenor, from.bass]
+  now = [to.soprano, to.alto, to.tenor, to.bass]
+  any i in 0..4 {
+    any j in i + 1..4 { move_in_fifths(was[i], now[i], was[j], now[j]) }
+  }
+}
+
+pub spec fn allows_move(limits: Limits, from: Voicing, to: Voicing) -> Bool {
+  not has_leap(limits, from, to) and not has_fifths(from, to)
+}
