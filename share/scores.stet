@@ -1,6 +1,8 @@
 // A score is a piece, with all that the sections have written beneath it so far.
+part scores_spec
+
 import ./chords { Chord }
-import ./pieces { Limits, Measure, Piece }
+import ./pieces { Limits, Measure, Melody, Piece }
 import ./pitches { Pitch }
 import ./voices { Voice }
 
@@ -17,11 +19,16 @@ pub data Place { measure: Size, beat: Size }
 pub fn Place.name(self) -> Text { "Measure {@measure + 1}, beat {@beat + 1}" }
 
 pub fn nth_turn(number: Size) -> Turn {
+  claim result.voice != :soprano and result.number() == number
+
   Turn { measure: number / writers.size, voice: writers[number % writers.size] }
 }
 
 // Whose turn it is, or none if the score is finished.
 pub fn Score.turn(self) -> Turn? {
+  claim (result is none) == (@entries.size >= 3 * @piece.melody.size)
+  claim if result is some(turn) { turn.voice != :soprano and turn.number() == @entries.size }
+
   next = nth_turn(@entries.size)
   if next.measure < @piece.melody.size { next } else { none }
 }
@@ -62,10 +69,19 @@ pub fn Beat.chord(self, limits: Limits) -> Chord? {
 
 // Every beat of the piece, in order.
 pub fn Score.beats(self) -> List<Beat> {
+  claim is_in_place(@piece.melody, result)
+  claim every beat in result { @shows(beat) }
+
   var beats = List<Beat>()
   for measure, notes in @piece.melody {
+    invariant is_in_place_up_to(@piece.melody, beats, measure, 0)
+    invariant every done in beats { @shows(done) }
+
     first_entry = measure * writers.size
     for beat, soprano in notes {
+      invariant is_in_place_up_to(@piece.melody, beats, measure, beat)
+      invariant every done in beats { @shows(done) }
+
       beats.push(Beat {
         place: Place { measure, beat },
         soprano,
@@ -81,6 +97,9 @@ pub fn Score.beats(self) -> List<Beat> {
 
 // Every beat, with the notes that have been chosen so far for the turn that's being taken.
 pub fn Score.beats_with(self, chosen: [Pitch?]) -> List<Beat> {
+  claim is_in_place(@piece.melody, result)
+  claim every beat in result { @shows_with(chosen, beat) }
+
   var beats = @beats()
   turn = @turn() else return beats
   for edit beat in beats {

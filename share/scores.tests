@@ -25,3 +25,10 @@ test "each beat has the notes that have been written for it" {
   expect beats.map(beat => beat.place.name())
     == ["Measure 1, beat 1", "Measure 2, beat 1", "Measure 2, beat 2"]
 }
+
+test "a sketch's notes go to the voice and the measure whose turn it is, and its gaps stay empty" {
+  score = score_of(piece_of("G4 G4 | E4 D4", "C G"), ["E4 E4", "C4 C4", "C3 C3", "C4 B3"])
+  beats = score.beats_with([none, some(55)])
+  expect beats[..3] == score.beats()[..3]
+  expect beats[3] == Beat { ..score.beats()[3], tenor: 55 }
+}
