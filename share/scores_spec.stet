@@ -13,6 +13,12 @@ pub spec fn entry_number(measure: Int, voice: Voice) -> Int {
   }
 }
 
+// Each entry has one note for each beat of its measure, and none is beyond the melody's end.
+pub spec fn are_whole(melody: Melody, entries: [Measure]) -> Bool {
+  entries.size <= 3 * melody.size
+    and every number, entry in entries { entry.size == melody[number / 3].size }
+}
+
 // The note that a voice has at this place, straight from the melody or from its own entry.
 pub spec fn Score.written(self, place: Place, voice: Voice) -> Pitch? {
   if voice == :soprano { return @piece.melody.get(place.measure)?.get(place.beat) }

@@ -15,7 +15,7 @@ pub fn Voicing.notes(self) -> [Pitch; 4] { [@soprano, @alto, @tenor, @bass] }
 pub fn Voicing.is_in_order(self) -> Bool { @soprano >= @alto >= @tenor >= @bass }
 
 // Whether this has every note that's already written on the beat.
-fn Voicing.keeps(self, beat: Beat) -> Bool {
+pub fn Voicing.keeps(self, beat: Beat) -> Bool {
   @soprano == beat.soprano
     and @alto == (beat.alto else @alto)
     and @tenor == (beat.tenor else @tenor)
@@ -122,6 +122,10 @@ pub spec fn is_legal(limits: Limits, beats: [Beat], path: [Voicing]) -> Bool {
   path.size <= beats.size
     and every i in 0..path.size { path[i].completes(limits, beats[i]) }
     and every i in 1..path.size { may_follow(limits, path[i - 1], path[i]) }
+}
+
+pub spec fn can_fill(limits: Limits, beats: [Beat], count: Int) -> Bool {
+  any path: List<Voicing> { is_legal(limits, beats, path) and path.size == count }
 }
 
 // ## For the proof

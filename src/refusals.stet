@@ -3,8 +3,10 @@ import ../share/pieces { Limits }
 import ../share/scores { Beat, Place, Score, writers }
 import ../share/voices { Voice }
 import ../share/wording { listed }
+import ./finishing
 import ./harmony { Move, Voicing }
 import ./lookahead
+import ./rulebook
 
 pub table Rule | title: Str {
   range        | "out of range"
@@ -21,7 +23,18 @@ pub fn Refusal.message(self) -> Text { "{@place.name()}: {@fault.rule.title}. {@
 
 // Returns none if the score can be finished. The search alone decides that, and the rest of this
 // file only finds the words.
-pub fn judge(score: Score) -> Refusal? { judge_beats(score.piece.limits, score.beats()) }
+pub fn judge(score: Score) -> Refusal? {
+  claim if scores.are_whole(score.piece.melody, score.entries) {
+    (result is none) == rulebook.can_be_finished(score)
+  }
+
+  beats = score.beats()
+  proof if scores.are_whole(score.piece.melody, score.entries) {
+    finishing.is_filling_in(score, [], beats)
+  }
+
+  judge_beats(score.piece.limits, beats)
+}
 
 pub fn judge_beats(limits: Limits, beats: [Beat]) -> Refusal? {
   claim (result is none) == any path: List<Voicing> {

@@ -1,7 +1,9 @@
 // The rules of harmony in NOTES.md, written out a second time for claims to use. None of this runs.
 // It calls none of the code that it checks, so that one slip can't change both.
 import ../share/chords { Chord, Quality }
-import ../share/pieces { Leap, Limits, Range }
+import ../share/pieces { Leap, Limits, Measure, Melody, Piece, Range }
+import ../share/pitches { Pitch }
+import ../share/scores { Score, are_whole }
 import ./harmony { Voicing }
 
 // ## One beat
@@ -37,6 +39,7 @@ pub spec fn sings(chord: Chord, voicing: Voicing) -> Bool {
 }
 
 pub spec fn allows_beat(limits: Limits, voicing: Voicing) -> Bool {
+  opaque
   is_within(limits.ranges.soprano, voicing.soprano)
     and is_within(limits.ranges.alto, voicing.alto)
     and is_within(limits.ranges.tenor, voicing.tenor)
@@ -85,5 +88,60 @@ pub spec fn has_fifths(from: Voicing, to: Voicing) -> Bool {
 }
 
 pub spec fn allows_move(limits: Limits, from: Voicing, to: Voicing) -> Bool {
+  opaque
   not has_leap(limits, from, to) and not has_fifths(from, to)
 }
+
+// ## A whole score
+
+// Every measure has its altos', tenors' and basses' entries, in that order.
+pub spec fn are_complete(melody: Melody, entries: [Measure]) -> Bool {
+  entries.size == 3 * melody.size and are_whole(melody, entries)
+}
+
+pub spec fn sung_at(melody: Melody, entries: [Measure], measure: Int, beat: Int) -> Voicing {
+  require are_complete(melody, entries)
+  require 0 <= measure < melody.size, 0 <= beat < melody[measure].size
+
+  Voicing {
+    soprano: melody[measure][beat],
+    alto: entries[3 * measure][beat],
+    tenor: entries[3 * measure + 1][beat],
+    bass: entries[3 * measure + 2][beat],
+  }
+}
+
+// These entries finish the piece, and break no rule on a beat, between beats or across a bar line.
+pub spec fn harmonize(piece: Piece, entries: [Measure]) -> Bool {
+  (melody, limits) = (piece.melody, piece.limits)
+  are_complete(melody, entries)
+    and every measure, notes in melody {
+      every beat in 0..notes.size { allows_beat(limits, sung_at(melody, entries, measure, beat)) }
+    }
+    and every measure, notes in melody {
+      every beat in 1..notes.size {
+        from = sung_at(melody, entries, measure, beat - 1)
+        allows_move(limits, from, sung_at(melody, entries, measure, beat))
+      }
+    }
+    and every measure in 1..melody.size {
+      from = sung_at(melody, entries, measure - 1, melody[measure - 1].size - 1)
+      allows_move(limits, from, sung_at(melody, entries, measure, 0))
+    }
+}
+
+// `entries` finish the score within the rules, and the next of them has each note that's `chosen`.
+pub spec fn finish(score: Score, chosen: [Pitch?], entries: [Measure]) -> Bool {
+  harmonize(score.piece, entries)
+    and score.entries.is_prefix_of(entries)
+    and every beat, note in chosen {
+      note is none or note == entries.get(score.entries.size)?.get(beat)
+    }
+}
+
+pub spec fn can_be_finished_with(score: Score, chosen: [Pitch?]) -> Bool {
+  opaque
+  any entries: List<Measure> { finish(score, chosen, entries) }
+}
+
+pub spec fn can_be_finished(score: Score) -> Bool { can_be_finished_with(score, []) }

@@ -1,0 +1,178 @@
+// The search fills in beats, but sections write entries. This proves that the two come to the same
+// thing, by turning a path through the beats into entries, and entries into a path. None of it
+// runs.
+import ../share/pieces { Measure, Melody, Piece }
+import ../share/pitches { Pitch }
+import ../share/scores {
+  Beat, Score, are_whole, has_place, is_in_place, measures_are_apart, start_of,
+}
+import ./harmony { Voicing, can_fill, is_legal, may_follow }
+import ./rulebook {
+  allows_beat, allows_move, are_complete, can_be_finished_with, finish, harmonize, sung_at,
+}
+
+// A score can be finished exactly when all of its beats can be filled in.
+pub proof fn is_filling_in(score: Score, chosen: [Pitch?], beats: [Beat]) {
+  require is_laid_out(score, chosen, beats)
+  claim can_be_finished_with(score, chosen) == can_fill(score.piece.limits, beats, beats.size)
+
+  unfold can_be_finished_with(score, chosen)
+  prove every entries: List<Measure> {
+    if finish(score, chosen, entries) { can_fill(score.piece.limits, beats, beats.size) }
+  } by {
+    entries_keep_beats(score, chosen, beats, entries)
+    entries_make_path(score.piece, beats, entries)
+  }
+
+  prove every path: List<Voicing> {
+    if is_legal(score.piece.limits, beats, path) and path.size == beats.size {
+      can_be_finished_with(score, chosen)
+    }
+  } by {
+    entries = entries_of(score.piece.melody, path)
+    entries_follow_path(score.piece.melody, path)
+    path_makes_harmony(score.piece, beats, path, entries)
+    path_keeps_entries(score, chosen, beats, path, entries)
+    is_finished_by(score, chosen, entries)
+  }
+}
+
+pub spec fn is_laid_out(score: Score, chosen: [Pitch?], beats: [Beat]) -> Bool {
+  are_whole(score.piece.melody, score.entries)
+    and chosen.size <= (score.piece.melody.get(score.entries.size / 3)?.size else 0)
+    and is_in_place(score.piece.melody, beats)
+    and every beat in beats { score.shows_with(chosen, beat) }
+}
+
+pub proof fn is_finished_by(score: Score, chosen: [Pitch?], entries: List<Measure>) {
+  require finish(score, chosen, entries)
+  claim can_be_finished_with(score, chosen)
+
+  unfold can_be_finished_with(score, chosen)
+}
+
+// ## From entries to a path
+
+spec fn keep_beats(melody: Melody, beats: [Beat], entries: [Measure]) -> Bool {
+  require are_complete(melody, entries), is_in_place(melody, beats)
+
+  every beat in beats {
+    sung_at(melody, entries, beat.place.measure, beat.place.beat).keeps(beat)
+  }
+}
+
+proof fn entries_keep_beats(score: Score, chosen: [Pitch?], beats: [Beat], entries: [Measure]) {
+  require is_laid_out(score, chosen, beats), finish(score, chosen, entries)
+  claim keep_beats(score.piece.melody, beats, entries)
+}
+
+proof fn entries_make_path(piece: Piece, beats: [Beat], entries: [Measure]) {
+  require harmonize(piece, entries), is_in_place(piece.melody, beats)
+  require keep_beats(piece.melody, beats, entries)
+  claim can_fill(piece.limits, beats, beats.size)
+
+  melody = piece.melody
+  path = beats.map(beat => sung_at(melody, entries, beat.place.measure, beat.place.beat))
+  prove every at in 0..path.size { path[at].completes(piece.limits, beats[at]) }
+  prove every at in 1..path.size { allows_move(piece.limits, path[at - 1], path[at]) } by {
+    // The beat before is in the same measure, or else ends the one before it.
+    place = beats[at].place
+    if place.beat > 0 {
+      has_place(melody, beats, place.measure, place.beat - 1)
+    } else {
+      has_place(melody, beats, place.measure - 1, melody[place.measure - 1].size - 1)
+    }
+  }
+
+  prove is_legal(piece.limits, beats, path)
+}
+
+// ## From a path to entries
+
+spec fn part_of(voicing: Voicing, number: Int) -> Pitch {
+  if number % 3 == 0 {
+    voicing.alto
+  } else if number % 3 == 1 {
+    voicing.tenor
+  } else {
+    voicing.bass
+  }
+}
+
+spec fn entry_of(melody: Melody, path: [Voicing], number: Int) -> Measure {
+  require 0 <= number < 3 * melody.size, path.size == start_of(melody, melody.size)
+
+  measure = number / 3
+  proof measures_are_apart(melody, measure, melody.size)
+  start = start_of(melody, measure)
+  path[start..start + melody[measure].size].map(voicing => part_of(voicing, number))
+}
+
+spec fn entries_of(melody: Melody, path: [Voicing]) -> List<Measure> {
+  require path.size == start_of(melody, melody.size)
+
+  range_list(0, 3 * melody.size).map(number => entry_of(melody, path, number))
+}
+
+spec fn follow_path(melody: Melody, path: [Voicing], entries: [Measure]) -> Bool {
+  are_complete(melody, entries) and every number, entry in entries {
+    every beat, note in entry {
+      at = start_of(melody, number / 3) + beat
+      at < path.size and note == part_of(path[at], number)
+    }
+  }
+}
+
+proof fn entries_follow_path(melody: Melody, path: [Voicing]) {
+  require path.size == start_of(melody, melody.size)
+  claim follow_path(melody, path, entries_of(melody, path))
+
+  prove every measure, notes in melody { start_of(melody, measure) + notes.size <= path.size } by {
+    measures_are_apart(melody, measure, melody.size)
+  }
+}
+
+proof fn path_makes_harmony(piece: Piece, beats: [Beat], path: [Voicing], entries: [Measure]) {
+  require is_in_place(piece.melody, beats), follow_path(piece.melody, path, entries)
+  require every beat in beats {
+    beat.soprano == piece.melody[beat.place.measure][beat.place.beat]
+  }
+
+  require is_legal(piece.limits, beats, path), path.size == beats.size
+  claim harmonize(piece, entries)
+
+  melody = piece.melody
+  prove every measure, notes in melody {
+    every beat in 0..notes.size {
+      at = start_of(melody, measure) + beat
+      at < path.size and sung_at(melody, entries, measure, beat) == path[at]
+    }
+  } by {
+    has_place(melody, beats, measure, beat)
+  }
+}
+
+proof fn path_keeps_entries(
+  score: Score,
+  chosen: [Pitch?],
+  beats: [Beat],
+  path: [Voicing],
+  entries: [Measure],
+) {
+  require is_laid_out(score, chosen, beats), follow_path(score.piece.melody, path, entries)
+  require path.size == beats.size, every at, beat in beats { path[at].keeps(beat) }
+  claim score.entries.is_prefix_of(entries)
+  claim every beat, note in chosen {
+    note is none or note == entries.get(score.entries.size)?.get(beat)
+  } by {
+    has_place(score.piece.melody, beats, score.entries.size / 3, beat)
+  }
+
+  prove every number, entry in score.entries {
+    every beat, note in entry { entries[number][beat] == note }
+  } by {
+    has_place(score.piece.melody, beats, number / 3, beat)
+  }
+
+  prove every number, entry in score.entries { entries[number] == entry }
+}
