@@ -51,6 +51,9 @@ pub fn State.relay(self, _viewer: Viewer, id: Str) -> Relay {
   @relays.get(id) else fail calls.not_found("There's no such relay. It may have been deleted.")
 }
 
+// This is only for claims, which need no Viewer.
+pub spec fn State.saved_relay(self, id: Str) -> Relay? { @relays.row(id) }
+
 // The finished relays, or else those that are under way, with the newest first.
 pub fn State.relay_list(
   self,
@@ -98,6 +101,13 @@ pub fn State.relay_to_write(self, viewer: Viewer, id: Str, turn: Turn) -> Relay 
   relay
 }
 
+// A whole measure, from the section whose turn it is, for the turn that the relay has come to.
+pub spec fn is_in_turn(relay: Relay, section: Voice?, turn: Turn, notes: Measure) -> Bool {
+  section == turn.voice
+    and turn.number() == relay.entries.size
+    and relay.piece.melody.get(turn.measure)?.size == notes.size
+}
+
 // Adds the notes to the relay, or else returns why they would leave no way forward.
 pub fn State.take_turn(
   edit self,
@@ -112,6 +122,23 @@ pub fn State.take_turn(
     @relays.get(id) is some(saved) and refusals.judge(saved.score()) is none
   }
 
+  // A whole measure that's sent in turn is always judged, and is accepted exactly when the rest can
+  // still be written.
+  spec before = (old @relays).get(id)
+  claim succeeds == (before is some(was) and is_in_turn(was, viewer.section, turn, entry.notes))
+  claim if succeeds and before is some(was) and was.is_whole() {
+    (result is none) == rulebook.accepts(was.score(), entry.notes)
+  }
+
+  // Accepting it changes nothing else.
+  claim if succeeds and result is none and before is some(was) {
+    @relays.get(id) is some(saved)
+      and saved.entries == was.entries + [entry]
+      and saved == Relay { ..was, entries: saved.entries }
+  }
+
+  claim @relays.differs_only_at(old @relays, id)
+
   var relay = @relay_to_write(viewer, id, turn)
   beat_count = relay.piece.melody[turn.measure].size
   if entry.notes.size != beat_count {
@@ -120,7 +147,9 @@ pub fn State.take_turn(
     )
   }
 
+  spec earlier = relay.score()
   relay.entries.push(entry)
+  proof finishing.is_next_entry(earlier, entry.notes, relay.score())
   refusal = refusals.judge(relay.score())
   if refusal is none { @relays.put(id, relay) }
   refusal

@@ -7,10 +7,23 @@ import ../share/scores { Score }
 import ../share/setups { Setup }
 import ../share/voices { Voice }
 import ./refusals
+import ./rulebook
 import ./state { Relay, State, Title }
 
 // Returns the new relay's id.
 export mutation start(director: Staff, edit db: State, edit tx: Tx, setup: Setup) -> Text {
+  // A setup that can be read is started exactly when it can be finished, and is saved as it was
+  // read.
+  claim if Title.of(Text(setup.title.trim())) is not none and read_piece(setup) returns read {
+    succeeds == rulebook.can_be_finished(Score { piece: read })
+  }
+
+  claim if succeeds {
+    db.saved_relay(result) is some(saved)
+      and saved.piece == read_piece(setup)
+      and saved.entries.is_empty()
+  }
+
   title = Title.of(Text(setup.title.trim()))
     else fail calls.invalid("Enter a title of up to 80 characters.", field: "title")
   piece = read_piece(setup)

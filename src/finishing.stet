@@ -8,7 +8,8 @@ import ../share/scores {
 }
 import ./harmony { Voicing, can_fill, is_legal, may_follow }
 import ./rulebook {
-  allows_beat, allows_move, are_complete, can_be_finished_with, finish, harmonize, sung_at,
+  accepts, allows_move, are_complete, can_be_finished, can_be_finished_with, finish, harmonize,
+  sung_at,
 }
 
 // A score can be finished exactly when all of its beats can be filled in.
@@ -49,6 +50,31 @@ pub proof fn is_finished_by(score: Score, chosen: [Pitch?], entries: List<Measur
   claim can_be_finished_with(score, chosen)
 
   unfold can_be_finished_with(score, chosen)
+}
+
+// The section whose turn it is always has a measure that would be accepted.
+pub proof fn has_a_measure(score: Score) {
+  claim if can_be_finished(score) and score.piece.melody.get(score.entries.size / 3) is some(tune) {
+    any notes: Measure { notes.size == tune.size and accepts(score, notes) }
+  }
+
+  unfold can_be_finished_with(score, [])
+  prove every entries: List<Measure> {
+    if finish(score, [], entries) and entries.get(score.entries.size) is some(notes) {
+      accepts(score, notes)
+    }
+  }
+}
+
+pub proof fn is_next_entry(score: Score, notes: Measure, next: Score) {
+  require next.piece == score.piece, next.entries == score.entries + [notes]
+  claim accepts(score, notes) == can_be_finished(next)
+
+  unfold can_be_finished_with(next, [])
+  prove every entries: List<Measure> {
+    next.entries.is_prefix_of(entries)
+      == (score.entries.is_prefix_of(entries) and entries.get(score.entries.size) == notes)
+  }
 }
 
 // ## From entries to a path

@@ -27,6 +27,27 @@ fn is_written_in_turn(was: Relay?, now: Relay?, singer_id: Str, section: Voice?)
 }
 
 fn has_way_forward(now: Relay?) -> Bool {
+  // The section whose turn it is has a measure that `take_turn` would accept.
+  claim if result
+      and now is some(saved)
+      and saved.is_whole()
+      and saved.score().turn() is some(turn) {
+    any notes: Measure {
+      is_in_turn(saved, turn.voice, turn, notes) and rulebook.accepts(saved.score(), notes)
+    }
+  }
+
+  claim if now is some(saved) and saved.is_whole() {
+    result == rulebook.can_be_finished(saved.score())
+  }
+
   relay = now else return true
+  proof finishing.has_a_measure(relay.score())
   refusals.judge(relay.score()) is none
+}
+
+// A proof starts from any rows at all, so it has to let off a relay that wasn't whole before. None
+// is ever saved, since a new one is tested, and every relay counts as new when a release starts.
+fn stays_whole(was: Relay?, now: Relay?) -> Bool {
+  now?.is_whole() != false or was?.is_whole() == false
 }

@@ -145,3 +145,12 @@ pub spec fn can_be_finished_with(score: Score, chosen: [Pitch?]) -> Bool {
 }
 
 pub spec fn can_be_finished(score: Score) -> Bool { can_be_finished_with(score, []) }
+
+// Whether the score could be finished with these notes as its next entry.
+pub spec fn accepts(score: Score, notes: Measure) -> Bool {
+  any entries: List<Measure> {
+    harmonize(score.piece, entries)
+      and score.entries.is_prefix_of(entries)
+      and entries.get(score.entries.size) == notes
+  }
+}

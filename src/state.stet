@@ -11,8 +11,10 @@ import server/store
 import ../share/pieces { Measure, Piece }
 import ../share/scores { Score, Turn }
 import ../share/voices { Voice }
+import ./finishing
 import ./refusals
 import ./roles { Role }
+import ./rulebook
 
 // A form shows the message that follows each `where`.
 pub type UserName = Text
@@ -26,7 +28,21 @@ pub data Entry { notes: Measure, author_id: Text, written_at: Moment }
 pub data Relay { title: Title, piece: Piece, started_at: Moment, entries: List<Entry> = [] }
 
 pub fn Relay.score(self) -> Score {
+  claim result.piece == @piece and result.entries.size == @entries.size
+  claim every number, entry in @entries { result.entries[number] == entry.notes }
+
   Score { piece: @piece, entries: @entries.map(entry => entry.notes) }
+}
+
+// Whether each entry has a note for each beat of its measure, so that every note has been judged.
+pub fn Relay.is_whole(self) -> Bool {
+  claim result == scores.are_whole(@piece.melody, @entries.map(entry => entry.notes))
+
+  for number, entry in @entries {
+    if @piece.melody.get(scores.nth_turn(number).measure)?.size != entry.notes.size { return false }
+  }
+
+  true
 }
 
 pub data RelayIndexes { under_way: store.Index<Text>, finished: store.Index<Text> }
@@ -110,5 +126,12 @@ pub State is saved_state.Stored {
     never_stuck = relays.all_changes(before.relays, (_, _, now) => has_way_forward(now))
     kept_way_forward = tx.keeps_rule("a relay never gets stuck", never_stuck)
     proved require kept_way_forward
+  }
+
+  // This runs after every change too. A new release also runs it on all the rows, before it serves.
+  fn invariants(before: State, after: State, edit checks: saved_state.Checks) {
+    all_whole = after.relays.all_changes(before.relays, (_, was, now) => stays_whole(was, now))
+    kept_whole = checks.keeps_rule("every entry has one note for each beat", all_whole)
+    proved require kept_whole
   }
 }

@@ -97,3 +97,17 @@ test "only the section whose turn it is writes a measure" {
     force_entry(edit db, "new", "amy", "E4 B3")
   }) == rule
 }
+
+// The rule on turns stops such a change first, so this asks the invariant as a new release would.
+test "every entry has one note for each beat" {
+  (entries, is_whole) = each(
+    ("G4 G4 | E4 B3 | C3 G2", true),
+    ("G4 G4 | E4", false),
+    ("G4 G4 | E4 B3 B3", false),
+    ("G4 G4 | E4 B3 | C3 G2 | G4 G4", false),
+  )
+
+  var db = sample_state()
+  for entry in entries.split('|') { force_entry(edit db, "new", "ann", entry) }
+  expect stays_whole(none, db.relays.get("new")) == is_whole
+}

@@ -3,6 +3,7 @@ import server/backend { Now, User }
 import ../share/pieces { Measure }
 import ../share/scores { Place, Turn }
 import ./refusals { Refusal }
+import ./rulebook
 import ./state { Entry, State }
 
 // Why some notes can't stand, as the singer is told.
@@ -25,6 +26,21 @@ export mutation write(
   turn: Turn,
   notes: Measure,
 ) -> Verdict {
+  spec before = (old db).saved_relay(id)
+  claim succeeds
+    == (before is some(was) and state.is_in_turn(was, (old db).own_section(user), turn, notes))
+  claim if succeeds and before is some(was) and was.is_whole() {
+    (result is :accepted) == rulebook.accepts(was.score(), notes)
+  }
+
+  claim if succeeds and result is :accepted {
+    db.saved_relay(id)?.entries.last() is some(saved)
+      and saved.notes == notes
+      and saved.author_id == user.id
+  } else {
+    identical(db, old db)
+  }
+
   entry = Entry { notes, author_id: user.id, written_at: now }
   refusal = db.take_turn(db.viewer(user), id, turn, entry) else return :accepted
   :refused(Objection(refusal))
