@@ -2,7 +2,8 @@ import test_tabs { css }
 import server/scenarios
 import ../share/notation { piece_of }
 import ../share/pieces { Measure }
-import ../share/scores { nth_turn }
+import ../share/pitches
+import ../share/scores { nth_turn, score_of }
 import ../share/setups
 import ./main { play }
 import ./relays { drawn_line }
@@ -25,6 +26,20 @@ test "a choir that only follows hints finishes every sample tune" {
     score = score.with_entry(measure_from_hints(score, turn))
     expect refusals.judge(score) is none
   }
+}
+
+fn objection_to(score: Score, chosen: [Pitch?]) -> Text {
+  :stuck(it) = hint_for(score, score.turn() else never, chosen) else return "none"
+  "{it.place.name()}: {it.rule}. {it.detail}"
+}
+
+test "a gap that's too wide to cross is blamed on a leap, and on the section that left it" {
+  piece = piece_of("C5 C5 C5", "C", :fourth)
+  basses_turn = score_of(piece, ["G4 G4 G4", "E4 E4 E4"])
+  expect objection_to(basses_turn, [pitches.note("E2"), none, pitches.note("C4")])
+    == "Measure 1, beat 3: too large a leap. The basses would have no way to complete a chord there without leaping more than a fourth."
+  expect objection_to(Score { piece }, [pitches.note("G3"), none, pitches.note("C5")])
+    == "Measure 1, beat 3: too large a leap. The altos, tenors and basses would have no way to complete a chord there without leaping more than a fourth."
 }
 
 test "only the section whose turn it is gets a hint" with scenarios {

@@ -56,7 +56,7 @@ fn explain(limits: Limits, beats: [Beat], dead_end: lookahead.DeadEnd) -> Fault 
     else outside_the_chords(limits, beat)
     else wide_leap(limits, before, beat)
     else parallel_fifths(limits, before, beat)
-    else no_way_forward(limits, dead_end.reachable, beat)
+    else no_way_forward(limits, dead_end.reachable, before, beat)
 }
 
 fn out_of_range(limits: Limits, beat: Beat) -> Fault? {
@@ -119,20 +119,15 @@ fn parallel_fifths(limits: Limits, before: Beat, beat: Beat) -> Fault? {
 }
 
 // The written notes break no rule by themselves, so this says what stops the voices still to come.
-fn no_way_forward(limits: Limits, reachable: [Voicing], beat: Beat) -> Fault {
-  waiting = writers.filter(voice => beat.note(voice) is none)
-  if waiting.is_empty() {
-    return Fault {
-      rule: :chord,
-      detail: "{spell_notes(limits, beat)} leave out a note of the chord.",
-    }
-  }
-
-  stuck = "The {listed(waiting.map(voice => Text(voice.singers)))} would have no way to complete a chord there"
+fn no_way_forward(limits: Limits, reachable: [Voicing], before: Beat, beat: Beat) -> Fault {
   voicings = lookahead.voicings(limits, beat)
   if voicings.is_empty() {
-    Fault { rule: :chord, detail: "{stuck} in their range, beneath {spell_notes(limits, beat)}." }
-  } else if voicings.all(to => reachable.all(from => harmony.has_wide_leap(limits, from, to))) {
+    return Fault { rule: :chord, detail: why_no_chord(limits, beat) }
+  }
+
+  // A sketch can have a gap, so a voice with a note on this beat may still have no way to reach it.
+  stuck = no_way_for(writers.filter(voice => written_move(voice, before, beat) is none))
+  if voicings.all(to => reachable.all(from => harmony.has_wide_leap(limits, from, to))) {
     Fault { rule: :leap, detail: "{stuck} without leaping more than {limits.widest_leap.phrase}." }
   } else {
     Fault {
@@ -140,6 +135,19 @@ fn no_way_forward(limits: Limits, reachable: [Voicing], beat: Beat) -> Fault {
       detail: "{stuck}, since each one within their reach makes parallel fifths.",
     }
   }
+}
+
+fn why_no_chord(limits: Limits, beat: Beat) -> Text {
+  waiting = writers.filter(voice => beat.note(voice) is none)
+  if waiting.is_empty() {
+    return "{spell_notes(limits, beat)} leave out a note of the chord."
+  }
+
+  "{no_way_for(waiting)} in their range, beneath {spell_notes(limits, beat)}."
+}
+
+fn no_way_for(stuck: [Voice]) -> Text {
+  "The {listed(stuck.map(voice => Text(voice.singers)))} would have no way to complete a chord there"
 }
 
 fn spell_move(limits: Limits, move: Move) -> Text {
