@@ -130,6 +130,15 @@ pub fn State.take_turn(
     (result is none) == rulebook.accepts(was.score(), entry.notes)
   }
 
+  claim if succeeds and result is some(it) and before is some(was) {
+    blame.is_right(
+      was.piece.limits,
+      was.score().with_entry(entry.notes).beats(),
+      it.place,
+      it.fault.rule,
+    )
+  }
+
   // Accepting it changes nothing else.
   claim if succeeds and result is none and before is some(was) {
     @relays.get(id) is some(saved)

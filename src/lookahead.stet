@@ -12,6 +12,16 @@ import ./harmony { Voicing, is_legal, may_follow }
 // that the beat before it could have.
 pub data DeadEnd { at: Size, reachable: List<Voicing> }
 
+pub spec fn DeadEnd.is_accurate(self, limits: Limits, beats: [Beat]) -> Bool {
+  @at < beats.size
+    and every from: Voicing { @reachable.has(from) == can_end_on(limits, beats, @at, from) }
+    and every to: Voicing {
+      if to.completes(limits, beats[@at]) {
+        @at > 0 and every from in @reachable { not may_follow(limits, from, to) }
+      }
+    }
+}
+
 pub fn find_dead_end(limits: Limits, beats: [Beat]) -> DeadEnd? {
   // There's a way to fill in every beat before the dead end, and no way gets further.
   spec filled = result?.at else beats.size
@@ -21,6 +31,7 @@ pub fn find_dead_end(limits: Limits, beats: [Beat]) -> DeadEnd? {
   }
 
   claim if result is some(dead_end) { dead_end.at < beats.size }
+  claim if result is some(dead_end) { dead_end.is_accurate(limits, beats) }
 
   var reachable = List<Voicing>()
   for at, beat in beats {
@@ -92,7 +103,7 @@ fn combinations(soprano: Pitch, altos: [Pitch], tenors: [Pitch], basses: [Pitch]
 // ## For the proof
 
 // Whether some legal way through the first `length` beats ends on this voicing.
-spec fn can_end_on(limits: Limits, beats: [Beat], length: Int, last: Voicing) -> Bool {
+pub spec fn can_end_on(limits: Limits, beats: [Beat], length: Int, last: Voicing) -> Bool {
   any path: List<Voicing> {
     is_legal(limits, beats, path) and path.size == length and path.last() == last
   }

@@ -3,6 +3,7 @@ import ../share/pieces { Limits }
 import ../share/scores { Beat, Place, Score, writers }
 import ../share/voices { Voice }
 import ../share/wording { listed }
+import ./blame
 import ./finishing
 import ./harmony { Move, Voicing }
 import ./lookahead
@@ -28,6 +29,10 @@ pub fn judge(score: Score) -> Refusal? {
     (result is none) == rulebook.can_be_finished(score)
   }
 
+  claim if result is some(it) {
+    blame.is_right(score.piece.limits, score.beats(), it.place, it.fault.rule)
+  }
+
   beats = score.beats()
   proof if scores.are_whole(score.piece.melody, score.entries) {
     finishing.is_filling_in(score, [], beats)
@@ -41,12 +46,17 @@ pub fn judge_beats(limits: Limits, beats: [Beat]) -> Refusal? {
     harmony.is_legal(limits, beats, path) and path.size == beats.size
   }
 
+  claim if result is some(it) { blame.is_right(limits, beats, it.place, it.fault.rule) }
+
   dead_end = try lookahead.find_dead_end(limits, beats)
   Refusal { place: beats[dead_end.at].place, fault: explain(limits, beats, dead_end) }
 }
 
 // A fault in the notes that are written is the easiest to mend, so those are looked for first.
 fn explain(limits: Limits, beats: [Beat], dead_end: lookahead.DeadEnd) -> Fault {
+  proved require dead_end.is_accurate(limits, beats)
+  claim blame.stops(result.rule, limits, beats, dead_end.at)
+
   beat = beats[dead_end.at]
 
   // The first beat is compared with itself, since no voice moves to reach it.
@@ -60,6 +70,8 @@ fn explain(limits: Limits, beats: [Beat], dead_end: lookahead.DeadEnd) -> Fault 
 }
 
 fn out_of_range(limits: Limits, beat: Beat) -> Fault? {
+  claim if blame.is_out_of_range(limits, beat) { result?.rule == :range } else { result is none }
+
   for voice in Voice.all {
     note = beat.note(voice) else continue
     if limits.ranges.get(voice).has(note) { continue }
@@ -71,6 +83,8 @@ fn out_of_range(limits: Limits, beat: Beat) -> Fault? {
 }
 
 fn crossed_voices(limits: Limits, beat: Beat) -> Fault? {
+  claim if blame.is_crossed(beat) { result?.rule == :order } else { result is none }
+
   for i in 1..Voice.all.size {
     (upper, lower) = (Voice.all[i - 1], Voice.all[i])
     (some(high), some(low)) = (beat.note(upper), beat.note(lower)) else continue
@@ -84,6 +98,8 @@ fn crossed_voices(limits: Limits, beat: Beat) -> Fault? {
 }
 
 fn outside_the_chords(limits: Limits, beat: Beat) -> Fault? {
+  claim if result is some(fault) { fault.rule == :chord and not blame.has_chord(limits, beat) }
+
   notes = beat.notes()
   if limits.fits_a_chord(notes) { return none }
   Fault { rule: :chord, detail: "None of the chords has {spell_notes(limits, beat)}." }
@@ -94,6 +110,12 @@ fn written_move(voice: Voice, before: Beat, beat: Beat) -> Move? {
 }
 
 fn wide_leap(limits: Limits, before: Beat, beat: Beat) -> Fault? {
+  claim if blame.has_written_leap(limits, before, beat) {
+    result?.rule == :leap
+  } else {
+    result is none
+  }
+
   for voice in writers {
     move = written_move(voice, before, beat) else continue
     if not move.is_too_wide(limits) { continue }
@@ -105,6 +127,12 @@ fn wide_leap(limits: Limits, before: Beat, beat: Beat) -> Fault? {
 }
 
 fn parallel_fifths(limits: Limits, before: Beat, beat: Beat) -> Fault? {
+  claim if blame.has_written_fifths(before, beat) {
+    result?.rule == :fifths
+  } else {
+    result is none
+  }
+
   for i, upper in Voice.all {
     high = written_move(upper, before, beat) else continue
     for lower in Voice.all[i + 1..] {
@@ -120,6 +148,15 @@ fn parallel_fifths(limits: Limits, before: Beat, beat: Beat) -> Fault? {
 
 // The written notes break no rule by themselves, so this says what stops the voices still to come.
 fn no_way_forward(limits: Limits, reachable: [Voicing], before: Beat, beat: Beat) -> Fault {
+  spec must_leap = every to: Voicing {
+    if to.completes(limits, beat) {
+      every from in reachable { rulebook.has_leap(limits, from, to) }
+    }
+  }
+
+  claim result.rule
+    == if not blame.has_chord(limits, beat) { :chord } else if must_leap { :leap } else { :fifths }
+
   voicings = lookahead.voicings(limits, beat)
   if voicings.is_empty() {
     return Fault { rule: :chord, detail: why_no_chord(limits, beat) }

@@ -11,6 +11,7 @@ import server/store
 import ../share/pieces { Measure, Piece }
 import ../share/scores { Score, Turn }
 import ../share/voices { Voice }
+import ./blame
 import ./finishing
 import ./refusals
 import ./roles { Role }

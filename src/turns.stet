@@ -1,8 +1,9 @@
 // Taking a section's turn.
 import server/backend { Now, User }
-import ../share/pieces { Measure }
-import ../share/scores { Place, Turn }
-import ./refusals { Refusal }
+import ../share/pieces { Limits, Measure }
+import ../share/scores { Beat, Place, Turn }
+import ./blame
+import ./refusals { Refusal, Rule }
 import ./rulebook
 import ./state { Entry, State }
 
@@ -11,6 +12,13 @@ pub data Objection { place: Place, rule: Text, detail: Text }
 
 pub fn Objection.new(refusal: Refusal) -> Objection {
   Objection { place: refusal.place, rule: refusal.fault.rule.title, detail: refusal.fault.detail }
+}
+
+// It names the first of these beats that can't be completed, and a rule that stops it.
+pub spec fn Objection.is_right(self, limits: Limits, beats: [Beat]) -> Bool {
+  any rule: Rule {
+    @rule == rule.title and blame.is_right(limits, beats, @place, rule)
+  }
 }
 
 pub type Verdict = accepted | refused(Objection)
@@ -39,6 +47,10 @@ export mutation write(
       and saved.author_id == user.id
   } else {
     identical(db, old db)
+  }
+
+  claim if succeeds and result is :refused(objection) and before is some(was) {
+    objection.is_right(was.piece.limits, was.score().with_entry(notes).beats())
   }
 
   entry = Entry { notes, author_id: user.id, written_at: now }
