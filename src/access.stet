@@ -150,11 +150,7 @@ pub fn State.take_turn(
 
   var relay = @relay_to_write(viewer, id, turn)
   beat_count = relay.piece.melody[turn.measure].size
-  if entry.notes.size != beat_count {
-    fail calls.invalid(
-      "Measure {turn.measure + 1} takes {beat_count.with_noun("note", "notes")}, one for each beat."
-    )
-  }
+  if entry.notes.size != beat_count { fail wrong_length(turn, beat_count) }
 
   spec earlier = relay.score()
   relay.entries.push(entry)
@@ -162,4 +158,10 @@ pub fn State.take_turn(
   refusal = refusals.judge(relay.score())
   if refusal is none { @relays.put(id, relay) }
   refusal
+}
+
+pub fn wrong_length(turn: Turn, beat_count: Int) -> calls.CallError {
+  calls.invalid(
+    "Measure {turn.measure + 1} takes {beat_count.with_noun("note", "notes")}, one for each beat."
+  )
 }

@@ -16,7 +16,10 @@ pub type Hint =
 
 // `chosen` has the singer's note for each beat, or none where they haven't chosen one.
 export query ask(user: User, db: State, id: Text, turn: Turn, chosen: List<Pitch?>) -> Hint {
-  hint_for(db.relay_to_write(db.viewer(user), id, turn).score(), turn, chosen)
+  score = db.relay_to_write(db.viewer(user), id, turn).score()
+  beat_count = score.piece.melody[turn.measure].size
+  if chosen.size > beat_count { fail state.wrong_length(turn, beat_count) }
+  hint_for(score, turn, chosen)
 }
 
 fn hint_for(score: Score, turn: Turn, chosen: [Pitch?]) -> Hint {

@@ -50,6 +50,16 @@ test "only the section whose turn it is gets a hint" with scenarios {
   })
 }
 
+test "a measure with a note too many doesn't pass a check" with scenarios {
+  play(() => {
+    relay = rehearsal()
+    chosen = pitches.notes("G4 A4 G4 G4").map(note => some(note))
+    expect relay.ann.send(Server.hints.ask(relay.id, nth_turn(0), chosen[..3])) is :ready
+    expect relay.ann.send(Server.hints.ask(relay.id, nth_turn(0), chosen)) fails e
+      and e.message == "Measure 1 takes 3 notes, one for each beat."
+  })
+}
+
 test "a hint fills the first empty beat, or says what's wrong so far" with scenarios, test_tabs {
   play(() => {
     relay = rehearsal()
