@@ -22,6 +22,8 @@ pub fn Range.is_singable(self) -> Bool { @low <= @high <= @low + 2 * octave }
 
 // From the lowest note up.
 pub fn Range.notes(self) -> List<Pitch> {
+  claim every note: Pitch { result.has(note) == @has(note) }
+
   var notes = List<Pitch>()
   for note in @low..@high + 1 { notes.push(note) }
   notes

@@ -1,11 +1,16 @@
 // Help for a section that can't find its way forward.
+part hints_spec
+
 import server/backend { User }
-import ../share/pieces { Limits }
+import ../share/pieces { Limits, Range }
 import ../share/pitches { Pitch }
 import ../share/scores { Beat, Score, Turn }
 import ../share/voices { Voice }
+import ./finishing
+import ./harmony { Voicing, can_fill, is_legal }
 import ./lookahead
 import ./refusals
+import ./rulebook { can_be_finished_with }
 import ./state { State }
 import ./turns { Objection }
 
@@ -16,6 +21,16 @@ pub type Hint =
 
 // `chosen` has the singer's note for each beat, or none where they haven't chosen one.
 export query ask(user: User, db: State, id: Text, turn: Turn, chosen: List<Pitch?>) -> Hint {
+  claim succeeds
+    == (db.saved_relay(id) is some(relay)
+      and db.own_section(user) == turn.voice
+      and turn.number() == relay.entries.size
+      and relay.piece.melody.get(turn.measure) is some(tune)
+      and chosen.size <= tune.size)
+  claim if succeeds and db.saved_relay(id) is some(relay) and relay.is_whole() {
+    result.is_right(relay.score(), chosen)
+  }
+
   score = db.relay_to_write(db.viewer(user), id, turn).score()
   beat_count = score.piece.melody[turn.measure].size
   if chosen.size > beat_count { fail state.wrong_length(turn, beat_count) }
@@ -23,20 +38,51 @@ export query ask(user: User, db: State, id: Text, turn: Turn, chosen: List<Pitch
 }
 
 fn hint_for(score: Score, turn: Turn, chosen: [Pitch?]) -> Hint {
+  proved require score.turn() == turn and chosen.size <= score.piece.melody[turn.measure].size
+  claim if scores.are_whole(score.piece.melody, score.entries) { result.is_right(score, chosen) }
+
   (limits, beats) = (score.piece.limits, score.beats_with(chosen))
+  spec is_whole = scores.are_whole(score.piece.melody, score.entries)
+  proof if is_whole {
+    finishing.is_filling_in(score, chosen, beats)
+    shows_choices(score, turn, chosen, beats)
+  }
+
   if refusals.judge_beats(limits, beats) is some(refusal) { return :stuck(Objection(refusal)) }
 
   at = beats.find_where(
     beat => beat.place.measure == turn.measure and beat.note(turn.voice) is none
   ) else return :ready
-  :suggested(beats[at].place.beat, safe_note(limits, beats, at, turn.voice))
+  note = safe_note(limits, beats, at, turn.voice)
+  proof if is_whole { is_choice(score, turn, chosen, beats, at, note) }
+  :suggested(beats[at].place.beat, note)
 }
 
 // This keeps to the middle of the range. If it gave the smoothest note, hints would win the game.
 fn safe_note(limits: Limits, take beats: List<Beat>, at: Size, voice: Voice) -> Pitch {
+  proved require at < beats.size and can_fill(limits, beats, beats.size)
+  claim is_safe(limits, beats, at, voice, result)
+  claim every other: Pitch {
+    if is_safe(limits, beats, at, voice, other) {
+      off_center(limits.ranges.get(voice), result) <= off_center(limits.ranges.get(voice), other)
+    }
+  }
+
+  claim never panics
+
+  proof has_safe_note(limits, beats, at, voice)
   range = limits.ranges.get(voice)
-  for note in range.notes().sorted_by(it => (2 * it - range.low - range.high).abs()) {
+  candidates = range.notes().sorted_by(it => (2 * it - range.low - range.high).abs())
+  prove every note: Pitch { candidates.has(note) == range.has(note) }
+  for tried, note in candidates {
+    invariant beats
+      == if tried == 0 { old beats } else { with_note(old beats, at, voice, candidates[tried - 1]) }
+    invariant every earlier in candidates[..tried] {
+      not is_safe(limits, old beats, at, voice, earlier)
+    }
+
     beats[at].set(voice, note)
+    prove beats == with_note(old beats, at, voice, note)
     if lookahead.find_dead_end(limits, beats) is none { return note }
   }
 
