@@ -91,3 +91,24 @@ pub proof fn has_place(melody: Melody, beats: [Beat], measure: Size, beat: Size)
   if found < measure { measures_are_apart(melody, found, measure) }
   if found > measure { measures_are_apart(melody, measure, found) }
 }
+
+// A sketch with no gap is laid out just as it will be once it's an entry.
+pub proof fn full_sketch_is_entry(
+  score: Score,
+  notes: Measure,
+  chosen: [Pitch?],
+  next: Score,
+  sketched: [Beat],
+  sent: [Beat],
+) {
+  require next.piece == score.piece, next.entries == score.entries + [notes]
+  require chosen.size == notes.size, every beat, note in notes { chosen[beat] == note }
+  require is_in_place(score.piece.melody, sketched), is_in_place(score.piece.melody, sent)
+  require every beat in sketched { score.shows_with(chosen, beat) }
+  require every beat in sent { next.shows(beat) }
+  claim sketched == sent
+
+  prove every at, beat in sketched { sent[at] == beat } by {
+    has_place(score.piece.melody, sent, beat.place.measure, beat.place.beat)
+  }
+}

@@ -1,8 +1,8 @@
 // Help for a section that can't find its way forward.
 part hints_spec
 
-import server/backend { User }
-import ../share/pieces { Limits, Range }
+import server/backend { Now, User }
+import ../share/pieces { Limits, Measure, Range }
 import ../share/pitches { Pitch }
 import ../share/scores { Beat, Score, Turn }
 import ../share/voices { Voice }
@@ -29,6 +29,10 @@ export query ask(user: User, db: State, id: Text, turn: Turn, chosen: List<Pitch
       and chosen.size <= tune.size)
   claim if succeeds and db.saved_relay(id) is some(relay) and relay.is_whole() {
     result.is_right(relay.score(), chosen)
+  }
+
+  claim if succeeds and db.saved_relay(id) is some(relay) {
+    result.objection() == turns.objection_to(relay.piece.limits, relay.score().beats_with(chosen))
   }
 
   score = db.relay_to_write(db.viewer(user), id, turn).score()
@@ -87,4 +91,35 @@ fn safe_note(limits: Limits, take beats: List<Beat>, at: Size, voice: Voice) -> 
   }
 
   panic("there was a way forward, so some note is on it")
+}
+
+// Nothing calls this. It's the proof that a measure passes Check exactly when Send would accept it,
+// and that if Send would refuse it for its notes, Check does so in the same words.
+pub fn check_agrees_with_send(
+  user: User,
+  now: Now,
+  edit db: State,
+  id: Text,
+  turn: Turn,
+  notes: Measure,
+) -> Bool fails nothing {
+  claim result
+
+  chosen = notes.map(note => some(note))
+  relay = some(db.relay(db.viewer(user), id)) catch _ { none }
+  if relay is some(found) {
+    if not found.is_whole() { return true }
+    score = found.score()
+    (sketched, next) = (score.beats_with(chosen), score.with_entry(notes))
+    sent = next.beats()
+    proof scores.full_sketch_is_entry(score, notes, chosen, next, sketched, sent)
+  }
+
+  hint = some(ask(user, db, id, turn, chosen)) catch _ { none }
+  verdict = some(turns.write(user, now, edit db, id, turn, notes)) catch _ { none }
+  match verdict {
+    some(:accepted) => hint == :ready
+    some(:refused(objection)) => hint == :stuck(objection)
+    none => hint != :ready
+  }
 }

@@ -30,6 +30,10 @@ spec fn off_center(range: Range, note: Pitch) -> Int {
 
 // ## For the proof
 
+spec fn Hint.objection(self) -> Objection? {
+  if self is :stuck(it) { it } else { none }
+}
+
 spec fn with_note(beats: [Beat], at: Size, voice: Voice, note: Pitch) -> [Beat] {
   require at < beats.size
 

@@ -21,6 +21,10 @@ pub spec fn Objection.is_right(self, limits: Limits, beats: [Beat]) -> Bool {
   }
 }
 
+pub spec fn objection_to(limits: Limits, beats: [Beat]) -> Objection? {
+  Objection(try refusals.judge_beats(limits, beats))
+}
+
 pub type Verdict = accepted | refused(Objection)
 
 // Being refused for the notes is part of the game, so it's a result, from which the page marks the
@@ -51,6 +55,11 @@ export mutation write(
 
   claim if succeeds and result is :refused(objection) and before is some(was) {
     objection.is_right(was.piece.limits, was.score().with_entry(notes).beats())
+  }
+
+  claim if succeeds and before is some(was) {
+    (if result is :refused(it) { some(it) } else { none })
+      == objection_to(was.piece.limits, was.score().with_entry(notes).beats())
   }
 
   entry = Entry { notes, author_id: user.id, written_at: now }
