@@ -60,6 +60,13 @@ const usual_tones: [Tone] = [-3, -2, -1, 0, 1, 2, 3, 4, 5, 6, 7, 8]
 
 // Spells the note as the first of `preferred` that fits, or else in the usual way.
 pub fn name(pitch: Pitch, preferred: [Tone] = []) -> Text {
+  claim never panics
+
+  // Seven fifths make a semitone, so this is where the note is among the usual tones.
+  spec usual = (7 * pitch + 3) % 12
+  prove pitch_class(usual_tones[usual]) == pitch % octave by { cases usual }
+  prove (preferred + usual_tones)[preferred.size + usual] == usual_tones[usual]
+
   tone = (preferred + usual_tones).first_where(it => pitch_class(it) == pitch % octave)
     else panic("the usual tones cover every note")
 

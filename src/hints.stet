@@ -44,6 +44,8 @@ export query ask(user: User, db: State, id: Text, turn: Turn, chosen: List<Pitch
 fn hint_for(score: Score, turn: Turn, chosen: [Pitch?]) -> Hint {
   proved require score.turn() == turn and chosen.size <= score.piece.melody[turn.measure].size
   claim if scores.are_whole(score.piece.melody, score.entries) { result.is_right(score, chosen) }
+  claim never panics
+  claim terminates
 
   (limits, beats) = (score.piece.limits, score.beats_with(chosen))
   spec is_whole = scores.are_whole(score.piece.melody, score.entries)

@@ -33,6 +33,9 @@ pub fn judge(score: Score) -> Refusal? {
     blame.is_right(score.piece.limits, score.beats(), it.place, it.fault.rule)
   }
 
+  claim never panics
+  claim terminates
+
   beats = score.beats()
   proof if scores.are_whole(score.piece.melody, score.entries) {
     finishing.is_filling_in(score, [], beats)
@@ -47,6 +50,9 @@ pub fn judge_beats(limits: Limits, beats: [Beat]) -> Refusal? {
   }
 
   claim if result is some(it) { blame.is_right(limits, beats, it.place, it.fault.rule) }
+
+  claim never panics
+  claim terminates
 
   dead_end = try lookahead.find_dead_end(limits, beats)
   Refusal { place: beats[dead_end.at].place, fault: explain(limits, beats, dead_end) }
