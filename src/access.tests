@@ -1,3 +1,4 @@
+import calls { Seen }
 import server/access_test { Customer }
 import server/scenarios { anonymous }
 import server/two_worlds
@@ -5,7 +6,7 @@ import ../share/pitches { notes }
 import ../share/scores { nth_turn }
 import ./account { joined, signed_in }
 import ./choir { singer }
-import ./directing { cadence }
+import ./directing { Progress, cadence }
 import ./main { play }
 import ./people { invited }
 import ./turns { answers, rehearsal }
@@ -25,7 +26,7 @@ test "each route keeps users apart" with scenarios {
   ])
 }
 
-// The test above lets a `:shared` route send anything. The next two play a scene twice, changing
+// The test above lets a `:shared` route send anything. The next four play a scene twice, changing
 // only a secret, and fail if any route then sends an outsider something different.
 test "only the choir can tell what has been written in a relay" with scenarios {
   set_time_limit(5m)
@@ -45,16 +46,58 @@ test "only the choir can tell what has been written in a relay" with scenarios {
   })
 }
 
+test "only the choir can tell that there's a relay" with scenarios {
+  set_time_limit(5m)
+  two_worlds.run(play, worlds => {
+    // Both worlds start one, or the id that it draws would shift the random session tokens in one.
+    relay = rehearsal()
+    deleting = Server.directing.delete(Seen.of(Progress { id: relay.id, entry_count: 0 }))
+    outsiders = [joined("mal"), anonymous()]
+    _ = worlds.secretly(
+      owner: relay.director,
+      outsiders: outsiders,
+      () => relay.director.post_call(deleting),
+    )
+    for outsider in outsiders {
+      _ = outsider.post_call(relay.writing(0, answers[0]))
+      _ = outsider.post_call(Server.hints.ask(relay.id, nth_turn(0), []))
+      _ = outsider.post_call(deleting)
+    }
+  })
+}
+
+test "only directors can tell that someone has been invited, and has no section yet"
+    with scenarios {
+  set_time_limit(5m)
+  two_worlds.run(play, worlds => {
+    (admin, tom) = (signed_in("admin"), singer("tom", :tenor))
+    outsiders = [tom, joined("mal"), anonymous()]
+    _ = worlds.secretly(
+      owner: admin,
+      outsiders: outsiders,
+      () => admin.post_call(Server.people.invite("Ann", "ann@example.com", :singer)),
+    )
+
+    for outsider in outsiders { _ = outsider.post_call(Server.directing.start(cadence)) }
+  })
+}
+
 test "only directors can tell what a member's email address is" with scenarios {
   set_time_limit(5m)
   two_worlds.run(play, worlds => {
     (admin, (bo, _)) = (signed_in("admin"), invited("bo"))
+    outsiders = [bo, singer("tom", :tenor), anonymous()]
     _ = worlds.secretly_either(
       owner: admin,
-      outsiders: [bo, anonymous()],
+      outsiders: outsiders,
       () => admin.post_call(Server.people.invite("Ann", "ann@example.com", :singer)),
       () => admin.post_call(Server.people.invite("Ann", "amy@example.com", :singer)),
     )
+
+    // Once she has a section, the choir sees her name.
+    ann = admin.send(Server.choir.newcomers()).first_where(it => it.name == "Ann") else never
+    admin.send(Server.choir.seat(ann.id, :alto))
+    for outsider in outsiders { _ = outsider.post_call(Server.directing.start(cadence)) }
   })
 }
 
@@ -80,8 +123,17 @@ fn set_up_users(name: Str) -> Customer {
   waiting_id = admin.send(Server.directing.start(cadence))
   _ = user.send(Server.hints.ask(waiting_id, nth_turn(0), []))
   _ = user.send(Server.turns.write(relay_id, nth_turn(0), notes(answers[0])))
+
+  // Each lower section gets a hint and writes too.
+  lower = [singer("tenor-{name}", :tenor), singer("bass-{name}", :bass)]
+  for at, writer in lower {
+    (turn, answer) = (nth_turn(at + 1), notes(answers[at + 1]))
+    _ = writer.send(Server.hints.ask(relay_id, turn, [answer[0], answer[1]]))
+    expect writer.send(Server.turns.write(relay_id, turn, answer)) is :accepted
+  }
+
   Customer {
-    people: [user],
+    people: [user, lower[0], lower[1]],
     staff: [copy admin, copy clerk],  // They may see every user's data.
     staff_only: [
       "/_calls/people/*", "/_calls/directing/*", "/_calls/choir/seat", "/_calls/choir/newcomers",
