@@ -1,7 +1,8 @@
+import random
 import test_tabs { css }
 import server/scenarios
 import ../share/notation { piece_of }
-import ../share/pieces { Measure }
+import ../share/pieces { Leap, Piece }
 import ../share/pitches
 import ../share/scores { nth_turn, score_of }
 import ../share/setups
@@ -26,6 +27,54 @@ test "a choir that only follows hints finishes every sample tune" {
     score = score.with_entry(measure_from_hints(score, turn))
     expect refusals.judge(score) is none
   }
+}
+
+// Its ranges are narrow and its measures differ in length, so that dead ends are common.
+fn random_piece(edit rng: random.Rng) -> Piece {
+  var piece = piece_of("C4", "C Dm F G7 Am Bdim Gsus4", Leap.all[rng.below(5)])
+  scale = pitches.notes("E4 F4 G4 A4 B4 C5 D5")
+  piece.melody = List.filled_by(3, _ => List.filled_by(1 + rng.below(4), _ => scale[rng.below(7)]))
+  piece.limits.ranges.tenor.low = 48 + rng.below(8)
+  piece.limits.ranges.bass.high = 48 + rng.below(13)
+  piece
+}
+
+// About half of its beats are gaps.
+fn random_sketch(edit rng: random.Rng, piece: Piece, turn: Turn) -> List<Pitch?> {
+  offered =
+    piece.limits.ranges.get(turn.voice).notes().filter(it => piece.limits.fits_a_chord([it]))
+  List.filled_by(piece.melody[turn.measure].size, _ => offered.get(rng.below(2 * offered.size)))
+}
+
+test "on random tunes, hints fill the gaps of any sketch that isn't stuck, up to the last measure" {
+  var rng = random.new(1), finished = 0, rules = Set<Text>()
+  for _ in 0..100 {
+    var score = Score { piece: random_piece(edit rng) }
+    if refusals.judge(score) is not none { continue }
+    while score.turn() is some(turn) {
+      var chosen = random_sketch(edit rng, score.piece, turn)
+      if hint_for(score, turn, chosen) is :stuck(objection) {
+        rules.add(objection.rule)
+        expect objection.place.measure >= turn.measure
+        expect not objection.detail.starts_with("The  would")  // It names who is stuck.
+        continue
+      }
+
+      while hint_for(score, turn, chosen) is :suggested(beat, note) {
+        expect chosen.find(none) == beat
+        chosen[beat] = note
+      }
+
+      expect hint_for(score, turn, chosen) is :ready and not chosen.has(none)
+      score = score.with_entry(chosen.filter_map(it => it))
+      expect refusals.judge(score) is none
+    }
+
+    finished += 1
+  }
+
+  // Sketches were stuck for each rule but the range, which they keep to.
+  expect finished >= 50 and rules.size == 4
 }
 
 fn objection_to(score: Score, chosen: [Pitch?]) -> Text {

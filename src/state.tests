@@ -3,11 +3,12 @@
 import ../share/notation { piece_of }
 import ../share/pitches
 
-// Ann and Amy are altos, and Tom is a tenor. Dee directs.
+// Ann and Amy are altos, and Tom is a tenor. Dee directs, and Nell is waiting for a section.
 fn sample_state() -> State {
   var sample = State {}
   for id in ["ann", "amy"] { sample.seats.put(id, :alto) }
   sample.seats.put("tom", :tenor)
+  sample.requests.put("nell", :bass)
   sample.relays.put("new", relay_on("C5 D5"))
   sample.relays.put("begun", relay_on("C5 D5"))
   force_entry(edit sample, "begun", "ann", "G4 G4")
@@ -52,6 +53,9 @@ test "nobody asks for a section in someone else's name" {
   expect broken_rule("mal", db => db.requests.put("mal", :bass)) is none
   expect broken_rule(each("ann", "dee"), db => db.requests.put("mal", :bass))
     == "nobody asks for a section in someone else's name"
+  expect broken_rule(each("nell", "dee"), db => db.requests.remove("nell")) is none
+  expect broken_rule("ann", db => db.requests.remove("nell"))
+    == "nobody asks for a section in someone else's name"
 }
 
 test "only a director starts or deletes a relay" {
@@ -64,6 +68,16 @@ test "only a director starts or deletes a relay" {
 
 test "a relay's melody and limits never change" {
   expect broken_rule("dee", db => db.relays.put("new", relay_on("C5")))
+    == "a relay's melody and limits never change"
+
+  var changed = relay_on("C5 D5")
+  match each("range", "chords", "leap") {
+    "range" => changed.piece.limits.ranges.bass.low += 1
+    "chords" => changed.piece.limits.chords = notation.read_chords("C F G")
+    else => changed.piece.limits.widest_leap = :sixth
+  }
+
+  expect broken_rule("dee", db => db.relays.put("new", changed))
     == "a relay's melody and limits never change"
 }
 

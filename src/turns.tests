@@ -149,6 +149,38 @@ test "a director can't delete work that they haven't seen" with scenarios {
   })
 }
 
+test "if a measure is sent as its relay is deleted, just one of the two happens" with scenarios {
+  play(() => {
+    relay = rehearsal()
+    deleting = Server.directing.delete(Seen.of(Progress { id: relay.id, entry_count: 0 }))
+    simulate(only: [], () => {
+      replies = tasks.map_index(2, i => {
+        if i == 0 {
+          relay.ann.post_call(relay.writing(0, answers[0]))
+        } else {
+          relay.director.post_call(deleting)
+        }
+      })
+
+      is_written = replies[0].status() == 200
+      expect is_written != (replies[1].status() == 200)
+      left = relay.director.send(Server.relays.overview(none)).under_way
+      expect left.map(it => it.score.entries.size) == if is_written { [1] } else { [] }
+    })
+  })
+}
+
+test "a disabled singer's entries stay, under their name" with scenarios {
+  play(() => {
+    relay = rehearsal(turns_taken: 3)
+    ann = relay.director.send(Server.choir.singers()).first_where(it => it.name == "ann") else never
+    relay.director.send(Server.people.set_disabled(ann.id, true))
+    expect relay.ann.send(relay.writing(3, answers[3])) fails e and e.kind is :signed_out
+    expect relay.tom.send(Server.relays.one(relay.id)).credits.map(it => it.author)
+      == ["ann", "tom", "ben"]
+  })
+}
+
 // ## Through the page
 
 pub fn choose(tab: BrowserTab, notes: Str) {
