@@ -64,8 +64,7 @@ pub fn name(pitch: Pitch, preferred: [Tone] = []) -> Text {
 
   // Seven fifths make a semitone, so this is where the note is among the usual tones.
   spec usual = (7 * pitch + 3) % 12
-  prove pitch_class(usual_tones[usual]) == pitch % octave by { cases usual }
-  prove (preferred + usual_tones)[preferred.size + usual] == usual_tones[usual]
+  prove pitch_class(usual_tones[usual]) == pitch % octave
 
   tone = (preferred + usual_tones).first_where(it => pitch_class(it) == pitch % octave)
     else panic("the usual tones cover every note")

@@ -41,8 +41,6 @@ pub fn for_each_beat(beats: [Beat], turn: Turn) -> List<Int?> {
 
   var earned = List<Int?>()
   for at, beat in beats {
-    invariant earned.sum(it => it else 0) == earned_in(beats, turn, at)
-
     if beat.place.measure == turn.measure { earned.push(for_beat(beats, at, turn.voice)) }
   }
 

@@ -114,6 +114,8 @@ proof fn beat_is_a_note(score: Score, beats: [Beat], turn: Turn, beat: Size) {
 
   (melody, measure) = (score.piece.melody, turn.measure)
   scores.has_place(melody, beats, measure, beat)
+
+  // The beat before is in the same measure, or else ends the one before it.
   if beat > 0 {
     scores.has_place(melody, beats, measure, beat - 1)
   } else if measure > 0 {
@@ -150,12 +152,10 @@ proof fn line_is_a_run(score: Score, beats: [Beat], voice: Voice, line: [Pitch])
   claim every at, note in line { beats[at].note(voice) == note }
 
   (melody, count) = (score.piece.melody, measures_written(voice, score.entries.size))
-  if count < melody.size { scores.measures_are_apart(melody, count, melody.size) }
   prove every at, beat in beats {
     (beat.note(voice) is not none) == (at < start_of(melody, count))
   } by {
     if beat.place.measure < count { scores.measures_are_apart(melody, beat.place.measure, count) }
-    if beat.place.measure > count { scores.measures_are_apart(melody, count, beat.place.measure) }
   }
 
   keeps_positions(beats, voice, start_of(melody, count))

@@ -75,13 +75,9 @@ pub fn Score.beats(self) -> List<Beat> {
   var beats = List<Beat>()
   for measure, notes in @piece.melody {
     invariant is_in_place_up_to(@piece.melody, beats, measure, 0)
-    invariant every done in beats { @shows(done) }
 
     first_entry = measure * writers.size
     for beat, soprano in notes {
-      invariant is_in_place_up_to(@piece.melody, beats, measure, beat)
-      invariant every done in beats { @shows(done) }
-
       beats.push(Beat {
         place: Place { measure, beat },
         soprano,

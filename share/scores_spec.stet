@@ -85,11 +85,6 @@ pub proof fn has_place(melody: Melody, beats: [Beat], measure: Size, beat: Size)
 
   spec at = start_of(melody, measure) + beat
   claim at < beats.size and beats[at].place == Place { measure, beat }
-
-  measures_are_apart(melody, measure, melody.size)
-  found = beats[at].place.measure
-  if found < measure { measures_are_apart(melody, found, measure) }
-  if found > measure { measures_are_apart(melody, measure, found) }
 }
 
 // A sketch with no gap is laid out just as it will be once it's an entry.
@@ -107,8 +102,4 @@ pub proof fn full_sketch_is_entry(
   require every beat in sketched { score.shows_with(chosen, beat) }
   require every beat in sent { next.shows(beat) }
   claim sketched == sent
-
-  prove every at, beat in sketched { sent[at] == beat } by {
-    has_place(score.piece.melody, sent, beat.place.measure, beat.place.beat)
-  }
 }

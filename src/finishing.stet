@@ -17,11 +17,9 @@ pub proof fn is_filling_in(score: Score, chosen: [Pitch?], beats: [Beat]) {
   require is_laid_out(score, chosen, beats)
   claim can_be_finished_with(score, chosen) == can_fill(score.piece.limits, beats, beats.size)
 
-  unfold can_be_finished_with(score, chosen)
   prove every entries: List<Measure> {
     if finish(score, chosen, entries) { can_fill(score.piece.limits, beats, beats.size) }
   } by {
-    entries_keep_beats(score, chosen, beats, entries)
     entries_make_path(score.piece, beats, entries)
   }
 
@@ -34,22 +32,15 @@ pub proof fn is_filling_in(score: Score, chosen: [Pitch?], beats: [Beat]) {
     entries_follow_path(score.piece.melody, path)
     path_makes_harmony(score.piece, beats, path, entries)
     path_keeps_entries(score, chosen, beats, path, entries)
-    is_finished_by(score, chosen, entries)
   }
 }
 
+// This is what `Score.beats_with` claims of its result, for a score that could be saved.
 pub spec fn is_laid_out(score: Score, chosen: [Pitch?], beats: [Beat]) -> Bool {
   are_whole(score.piece.melody, score.entries)
     and chosen.size <= (score.piece.melody.get(score.entries.size / 3)?.size else 0)
     and is_in_place(score.piece.melody, beats)
     and every beat in beats { score.shows_with(chosen, beat) }
-}
-
-pub proof fn is_finished_by(score: Score, chosen: [Pitch?], entries: List<Measure>) {
-  require finish(score, chosen, entries)
-  claim can_be_finished_with(score, chosen)
-
-  unfold can_be_finished_with(score, chosen)
 }
 
 // The section whose turn it is always has a measure that would be accepted.
@@ -58,7 +49,6 @@ pub proof fn has_a_measure(score: Score) {
     any notes: Measure { notes.size == tune.size and accepts(score, notes) }
   }
 
-  unfold can_be_finished_with(score, [])
   prove every entries: List<Measure> {
     if finish(score, [], entries) and entries.get(score.entries.size) is some(notes) {
       accepts(score, notes)
@@ -69,12 +59,6 @@ pub proof fn has_a_measure(score: Score) {
 pub proof fn is_next_entry(score: Score, notes: Measure, next: Score) {
   require next.piece == score.piece, next.entries == score.entries + [notes]
   claim accepts(score, notes) == can_be_finished(next)
-
-  unfold can_be_finished_with(next, [])
-  prove every entries: List<Measure> {
-    next.entries.is_prefix_of(entries)
-      == (score.entries.is_prefix_of(entries) and entries.get(score.entries.size) == notes)
-  }
 }
 
 // ## From entries to a path
@@ -87,11 +71,6 @@ spec fn keep_beats(melody: Melody, beats: [Beat], entries: [Measure]) -> Bool {
   }
 }
 
-proof fn entries_keep_beats(score: Score, chosen: [Pitch?], beats: [Beat], entries: [Measure]) {
-  require is_laid_out(score, chosen, beats), finish(score, chosen, entries)
-  claim keep_beats(score.piece.melody, beats, entries)
-}
-
 proof fn entries_make_path(piece: Piece, beats: [Beat], entries: [Measure]) {
   require harmonize(piece, entries), is_in_place(piece.melody, beats)
   require keep_beats(piece.melody, beats, entries)
@@ -99,7 +78,6 @@ proof fn entries_make_path(piece: Piece, beats: [Beat], entries: [Measure]) {
 
   melody = piece.melody
   path = beats.map(beat => sung_at(melody, entries, beat.place.measure, beat.place.beat))
-  prove every at in 0..path.size { path[at].completes(piece.limits, beats[at]) }
   prove every at in 1..path.size { allows_move(piece.limits, path[at - 1], path[at]) } by {
     // The beat before is in the same measure, or else ends the one before it.
     place = beats[at].place
@@ -109,8 +87,6 @@ proof fn entries_make_path(piece: Piece, beats: [Beat], entries: [Measure]) {
       has_place(melody, beats, place.measure - 1, melody[place.measure - 1].size - 1)
     }
   }
-
-  prove is_legal(piece.limits, beats, path)
 }
 
 // ## From a path to entries
@@ -152,10 +128,6 @@ spec fn follow_path(melody: Melody, path: [Voicing], entries: [Measure]) -> Bool
 proof fn entries_follow_path(melody: Melody, path: [Voicing]) {
   require path.size == start_of(melody, melody.size)
   claim follow_path(melody, path, entries_of(melody, path))
-
-  prove every measure, notes in melody { start_of(melody, measure) + notes.size <= path.size } by {
-    measures_are_apart(melody, measure, melody.size)
-  }
 }
 
 proof fn path_makes_harmony(piece: Piece, beats: [Beat], path: [Voicing], entries: [Measure]) {
@@ -199,6 +171,4 @@ proof fn path_keeps_entries(
   } by {
     has_place(score.piece.melody, beats, number / 3, beat)
   }
-
-  prove every number, entry in score.entries { entries[number] == entry }
 }

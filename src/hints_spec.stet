@@ -60,8 +60,6 @@ proof fn has_safe_note(limits: Limits, beats: [Beat], at: Size, voice: Voice) {
       note = path[at].notes()[Int(voice)]
       limits.ranges.get(voice).has(note) and is_safe(limits, beats, at, voice, note)
     }
-  } by {
-    prove is_legal(limits, with_note(beats, at, voice, path[at].notes()[Int(voice)]), path)
   }
 }
 

@@ -35,7 +35,10 @@ pub fn find_dead_end(limits: Limits, beats: [Beat]) -> DeadEnd? {
 
   var reachable = List<Voicing>()
   for at, beat in beats {
+    // There has been no dead end so far.
     invariant at == 0 or not reachable.is_empty()
+
+    // Each voicing that's kept can be reached, and each that can be reached is kept.
     invariant every last in reachable { can_end_on(limits, beats, at, last) }
     invariant every path: List<Voicing> {
       if 0 < at <= path.size and is_legal(limits, beats, path) { reachable.has(path[at - 1]) }

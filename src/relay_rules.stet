@@ -42,6 +42,8 @@ fn has_way_forward(now: Relay?) -> Bool {
   }
 
   relay = now else return true
+
+  // Any way to finish the score has such a measure, as its next entry.
   proof finishing.has_a_measure(relay.score())
   refusals.judge(relay.score()) is none
 }
