@@ -32,6 +32,7 @@ One server is one choir.
 - On every beat the four voices sing one allowed chord: all of its notes and no others, with any of them in the bass.
 - A relay never gets stuck. It's started, and a measure is accepted, exactly when the rest can still be written within these rules.
 - A measure that's refused for its notes is told the rule, and the first beat that can't be completed. Nothing is saved, and it costs no points.
+- A measure passes Check exactly when Send would accept it.
 
 ## Other rules
 - The sopranos have the melody, so they watch and listen but have no turn.
@@ -42,4 +43,5 @@ One server is one choir.
 - Notes are judged by how they sound, so F♯ and G♭ are the same. They're shown as the first allowed chord that has them spells them.
 - Each move from one note to the next scores for its section: 3 points for staying or a step, 2 for a third, 1 for a fourth, and none for more. A move across a bar line counts for the later measure.
 - The section with the most points wins a finished relay. Sections that tie share the win.
-- A hint is free. It gives a note that leaves a way forward, nearest the middle of the range, so it isn't always the smoothest. Checking a whole measure before sending it is free too. Only the section whose turn it is can do either.
+- A hint is free. It gives a note that leaves a way forward, nearest the middle of the range, so it isn't always the smoothest. Checking a whole measure before sending it is free too. Only the section whose turn it is can do either. If the notes chosen so far leave no way forward, a hint names the beat and the rule instead.
+- If a beat breaks several rules, a refusal names one. Faults in the written notes come first, in this order: range, crossed voices, a note outside the chords, a leap, parallel fifths.

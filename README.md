@@ -12,20 +12,37 @@ Singers join with a code that's mailed to them, which `stet run` prints. A direc
 
 ## What's proved, and what's tested
 
+### Saved data
 `stet prove` shows that no mutation can break these, and the server also checks them on every change:
 
-- Only the section whose turn it is can write, one whole measure at a time, in the writer's own name.
+- Only the section whose turn it is can write, one whole measure at a time, in the writer's own name. Each measure goes to the altos, then the tenors, then the basses.
 - While a relay exists, its accepted entries, melody and limits never change.
 - Only a director starts or deletes a relay, or decides who is in which section.
-- Every relay that's saved has passed the search for a way forward.
+- Every relay that's saved can be finished, so the section whose turn it is always has a measure that would be accepted.
+- Every entry has one note for each beat of its measure. The proofs below rest on this one.
 
-It also proves these of the functions that decide:
+A new release checks the last of those on the relays that are already saved, and won't start if it's false. It doesn't judge their harmony again, so making a rule stricter could leave an older relay stuck.
 
-- The search passes a score exactly when its beats can all be filled in within the rules of harmony. Otherwise it finds the first beat that can't be.
-- The rule on leaps is applied to every lower voice, and the rule on fifths to every pair of voices.
-- A refused measure changes nothing, and an accepted one is saved as it was given.
+Two more rules are checked on every change, but not proved: only a director sets someone else's name, and nobody asks for a section in another's name.
 
-The rules of harmony are as src/harmony.stet defines them. That those definitions match the music, such as which notes make a chord, is only tested. So are the order of the turns, laying entries out as beats, which rule a refusal names, reading note names, points, hints, who may see what, and the page. No test listens to the sound.
+### Playing
+src/rulebook.stet states the rules of harmony in terms of the entries themselves, and calls none of the code that it checks. It has the ranges, the order of the voices, each chord's notes, the five widest leaps, and fifths with any octaves added. By that rulebook, these are proved:
+
+- **Sending.** A whole measure that's sent in turn is accepted exactly when the rest of the piece can still be written. Every saved note counts, in its own voice and on its own beat. A refused measure changes nothing, and an accepted one is saved as it was given.
+- **Starting.** A setup that can be read is started exactly when it can be finished. Reading its note names, chords and ranges is only tested, and so is the message that a director gets.
+- **Refusals.** A singer is told the first beat that can't be completed, and a rule that stops it: either the written notes break that rule, or the notes still to come would have to. src/blame.stet defines that for each rule. The rules' titles, and the sentence that names voices and notes, are only tested.
+- **Hints.** Only the section whose turn it is gets one. It's for their first empty beat, and leaves a way forward. They're told that they're stuck exactly when they are.
+- **Checking.** A measure passes Check exactly when Send would accept it at that moment. If Send would refuse it for its notes, Check does so in the same words.
+- **Points.** A turn earns what NOTES.md says, a section's total is the sum of its turns' points, and the winners are the sections with the most once the relay is finished. The "of 15" beside a total, and the points that are shown for a sketch, are only tested.
+- Judging a score and finding a hint always end, and never panic. How long they take is only measured, by test/largest_relay.py.
+
+### Who sees what
+It's proved that a singer with no section gets the same reply or refusal whatever the relays hold and whoever else has joined. That covers the six calls that are listed in src/privacy.stet, and says nothing of timing.
+
+The rest is only tested, by trying every route: that visitors see nothing, and that only directors see email addresses and who is waiting.
+
+### Where the proofs stop
+The proofs trust Stet's libraries to say who is calling, and to store the rows. Accounts, the queries that list and show relays, and the page are only tested. No test listens to the sound.
 
 `stet test --scripts` runs the tests. They need Chromium, and one script needs Python 3.
 
@@ -33,6 +50,7 @@ The rules of harmony are as src/harmony.stet defines them. That those definition
 
 - share/ has what both sides know: notes, chords, pieces, scores and points.
 - src/ is the server. Start with harmony.stet, lookahead.stet and refusals.stet for the music. state.stet and relay_rules.stet have the saved data and its rules, and access.stet says who may see and do what.
+- rulebook.stet, blame.stet, finishing.stet, privacy.stet and the files that end in _spec.stet are only for proofs. To change a rule of harmony, change both harmony.stet and rulebook.stet.
 - site/ is the page, which starts in site/src/app.stet.
 
 The page uses Stet's look, data table, menus, dialog, toasts, range slider, avatars and icons. It leaves three parts that might have fit:

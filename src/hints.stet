@@ -110,7 +110,7 @@ pub fn check_agrees_with_send(
   chosen = notes.map(note => some(note))
   relay = some(db.relay(db.viewer(user), id)) catch _ { none }
   if relay is some(found) {
-    if not found.is_whole() { return true }
+    if not found.is_whole() { return true }  // `State.invariants` rules this out.
     score = found.score()
     (sketched, next) = (score.beats_with(chosen), score.with_entry(notes))
     sent = next.beats()

@@ -21,6 +21,7 @@ pub spec fn Objection.is_right(self, limits: Limits, beats: [Beat]) -> Bool {
   }
 }
 
+// What the judge says of these beats. Check and Send each claim to pass this on.
 pub spec fn objection_to(limits: Limits, beats: [Beat]) -> Objection? {
   Objection(try refusals.judge_beats(limits, beats))
 }
@@ -38,6 +39,7 @@ export mutation write(
   turn: Turn,
   notes: Measure,
 ) -> Verdict {
+  // These carry the claims of `take_turn` through to what the singer sent, and what they're told.
   spec before = (old db).saved_relay(id)
   claim succeeds
     == (before is some(was) and state.is_in_turn(was, (old db).own_section(user), turn, notes))
