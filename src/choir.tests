@@ -103,3 +103,17 @@ test "someone whose account is disabled is no longer in a section" with scenario
     expect admin.send(Server.choir.singers()).is_empty()
   })
 }
+
+test "a director's stale page can't give a section to a disabled account" with scenarios {
+  play(() => {
+    (admin, (dee, _), (_, id)) = (signed_in("admin"), invited("dee", :director), invited("ann"))
+    admin.send(Server.people.set_disabled(id, true))
+    expect dee.send(Server.choir.seat(id, :alto)) fails e
+      and e.message == "That person's account has been disabled."
+    expect dee.send(Server.choir.singers()).is_empty()
+
+    admin.send(Server.people.set_disabled(id, false))
+    dee.send(Server.choir.seat(id, :alto))
+    expect signed_in("ann").send(Server.choir.me()).section == :alto
+  })
+}
