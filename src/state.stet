@@ -97,6 +97,12 @@ pub State is saved_state.Stored {
       tx.keeps_rule("only a director decides who is in which section", is_director or same_seats)
     proved require kept_seats
 
+    only_enabled = seats.all_changes(before.seats, (id, _, seat) => {
+      seat is none or tx.members.get(id)?.disabled != true
+    })
+
+    tx.guard_rule("a disabled account isn't given a section", only_enabled)
+
     only_own_request = requests.all_changes(before.requests, (id, _, request) => {
       id == tx.user_id or (is_director and request is none)
     })

@@ -49,6 +49,19 @@ test "only a director decides who is in which section" {
   expect broken_rule("ann", db => db.seats.remove("tom")) == rule
 }
 
+test "a disabled account isn't given a section" {
+  var tx = saved_state.fake_tx("dee", Moment.epoch(), Role.director.rank())
+  id = members.add_account(edit tx, "cy@example.com", members.no_password(), database).id
+  members.disable(edit tx, id, members.allowed_by_app(), database)
+  var seated = State {}
+  seated.seats.put(id, :bass)
+
+  saved_state.run_rules(seated, State {}, edit tx)
+  expect tx.broken_rule is none
+  saved_state.run_rules(State {}, seated, edit tx)
+  expect tx.broken_rule.map(rule => "{rule.text()}") == "a disabled account isn't given a section"
+}
+
 test "nobody asks for a section in someone else's name" {
   expect broken_rule("mal", db => db.requests.put("mal", :bass)) is none
   expect broken_rule(each("ann", "dee"), db => db.requests.put("mal", :bass))
