@@ -37,7 +37,7 @@ One server is one choir.
 ## Other rules
 - The sopranos have the melody, so they watch and listen but have no turn.
 - A director writes only for the section that they're in. They can move themselves, to stand in for a section that's absent.
-- Disabling an account takes its owner out of their section. Their entries stay, under their name.
+- Disabling an account takes its owner out of their section, and they can't be given one until it's enabled. Their entries stay, under their name.
 - A melody has one note on each beat, up to 6 beats in a measure and up to 16 measures. Measures may differ in length, as a pickup does. A `-` repeats the note before it. The melody's own leaps aren't judged.
 - Notes run from C2 to C6, where C4 is middle C. A voice's range spans at most two octaves. A relay allows up to 16 chords.
 - Notes are judged by how they sound, so F♯ and G♭ are the same. They're shown as the first allowed chord that has them spells them.

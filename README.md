@@ -23,7 +23,7 @@ Singers join with a code that's mailed to them, which `stet run` prints. A direc
 
 A new release checks the last of those on the relays that are already saved, and won't start if it's false. It doesn't judge their harmony again, so making a rule stricter could leave an older relay stuck.
 
-Two more rules are checked on every change, but not proved: only a director sets someone else's name, and nobody asks for a section in another's name.
+Three more rules are checked on every change, but not proved: only a director sets someone else's name, nobody asks for a section in another's name, and a disabled account isn't given a section.
 
 ### Playing
 src/rulebook.stet states the rules of harmony in terms of the entries themselves, and calls none of the code that it checks. It has the ranges, the order of the voices, each chord's notes, the five widest leaps, and fifths with any octaves added. By that rulebook, these are proved:

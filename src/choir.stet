@@ -1,6 +1,7 @@
 // Who sings in which section.
+import calls
 import unicode
-import server/backend { Staff, User }
+import server/backend { Staff, Tx, User }
 import ../share/voices { Voice }
 import ./account
 import ./roles { Role }
@@ -46,6 +47,10 @@ export mutation ask_for(user: User, edit db: State, section: Voice) {
   db.ask_for_section(user, section)
 }
 
-export mutation seat(director: Staff, edit db: State, id: Text, section: Voice?) {
+export mutation seat(director: Staff, edit db: State, edit tx: Tx, id: Text, section: Voice?) {
+  if section is not none and tx.members.get(id)?.disabled == true {
+    fail calls.invalid("That person's account has been disabled.")
+  }
+
   db.seat(director, id, section)
 }
