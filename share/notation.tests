@@ -12,6 +12,13 @@ test "a bar or a new line ends a measure, and a dash repeats a note" {
   expect tidied("| G4 | C5, - B4\r\n- A4 G4 ||") == "G4 | C5 C5 B4 | B4 A4 G4"
 }
 
+test "a comma by itself isn't a measure" { expect tidied("C4, D4 |,\nE4") == "C4 D4 | E4" }
+
+test "a no-break space, as in text that's pasted from a web page, separates notes and chords" {
+  expect tidied("C4\u{a0}D4") == "C4 D4"
+  expect write_chords(read_chords("C\u{a0}F")) == "C F"
+}
+
 test "a mistake in a melody is placed by its measure and beat" {
   expect read_melody("C4 D4 | E4 F4 H4") fails e
     and e.message.starts_with("Measure 2, beat 3: “H4” isn't a note")
