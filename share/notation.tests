@@ -48,6 +48,40 @@ test "a piece that's written out reads back the same" (piece: Piece) {
   expect read_melody(write_melody(piece)) == piece.melody
 }
 
+table Gap  | written: Str {
+  space    | " "
+  tab      | "\t"
+  comma    | ","
+  no_break | "\u{a0}"
+  thin     | "\u{2009}"
+  wide     | "\u{3000}"
+}
+
+test "any melody is read as it's meant, with any gaps, bars and dashes" (
+  melody: Melody,
+  first: Gap,
+  second: Gap?,
+) {
+  (gap, bar) = ("{first.written}{second?.written else ""}", each("|", "\n", "\r\n", "||"))
+  var text = copy gap, last: Pitch? = none
+  for measure in melody {
+    for note in measure {
+      text += if note == last { "-{gap}" } else { "{pitches.name(note)}{gap}" }
+      last = note
+    }
+
+    text += "{bar}{gap}"
+  }
+
+  expect read_melody(text) == melody
+}
+
+test "just the chords that are listed are allowed, with any gaps" (listed: Chords, gap: Gap) {
+  allowed = read_chords(listed.map(chord => chord.name()).join(gap.written))
+  expect listed.all(chord => allowed.count(it => it == chord) == 1)
+  expect allowed.all(chord => listed.has(chord))
+}
+
 test "no text makes the readers panic" (text: Text) {
   _ = read_melody(text) catch _ {}
   _ = read_chords(text) catch _ {}
