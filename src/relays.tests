@@ -43,6 +43,21 @@ test "a line's height follows its pitch, and it joins up across a bar line"
   })
 }
 
+test "the melody still shows where the altos sing it too" with scenarios, test_tabs {
+  play(() => {
+    relay = rehearsal()
+    expect relay.ann.send(relay.writing(0, "C5 C5 D5")) is :accepted
+    tab = relay.tom.open_tab("/relays/{relay.id}")
+    beat = `[aria-label^="Measure 1, beat 1"]`
+    expect number_at(tab, "{beat} .soprano rect", "height")
+      > number_at(tab, "{beat} .alto rect", "height")
+  })
+}
+
+fn number_at(tab: BrowserTab, selector: Str, attribute: Str) -> F64 {
+  tab.attribute(css(selector), attribute)?.to_float() else panic("that isn't a number")
+}
+
 test "the director's limits are shown with the relay" with scenarios, test_tabs {
   play(() => {
     relay = rehearsal()
