@@ -54,6 +54,32 @@ test "the melody still shows where the altos sing it too" with scenarios, test_t
   })
 }
 
+test "no part hides another, whichever voices share their notes" with scenarios, test_tabs {
+  play(() => {
+    var relay = rehearsal()
+    relay.id = relay.director.send(Server.directing.start(Setup("Amen", "G4 G4", "C")))
+    for number, note in each("G4 E4 C4", "E4 E4 C4", "E4 C4 C4").words().list() {
+      writer = [relay.ann, relay.tom, relay.ben][number]
+      expect writer.send(relay.writing(number, "{note} {note}")) is :accepted
+    }
+
+    // Lower voices are painted later, so each mark has to be above the next voice's, or larger.
+    (tab, list) = (relay.ann.open_tab("/relays/{relay.id}"), relay.tom.open_tab("/"))
+    for (upper, lower) in [("soprano", "alto"), ("alto", "tenor"), ("tenor", "bass")] {
+      for beat in [`[aria-label*="beat 1"]`, `[aria-label*="beat 2"]`] {
+        for (mark, y, size) in [("rect", "y", "height"), ("line", "y1", "stroke-width")] {
+          (high, low) = ("{beat} .{upper} {mark}", "{beat} .{lower} {mark}")
+          expect number_at(tab, high, y) < number_at(tab, low, y)
+            or number_at(tab, high, size) > number_at(tab, low, size)
+        }
+      }
+
+      expect list.bounding_box(css("[aria-label=Finished] polyline.{upper}")).y
+        < list.bounding_box(css("[aria-label=Finished] polyline.{lower}")).y
+    }
+  })
+}
+
 fn number_at(tab: BrowserTab, selector: Str, attribute: Str) -> F64 {
   tab.attribute(css(selector), attribute)?.to_float() else panic("that isn't a number")
 }
