@@ -41,6 +41,7 @@ One server is one choir.
 - A melody has one note on each beat, up to 6 beats in a measure and up to 16 measures. Measures may differ in length, as a pickup does. A `-` repeats the note before it. The melody's own leaps aren't judged.
 - Notes run from C2 to C6, where C4 is middle C. A voice's range spans at most two octaves. A relay allows up to 16 chords.
 - Notes are judged by how they sound, so F♯ and G♭ are the same. They're shown as the first allowed chord that has them spells them.
+- Where voices share a note, the upper one is drawn as a rim round the lower, so that all four parts show.
 - Each move from one note to the next scores for its section: 3 points for staying or a step, 2 for a third, 1 for a fourth, and none for more. A move across a bar line counts for the later measure.
 - The section with the most points wins a finished relay. Sections that tie share the win.
 - A hint is free. It gives a note that leaves a way forward, nearest the middle of the range, so it isn't always the smoothest. Checking a whole measure before sending it is free too. Only the section whose turn it is can do either. If the notes chosen so far leave no way forward, a hint names the beat and the rule instead.

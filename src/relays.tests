@@ -39,7 +39,7 @@ test "a line's height follows its pitch, and it joins up across a bar line"
     expect tab.attribute(css("{g2} text"), "y") == "245"
       and tab.attribute(css("{c3} text"), "y") == "210"
     expect tab.attribute(css("{g2} line[x2='100%']"), "y2") == "227.5"
-    expect tab.attribute(css("{c3} line[x2='0']"), "y2") == "227.5"
+    expect tab.attribute(css("{c3} line[x2='0%']"), "y2") == "227.5"
   })
 }
 

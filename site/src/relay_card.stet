@@ -26,19 +26,20 @@ pub view RelayCard(relay: ListedRelay) {
   </li>
 }
 
-// A beat is one unit wide and a semitone one high, and the picture is stretched to fit.
+// A beat is one unit wide and a semitone one high, and the picture is stretched to fit. Each voice
+// is moved down a unit more than the one above, so that neither hides the other on shared notes.
 view Thumbnail(score: Score) {
   live melody = score.line(:soprano)
   live bottom = score.piece.limits.ranges.bass.low
   live top = @melody.max() else @bottom
 
   <svg
-    viewBox="0 0 {max(1, @melody.size - 1)} {max(1, @top - @bottom)}"
+    viewBox="0 0 {max(1, @melody.size - 1)} {@top - @bottom + Int(Voice.bass)}"
     preserveAspectRatio="none"
     aria-hidden="true"
   >
     for voice in Voice.all {
-      <polyline class={voice.name} points={corners(score.line(voice), @top)}/>
+      <polyline class={voice.name} points={corners(score.line(voice), @top)} transform="translate(0 {Int(voice)})"/>
     }
   </svg>
 }

@@ -17,10 +17,10 @@
 .guide { stroke: var(--border) }
 .range { fill: var(--voice); opacity: .11; shape-rendering: crispEdges }
 
-.part line { stroke: var(--voice); stroke-width: 2.5; stroke-linecap: round }
+.part line { stroke: var(--voice) }
 .part rect { fill: var(--voice) }
 .part text { fill: var(--card); font-size: 10.5px; font-weight: 600; text-anchor: middle; dominant-baseline: central }
 
-.draft line { stroke-dasharray: 1 5 }
+.draft line { stroke-dasharray: 1 5; stroke-linecap: round }
 .draft rect { fill: var(--card); stroke: var(--voice); stroke-width: 1.5 }
 .draft text { fill: var(--voice) }

@@ -7,6 +7,7 @@ import ../../share/voices { Voice }
 
 const pixels_per_semitone = 7.0
 const margin = 2
+const line_width = 2.5
 
 // The pitches at the drawing's top and bottom edges.
 data Scale { top: Int, bottom: Int }
@@ -59,6 +60,13 @@ pub view ScoreLines(
   </div>
 }
 
+// Lower voices are painted on top. So a voice's mark has a rim of this many pixels, to show round
+// those that sing the same notes on these beats.
+fn rim(voice: Voice, beats: [Beat]) -> F64 {
+  lower = Voice.all[Int(voice) + 1..]
+  line_width * F64(lower.count(other => beats.all(beat => beat.note(other) == beat.note(voice))))
+}
+
 // `writer` is the voice whose turn it is in this measure. Its range is shaded.
 view BeatLines(
   limits: Limits,
@@ -84,15 +92,32 @@ view BeatLines(
       note = beat.note(voice) else continue
       y = scale.y(note)
       <g class="part {voice.name}" class.draft={writer == voice}>
-        if before?.note(voice) is some(from) {
-          <line x1="50%" y1={y} x2="0" y2={(y + scale.y(from)) / 2.0}/>
+        if before is some(other) {
+          <HalfLine scale={scale} voice={voice} beat={beat} other={other} edge={0}/>
         }
-        if after?.note(voice) is some(to) {
-          <line x1="50%" y1={y} x2="100%" y2={(y + scale.y(to)) / 2.0}/>
+        if after is some(other) {
+          <HalfLine scale={scale} voice={voice} beat={beat} other={other} edge={100}/>
         }
-        <rect x="50%" y={y} width="30" height="16" rx="8" transform="translate(-15 -8)"/>
+        <NoteHead y={y} radius={8.0 + rim(voice, [beat])}/>
         <text x="50%" y={y}>{limits.spell(note)}</text>
       </g>
     }
   </svg>
+}
+
+// This beat's half of the line to a neighboring one, which it meets `edge` percent of the way across.
+view HalfLine(scale: Scale, voice: Voice, beat: Beat, other: Beat, edge: Int) {
+  (some(from), some(to)) = (beat.note(voice), other.note(voice)) else return
+  <line
+    x1="50%"
+    y1={scale.y(from)}
+    x2="{edge}%"
+    y2={(scale.y(from) + scale.y(to)) / 2.0}
+    stroke-width={line_width + 2.0 * rim(voice, [beat, other])}
+  />
+}
+
+view NoteHead(y: F64, radius: F64) {
+  half_width = radius + 7.0
+  <rect x="50%" y={y} width={2.0 * half_width} height={2.0 * radius} rx={radius} transform="translate({-half_width} {-radius})"/>
 }
