@@ -258,6 +258,16 @@ test "a singer who is beaten to it is told by whom, and their sketch goes"
   })
 }
 
+test "a sketch is still there after a reload" with scenarios, test_tabs {
+  play(() => {
+    relay = rehearsal()
+    tab = relay.ann.open_tab("/relays/{relay.id}")
+    choose(tab, "G4 A4")
+    tab.reload()
+    expect drawn_line(tab, "alto") == "G4 A4"
+  })
+}
+
 test "a measure is accepted once, whatever the network does" with scenarios, test_tabs {
   set_time_limit(3m)
   play(() => {
