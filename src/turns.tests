@@ -268,6 +268,66 @@ test "a sketch is still there after a reload" with scenarios, test_tabs {
   })
 }
 
+// Tries each way to leave a screen and open it again, and returns the tab that then shows it.
+pub fn leave_and_return(person: TestClient, tab: BrowserTab) -> BrowserTab {
+  address = tab.address()
+  match each("reload", "back", "address", "new tab") {
+    "reload" => tab.reload()
+    "back" => {
+      tab.click("Choir")
+      tab.back()
+    }
+    "address" => {
+      tab.click("Choir")
+      tab.visit(address)
+    }
+    else => {
+      tab.close()
+      return person.open_tab(address)
+    }
+  }
+
+  tab
+}
+
+test "a sketch outlasts any way of leaving, with its gaps and hints, and can then be sent"
+    with scenarios, test_tabs {
+  set_time_limit(3m)
+  play(() => {
+    relay = rehearsal()
+    first = relay.ann.open_tab("/relays/{relay.id}")
+    first.click("G4 on beat 3")
+    first.click("Hint")
+
+    tab = leave_and_return(relay.ann, first)
+    expect drawn_line(tab, "alto") == "E4 G4" and tab.is_checked("G4 on beat 3")
+    tab.click("F4 on beat 2")
+    tab.click("Send measure")
+    expect relay.entries() == ["E4 F4 G4"]
+  })
+}
+
+test "a sketch doesn't turn up in another relay, at a later turn or for a singer who was moved"
+    with scenarios, test_tabs {
+  set_time_limit(3m)
+  play(() => {
+    (relay, (amy, amy_id)) = (rehearsal(), invited("amy"))
+    relay.director.send(Server.choir.seat(amy_id, :alto))
+    tab = amy.open_tab("/relays/{relay.id}")
+    choose(tab, "E4 E4")
+
+    var id = copy relay.id
+    match each("another relay", "a later turn", "moved") {
+      "another relay" => id = relay.director.send(Server.directing.start(cadence))
+      "a later turn" => for number in 0..3 { relay.take_turn(number) }
+      else => relay.director.send(Server.choir.seat(amy_id, :tenor))
+    }
+
+    tab.visit("/relays/{id}")
+    expect tab.has_text(css(".heading"), "Altos' turn") and tab.count(css(".draft")) == 0
+  })
+}
+
 test "a measure is accepted once, whatever the network does" with scenarios, test_tabs {
   set_time_limit(3m)
   play(() => {
