@@ -44,5 +44,6 @@ One server is one choir.
 - Where voices share a note, the upper one is drawn as a rim round the lower, so that all four parts show.
 - Each move from one note to the next scores for its section: 3 points for staying or a step, 2 for a third, 1 for a fourth, and none for more. A move across a bar line counts for the later measure.
 - The section with the most points wins a finished relay. Sections that tie share the win.
+- The notes that a singer has chosen but not sent are kept in their browser, and come back until that turn is over or they sign out.
 - A hint is free. It gives a note that leaves a way forward, nearest the middle of the range, so it isn't always the smoothest. Checking a whole measure before sending it is free too. Only the section whose turn it is can do either. If the notes chosen so far leave no way forward, a hint names the beat and the rule instead.
 - If a beat breaks several rules, a refusal names one. Faults in the written notes come first, in this order: range, crossed voices, a note outside the chords, a leap, parallel fifths.

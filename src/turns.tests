@@ -301,9 +301,9 @@ test "a sketch outlasts any way of leaving, with its gaps and hints, and can the
 
     tab = leave_and_return(relay.ann, first)
     expect drawn_line(tab, "alto") == "E4 G4" and tab.is_checked("G4 on beat 3")
-    tab.click("F4 on beat 2")
+    tab.click("E4 on beat 2")
     tab.click("Send measure")
-    expect relay.entries() == ["E4 F4 G4"]
+    expect relay.entries() == ["E4 E4 G4"]
   })
 }
 

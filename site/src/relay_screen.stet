@@ -1,4 +1,5 @@
 // One relay: its four parts, whose turn it is, and how the sections are doing.
+import storage
 import ../../share/scores { Turn }
 import ../../src/choir
 import ../../src/relays { RelayView }
@@ -9,7 +10,7 @@ import ./relay_menu { RelayMenu }
 import ./rules_card { RulesCard }
 import ./score_lines { ScoreLines }
 import ./scoreboard { Scoreboard, TurnLog, standing }
-import ./sketches { Sketch }
+import ./sketches { KeptSketch, Sketch }
 
 view RelayScreen(id: Text) at "/relays/{id}" in Shell {
   live me = await Server.choir.me()
@@ -37,10 +38,19 @@ view RelayScreen(id: Text) at "/relays/{id}" in Shell {
 
 // This starts over at each turn, so that a sketch can't outlive the turn that it was for.
 view Workspace(relay: RelayView, edit sounding: Size?) {
-  var sketch = Sketch(relay.score)
+  live kept = storage.slot("sketch {relay.id}", KeptSketch {})
+  var sketch = Sketch(relay, @kept.value)
   live limits = relay.score.piece.limits
   live turn = relay.score.turn()
   live beats = relay.score.beats_with(@sketch.notes)
+
+  task keep_sketch {
+    restart on @sketch.notes
+
+    if @sketch.notes.any(note => note is not none) {
+      @kept.set(KeptSketch { entry_count: relay.score.entries.size, notes: @sketch.notes })
+    }
+  }
 
   <div class="workspace">
     <div class="stack">
