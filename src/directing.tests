@@ -107,6 +107,31 @@ test "a director can start from a sample, and a singer isn't offered the form"
   })
 }
 
+test "a melody is still there after a reload, though a range has been moved"
+    with scenarios, test_tabs {
+  play(() => {
+    tab = signed_in("admin").open_tab("/relays/new")
+    tab.type("Melody", "Bb4 | A4")
+    tab.type("Lowest tenor note", "50")
+    tab.reload()
+    expect tab.value("Melody") == "Bb4 | A4" and tab.value("Lowest tenor note") == "50"
+  })
+}
+
+test "a sample replaces a director's own melody only if they agree" with scenarios, test_tabs {
+  play(() => {
+    tab = signed_in("admin").open_tab("/relays/new")
+    tab.type("Melody", "Bb4 | A4")
+    tab.click("Use a sample tune")
+    tab.click("Ode to Joy")
+    expect tab.value(css("textarea")) == "Bb4 | A4"
+
+    agrees = each(true, false)
+    if agrees { tab.click("Replace") } else { tab.press("escape") }
+    expect tab.value("Melody").starts_with(if agrees { "B4 B4 C5 D5" } else { "Bb4 | A4" })
+  })
+}
+
 test "a relay that's played again has the same melody and limits" with scenarios, test_tabs {
   play(() => {
     admin = signed_in("admin")
