@@ -6,7 +6,7 @@ import ./choir { singer }
 import ./main { play }
 import ./people { invited }
 import ./relays { drawn_line }
-import ./turns { rehearsal }
+import ./turns { leave_and_return, rehearsal }
 
 pub const cadence: Setup = Setup("Cadence", "C5 C5 D5 | E5 D5 C5", "C F G")
 
@@ -115,6 +115,46 @@ test "a melody is still there after a reload, though a range has been moved"
     tab.type("Lowest tenor note", "50")
     tab.reload()
     expect tab.value("Melody") == "Bb4 | A4" and tab.value("Lowest tenor note") == "50"
+  })
+}
+
+test "every part of a setup outlasts any way of leaving, until it's started"
+    with scenarios, test_tabs {
+  set_time_limit(3m)
+  play(() => {
+    admin = signed_in("admin")
+    earlier = admin.send(Server.directing.start(cadence))
+    (address, first_title) = each(("/relays/new", ""), ("/relays/{earlier}/again", "Cadence"))
+    first = admin.open_tab(address)
+    first.type("Lowest tenor note", "50")
+    first.type("Widest leap", "Up to a major sixth")
+    first.click("Use a sample tune")
+    first.click("A first cadence")
+    first.type("Allowed chords", "C F G")
+    first.press_in("Highest bass note", "left")
+
+    tab = leave_and_return(admin, first)
+    expect tab.value("Lowest tenor note") == "50" and tab.is_visible("E2 to B3")
+    tab.click("Start the relay")
+
+    var meant = Setup { ..setups.samples[0], chords: "C F G", widest_leap: :sixth }
+    meant.ranges.tenor.low = 50
+    meant.ranges.bass.high = 59
+    [started, _] = admin.send(Server.relays.overview(none)).under_way else never
+    expect started.title == meant.title and started.score.piece == read_piece(meant)
+
+    tab.visit(address)
+    expect tab.value("Title") == first_title and tab.value("Lowest tenor note") == "48"
+  })
+}
+
+test "a setup that's canceled doesn't come back" with scenarios, test_tabs {
+  play(() => {
+    tab = signed_in("admin").open_tab("/relays/new")
+    tab.type("Melody", "Bb4 | A4")
+    tab.click("Cancel")
+    tab.click("Start a relay")
+    expect tab.value("Melody") == ""
   })
 }
 
