@@ -39,7 +39,11 @@ view Thumbnail(score: Score) {
     aria-hidden="true"
   >
     for voice in Voice.all {
-      <polyline class={voice.name} points={corners(score.line(voice), @top)} transform="translate(0 {Int(voice)})"/>
+      <polyline
+        class={voice.name}
+        points={corners(score.line(voice), @top)}
+        transform="translate(0 {Int(voice)})"
+      />
     }
   </svg>
 }

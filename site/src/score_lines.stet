@@ -105,9 +105,11 @@ view BeatLines(
   </svg>
 }
 
-// This beat's half of the line to a neighboring one, which it meets `edge` percent of the way across.
+// This beat's half of the line to a neighboring one, which it meets `edge` percent of the way
+// across.
 view HalfLine(scale: Scale, voice: Voice, beat: Beat, other: Beat, edge: Int) {
   (some(from), some(to)) = (beat.note(voice), other.note(voice)) else return
+
   <line
     x1="50%"
     y1={scale.y(from)}
@@ -119,5 +121,13 @@ view HalfLine(scale: Scale, voice: Voice, beat: Beat, other: Beat, edge: Int) {
 
 view NoteHead(y: F64, radius: F64) {
   half_width = radius + 7.0
-  <rect x="50%" y={y} width={2.0 * half_width} height={2.0 * radius} rx={radius} transform="translate({-half_width} {-radius})"/>
+
+  <rect
+    x="50%"
+    y={y}
+    width={2.0 * half_width}
+    height={2.0 * radius}
+    rx={radius}
+    transform="translate({-half_width} {-radius})"
+  />
 }

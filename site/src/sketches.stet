@@ -18,7 +18,9 @@ pub KeptSketch is Json
 pub fn Sketch.new(relay: RelayView, kept: KeptSketch) -> Sketch {
   turn = relay.score.turn() else return Sketch { notes: [] }
   tune = relay.score.piece.melody[turn.measure]
-  is_current = relay.is_my_turn and kept.entry_count == relay.score.entries.size and kept.notes.size == tune.size
+  is_current = relay.is_my_turn
+    and kept.entry_count == relay.score.entries.size
+    and kept.notes.size == tune.size
   Sketch { notes: if is_current { kept.notes } else { tune.map(_ => none) } }
 }
 
