@@ -45,5 +45,6 @@ One server is one choir.
 - Each move from one note to the next scores for its section: 3 points for staying or a step, 2 for a third, 1 for a fourth, and none for more. A move across a bar line counts for the later measure.
 - The section with the most points wins a finished relay. Sections that tie share the win.
 - The notes that a singer has chosen but not sent are kept in their browser, and come back until that turn is over or they sign out.
+- A director's setup is kept in their browser until they start it or cancel, even through a sign-out. A sample replaces a melody that they've typed only if they agree.
 - A hint is free. It gives a note that leaves a way forward, nearest the middle of the range, so it isn't always the smoothest. Checking a whole measure before sending it is free too. Only the section whose turn it is can do either. If the notes chosen so far leave no way forward, a hint names the beat and the rule instead.
 - If a beat breaks several rules, a refusal names one. Faults in the written notes come first, in this order: range, crossed voices, a note outside the chords, a leap, parallel fifths.

@@ -1,6 +1,9 @@
 // The form for a relay's melody and limits.
+import drafts
+import editing { Draft }
 import icons { Icon }
 import router
+import widgets/dialog
 import widgets/menus
 import widgets/range_slider
 import ../../share/chords { Chord }
@@ -16,12 +19,17 @@ import ./player { Player }
 import ./score_lines { ScoreLines }
 
 pub view SetupForm(first: Setup) {
-  var setup = copy first
-  var sliders = to_sliders(first.ranges)
+  var setup = Draft<Setup>.blank().preset((edit draft) => draft.set(first))
 
-  fn start() {
-    id = await Server.directing.start(Setup { ..@setup, ranges: from_sliders(@sliders) })
-    router.push("/relays/{id}")
+  fn use_sample(sample: Setup) {
+    melody = Text(@setup.melody.text())
+    is_typed = not melody.is_blank()
+      and melody != first.melody
+      and setups.samples.all(it => it.melody != melody)
+    if is_typed and not await dialog.confirm("Replace your melody?", accept: "Replace") { return }
+    @setup.title.set(sample.title)
+    @setup.melody.set(sample.melody)
+    @setup.chords.set(sample.chords)
   }
 
   <header>
@@ -29,9 +37,18 @@ pub view SetupForm(first: Setup) {
       <h1>"Start a relay"</h1>
       <p>"None of this can change once it has started."</p>
     </hgroup>
-    <SampleMenu on.pick={@setup = Setup { ..value, widest_leap: @setup.widest_leap }}/>
+    <SampleMenu on.pick={await use_sample(value)}/>
   </header>
-  <form on.submit={await start()}>
+  <form
+    edits={edit @setup}
+    key={1}
+    on.submit={
+      id = await Server.directing.start(form)
+      form.reset()
+      router.push("/relays/{id}")
+    }
+  >
+    <drafts.Autosave name="setup"/>
     <div class="panels">
       <section class="card stack">
         <h2>"The tune"</h2>
@@ -39,7 +56,10 @@ pub view SetupForm(first: Setup) {
       </section>
       <section class="card stack">
         <h2>"The voices"</h2>
-        for i, voice in Voice.all key i { <RangeField voice={voice} range={edit @sliders[i]}/> }
+        <RangeField voice={:soprano} range={edit @setup.ranges.soprano}/>
+        <RangeField voice={:alto} range={edit @setup.ranges.alto}/>
+        <RangeField voice={:tenor} range={edit @setup.ranges.tenor}/>
+        <RangeField voice={:bass} range={edit @setup.ranges.bass}/>
         <label>
           "Widest leap"
           <select value={edit @setup.widest_leap}>
@@ -50,7 +70,15 @@ pub view SetupForm(first: Setup) {
     </div>
     if preview(@setup) is some(score) { <Preview score={score}/> }
     <footer>
-      <button type="button" on.click={router.push("/")}>"Cancel"</button>
+      <button
+        type="button"
+        on.click={
+          form.reset()
+          router.push("/")
+        }
+      >
+        "Cancel"
+      </button>
       <button class="primary">"Start the relay"</button>
     </footer>
   </form>
@@ -60,12 +88,12 @@ view SampleMenu(on.pick: Setup) {
   <menus.Menu>
     view label() { "Use a sample tune" <Icon name={icons.chevron_down}/> }
     for sample in setups.samples key sample.title {
-      <menus.MenuItem on.click={on.pick(sample)}>{sample.title}</menus.MenuItem>
+      <menus.MenuItem on.click={await on.pick(sample)}>{sample.title}</menus.MenuItem>
     }
   </menus.Menu>
 }
 
-view TuneFields(edit setup: Setup) {
+view TuneFields(edit setup: Draft<Setup>) {
   <Field label="Title" name="title" value={edit @setup.title} autocomplete="off"/>
   <div>
     <label>
@@ -98,14 +126,23 @@ view TuneFields(edit setup: Setup) {
   </div>
 }
 
-view RangeField(voice: Voice, edit range: range_slider.Range) {
+view RangeField(voice: Voice, edit range: Draft<Range>) {
+  // The slider can't be tied to a draft, so it has a copy, which follows a draft that's put back.
+  var slider = to_slider(@range)
+
+  task follow_draft {
+    restart on @range
+
+    @slider = to_slider(@range)
+  }
+
   <div class={voice.name}>
     <div class="row">
       <span class="voice-text">{voice.title}</span>
-      if not from_slider(@range).is_singable() {
+      if not from_slider(@slider).is_singable() {
         <small class="danger">"That's over two octaves."</small>
       }
-      <output class="end">"{pitches.name(@range.low)} to {pitches.name(@range.high)}"</output>
+      <output class="end">"{pitches.name(@slider.low)} to {pitches.name(@slider.high)}"</output>
     </div>
     <range_slider.Slider
       aria-label="{voice.title} range"
@@ -113,7 +150,8 @@ view RangeField(voice: Voice, edit range: range_slider.Range) {
       high_label="Highest {voice.name} note"
       min={pitches.lowest}
       max={pitches.highest}
-      value={edit @range}
+      value={edit @slider}
+      on.input={@range.set(from_slider(@slider))}
     />
   </div>
 }
@@ -128,23 +166,24 @@ view Preview(score: Score) {
 }
 
 // A melody is drawn as soon as it can be read. The chords only spell it, so any will do until then.
-fn preview(setup: Setup) -> Score? {
-  melody = notation.read_melody(setup.melody) catch _ { return none }
-  allowed = notation.read_chords(setup.chords) catch _ { [Chord { root: 0, quality: :major }] }
-  limits = Limits { ranges: usual_ranges, chords: allowed, widest_leap: setup.widest_leap }
+fn preview(setup: Draft<Setup>) -> Score? {
+  melody = notation.read_melody(setup.melody.text()) catch _ { return none }
+  allowed = notation.read_chords(setup.chords.text()) catch _ {
+    [Chord { root: 0, quality: :major }]
+  }
+
+  limits = Limits {
+    ranges: usual_ranges,
+    chords: allowed,
+    widest_leap: try setup.widest_leap.value(),
+  }
+
   Score { piece: Piece { melody, limits } }
 }
 
-fn to_sliders(ranges: Ranges) -> List<range_slider.Range> {
-  Voice.all.map(voice => range_slider.Range {
-    low: ranges.get(voice).low,
-    high: ranges.get(voice).high,
-  })
+fn to_slider(draft: Draft<Range>) -> range_slider.Range {
+  range = draft.value() else panic("only a slider sets a range")
+  range_slider.Range { low: range.low, high: range.high }
 }
 
 fn from_slider(slider: range_slider.Range) -> Range { Range { low: slider.low, high: slider.high } }
-
-fn from_sliders(sliders: [range_slider.Range]) -> Ranges {
-  [soprano, alto, tenor, bass] = sliders.map(from_slider) else panic("each voice has a slider")
-  Ranges { soprano, alto, tenor, bass }
-}
