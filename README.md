@@ -30,6 +30,7 @@ src/rulebook.stet states the rules of harmony in terms of the entries themselves
 
 - **Sending.** A whole measure that's sent in turn is accepted exactly when the rest of the piece can still be written. Every saved note counts, in its own voice and on its own beat. A refused measure changes nothing, and an accepted one is saved as it was given.
 - **Starting.** A setup that can be read is started exactly when it can be finished. Reading its note names, chords and ranges is only tested, and so is the message that a director gets.
+- **Deleting.** A relay is deleted only if it has as many entries as the director saw. Starting, sending and deleting each leave every other relay as it was.
 - **Refusals.** A singer is told the first beat that can't be completed, and a rule that stops it: either the written notes break that rule, or the notes still to come would have to. src/blame.stet defines that for each rule. The rules' titles, and the sentence that names voices and notes, are only tested.
 - **Hints.** Only the section whose turn it is gets one. It's for their first empty beat, and leaves a way forward. They're told that they're stuck exactly when they are.
 - **Checking.** A measure passes Check exactly when Send would accept it at that moment. If Send would refuse it for its notes, Check does so in the same words.

@@ -37,6 +37,12 @@ pub fn State.ask_for_section(edit self, user: User, section: Voice) {
 
 // Puts someone in a section, or with none, takes them out of theirs.
 pub fn State.seat(edit self, _director: Staff, person_id: Str, section: Voice?) {
+  claim if succeeds {
+    @seats.get(person_id) == section and not @requests.has(person_id)
+  }
+
+  claim @seats.differs_only_at(old @seats, person_id)
+
   if not @names.has(person_id) {
     fail calls.not_found("That person no longer has an account.")
   }
@@ -51,8 +57,12 @@ pub fn State.relay(self, _viewer: Viewer, id: Str) -> Relay {
   @relays.get(id) else fail calls.not_found("There's no such relay. It may have been deleted.")
 }
 
-// This is only for claims, which need no Viewer.
+// These two are only for claims, which need no Viewer.
 pub spec fn State.saved_relay(self, id: Str) -> Relay? { @relays.row(id) }
+
+pub spec fn State.keeps_other_relays(self, before: State, id: Str) -> Bool {
+  @relays.differs_only_at(before.relays, id)
+}
 
 // The finished relays, or else those that are under way, with the newest first.
 pub fn State.relay_list(

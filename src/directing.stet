@@ -24,6 +24,11 @@ export mutation start(director: Staff, edit db: State, edit tx: Tx, setup: Setup
       and saved.entries.is_empty()
   }
 
+  // No other relay is replaced or changed.
+  claim if succeeds {
+    (old db).saved_relay(result) is none and db.keeps_other_relays(old db, result)
+  }
+
   title = Title.of(Text(setup.title.trim()))
     else fail calls.invalid("Enter a title of up to 80 characters.", field: "title")
   piece = read_piece(setup)
@@ -56,6 +61,13 @@ fn read_piece(setup: Setup) -> Piece {
 pub data Progress { id: Text, entry_count: Int }
 
 export mutation delete(director: Staff, edit db: State, seen: Seen<Progress>) {
+  // Nobody's work is lost, apart from the entries that the director saw in this relay.
+  claim db.keeps_other_relays(old db, seen.value.id)
+  claim if succeeds {
+    db.saved_relay(seen.value.id) is none
+      and (old db).saved_relay(seen.value.id)?.entries.size == seen.value.entry_count
+  }
+
   id = seen.value.id
   relay = db.relay(db.viewer(User.of_staff(director)), id)
   seen.check_unchanged(Progress { id, entry_count: relay.entries.size })
