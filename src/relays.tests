@@ -115,6 +115,19 @@ test "each section's points are shown, with who earned them, and then the winner
   })
 }
 
+test "each turn is shown with the time that it was taken" with scenarios, test_tabs {
+  play(() => {
+    relay = rehearsal()
+    for number in 0..2 {
+      wait(2h)
+      relay.take_turn(number)
+    }
+
+    tab = relay.ann.open_tab("/relays/{relay.id}")
+    expect tab.texts(css(".turn-log td:nth-child(4)")) == ["now", "2 hours ago"]
+  })
+}
+
 test "sections that tie are both shown as winners" with scenarios, test_tabs {
   play(() => {
     var relay = rehearsal()
