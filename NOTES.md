@@ -7,6 +7,11 @@ The brief leaves these open. Each says what the app does today.
 - **May the lower voices cross?** No. "Beneath" is taken to hold all the way down: soprano, alto, tenor, bass. Neighbors may share a note.
 - **Are parallel octaves refused?** No, since the brief names only fifths.
 - **Does "its first accepted entry stands" stop a director from deleting a relay?** No. A director may delete a whole relay, but never one entry.
+- **May a director take every section's turns?** Yes, by moving themselves from one to the next, so they can decide who wins. Each entry shows their name. The alternative is one section for each person in a relay, and then nobody could stand in.
+- **Is a fifth plus octaves "a fifth apart"?** Yes, even if the voices move from a fifth to a twelfth. The alternative is to refuse only plain fifths.
+- **What if a release makes a rule of harmony stricter?** It starts, and a relay that already breaks the new rule is stuck until a director deletes it. The alternative is for that release to refuse to start.
+- **May two singers have the same name, or change theirs?** They may share one, and then look alike in the sections and the turns. Nobody can change their name, and the first admin is always "Admin".
+- **Should one singer's calls be limited?** They aren't, so a singer with a script could keep the server busy with hints. A limit could also refuse a section that shares one account.
 
 ## Rules that always hold
 

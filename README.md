@@ -43,7 +43,7 @@ It's proved that a singer with no section gets the same reply or refusal whateve
 The rest is only tested, by trying every route: that visitors see nothing, and that only directors see email addresses and who is waiting.
 
 ### Where the proofs stop
-The proofs trust Stet's libraries to say who is calling, and to store the rows. Accounts, the queries that list and show relays, and the page are only tested. No test listens to the sound.
+The proofs trust Stet's libraries to say who is calling, and to store the rows. Accounts, the queries that list and show relays, and the page, with the sketches and setups that it keeps, are only tested. No test listens to the sound.
 
 `stet test --scripts` runs the tests. They need Chromium, and one script needs Python 3.
 
@@ -54,11 +54,12 @@ The proofs trust Stet's libraries to say who is calling, and to store the rows. 
 - rulebook.stet, blame.stet, finishing.stet, privacy.stet and the files that end in _spec.stet are only for proofs. To change a rule of harmony, change both harmony.stet and rulebook.stet.
 - site/ is the page, which starts in site/src/app.stet.
 
-The page uses Stet's look, data table, menus, dialog, toasts, range slider, avatars and icons. It leaves three parts that might have fit:
+The page uses Stet's look, data table, menus, dialog, toasts, range slider, drafts, avatars and icons. It leaves four parts that might have fit:
 
 - extra/zoomable, since the score wraps like printed music and needs no panning.
 - MultiSelect for the chords, since a director types them as on a lead sheet, just as they type the melody.
 - extra/data_table's grid for choosing notes, since each beat is one choice among a few, which radio buttons already are.
+- drafts for a singer's sketch, since it would go on listing one whose turn is over. A storage slot keeps that.
 
 ## Putting it online
 Stet's pages are experimental, and `stet doc KNOWN.pages` lists their known bugs.
