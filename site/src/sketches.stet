@@ -2,7 +2,6 @@
 import json { Json }
 import ../../share/pieces { Measure }
 import ../../share/pitches { Pitch }
-import ../../share/scores { Score }
 import ../../src/relays { RelayView }
 import ../../src/turns { Objection }
 
