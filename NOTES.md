@@ -1,17 +1,7 @@
 # Notes
 
 ## Open questions
-The brief leaves these open. Each says what the app does today.
-
-- **How far ahead must a way forward reach?** To the end of the melody, and not only of the measure. An accepted entry can't be taken back, so a shorter look would let a relay get stuck for good. A refusal can therefore name a beat in a later measure.
-- **May the lower voices cross?** No. "Beneath" is taken to hold all the way down: soprano, alto, tenor, bass. Neighbors may share a note.
-- **Are parallel octaves refused?** No, since the brief names only fifths.
-- **Does "its first accepted entry stands" stop a director from deleting a relay?** No. A director may delete a whole relay, but never one entry.
-- **May a director take every section's turns?** Yes, by moving themselves from one to the next, so they can decide who wins. Each entry shows their name. The alternative is one section for each person in a relay, and then nobody could stand in.
-- **Is a fifth plus octaves "a fifth apart"?** Yes, even if the voices move from a fifth to a twelfth. The alternative is to refuse only plain fifths.
-- **What if a release makes a rule of harmony stricter?** It starts, and a relay that already breaks the new rule is stuck until a director deletes it. The alternative is for that release to refuse to start.
-- **May two singers have the same name, or change theirs?** They may share one, and then look alike in the sections and the turns. Nobody can change their name, and the first admin is always "Admin".
-- **Should one singer's calls be limited?** They aren't, so a singer with a script could keep the server busy with hints. A limit could also refuse a section that shares one account.
+None.
 
 ## Rules that always hold
 
@@ -19,29 +9,34 @@ The brief leaves these open. Each says what the app does today.
 One server is one choir.
 
 - A visitor can only join, sign in or reset a password.
-- Someone who has joined sees no relay and no other person until a director gives them a section. They can say which section they'd like.
+- Someone who has joined sees no relay and no other person until a director gives them a section. They can say which section they'd like, and change their name.
 - Everyone who has a section, and every director, sees all the relays, the scores and who sings what.
 - Only a director decides who is in which section, so a singer can't change sections to take another's turn. Nobody is in two.
 - Only a director starts or deletes a relay, and sees email addresses and who is waiting. An admin is a director who can also give out roles.
+- Changing my name changes my own name and nothing else.
 
 ### Taking turns
 - Each measure is written by the altos, then the tenors, then the basses.
 - Only someone in the section whose turn it is can write. They write one whole measure, in their own name.
-- A section's first accepted entry stands. Nobody can change it or take it back.
+- A section's first accepted entry stands. Nobody can change it or take it back. A director may delete a whole relay, but never one entry.
 - A relay's melody, ranges, chords and widest leap never change once it has started.
+- A relay keeps the rules of harmony that it started under, so a stricter rule may only ever apply to relays that start later. A release needn't judge saved relays again.
 
 ### Harmony
-- Every note is in its voice's range, and no higher than the voice above it.
+- Every note is in its voice's range, and no higher than the voice above it. Neighbors may share a note.
 - No alto, tenor or bass leaps farther than the director allows, even across a bar line.
-- No two voices, the melody included, move in the same direction from one perfect fifth to another. A fifth plus octaves counts as a fifth.
+- No two voices, the melody included, move in the same direction from one perfect fifth to another. A fifth plus octaves counts as a fifth. Parallel octaves are allowed.
 - On every beat the four voices sing one allowed chord: all of its notes and no others, with any of them in the bass.
-- A relay never gets stuck. It's started, and a measure is accepted, exactly when the rest can still be written within these rules.
+- A relay never gets stuck. It's started, and a measure is accepted, exactly when the rest can still be written within these rules, to the end of the melody. So a refusal can name a beat in a later measure.
 - A measure that's refused for its notes is told the rule, and the first beat that can't be completed. Nothing is saved, and it costs no points.
 - A measure passes Check exactly when Send would accept it.
 
 ## Other rules
 - The sopranos have the melody, so they watch and listen but have no turn.
-- A director writes only for the section that they're in. They can move themselves, to stand in for a section that's absent.
+- A director writes only for the section that they're in. They may move between sections, even to take every turn.
+- Anyone who is signed in can change their name on "Your account", with no password. The new name shows wherever the old one did, including on their earlier turns.
+- A name has up to 100 characters and isn't blank, whether it's given on joining or later. Two people may share one.
+- A singer's calls aren't limited.
 - Disabling an account takes its owner out of their section, and they can't be given one until it's enabled. Their entries stay, under their name.
 - A melody has one note on each beat, up to 6 beats in a measure and up to 16 measures. Measures may differ in length, as a pickup does. A `-` repeats the note before it. The melody's own leaps aren't judged.
 - Notes run from C2 to C6, where C4 is middle C. A voice's range spans at most two octaves. A relay allows up to 16 chords.

@@ -21,7 +21,7 @@ Singers join with a code that's mailed to them, which `stet run` prints. A direc
 - Every relay that's saved can be finished, so the section whose turn it is always has a measure that would be accepted.
 - Every entry has one note for each beat of its measure. The proofs below rest on this one.
 
-A new release checks the last of those on the relays that are already saved, and won't start if it's false. It doesn't judge their harmony again, so making a rule stricter could leave an older relay stuck.
+A new release checks the last of those on the relays that are already saved, and won't start if it's false. It doesn't judge their harmony again, so a stricter rule may only apply to relays that start later. Nothing enforces that: there has been one set of rules so far, and a relay doesn't record it.
 
 Three more rules are checked on every change, but not proved: only a director sets someone else's name, nobody asks for a section in another's name, and a disabled account isn't given a section.
 
