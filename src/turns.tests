@@ -4,6 +4,7 @@ import test_tabs { BrowserTab, css }
 import server/scenarios { TestClient, anonymous, becomes_true, kill, start, wait }
 import ../share/pitches
 import ../share/scores { nth_turn }
+import ../share/setups { Setup }
 import ./account { joined, signed_in }
 import ./choir { singer }
 import ./directing { Progress, cadence }
@@ -38,12 +39,25 @@ pub fn rehearsal(turns_taken: Int = 0) -> Rehearsal {
   it
 }
 
+// The same singers, with a relay on another setup, in which they've written these entries.
+pub fn rehearsal_of(setup: Setup, entries: [Str]) -> Rehearsal {
+  var it = rehearsal()
+  it.id = it.director.send(Server.directing.start(setup))
+  for number, entry in entries {
+    expect it.writer(number).send(it.writing(number, entry)) is :accepted
+  }
+
+  it
+}
+
+pub fn Rehearsal.writer(self, number: Int) -> TestClient { [@ann, @tom, @ben][number % 3] }
+
 pub fn Rehearsal.writing(self, number: Int, notes: Str) -> ExportCall<Verdict> {
   Server.turns.write(@id, nth_turn(number), pitches.notes(notes))
 }
 
 pub fn Rehearsal.take_turn(self, number: Int) {
-  expect [@ann, @tom, @ben][number % 3].send(@writing(number, answers[number])) is :accepted
+  expect @writer(number).send(@writing(number, answers[number])) is :accepted
 }
 
 pub fn Rehearsal.entries(self) -> List<Text> {
