@@ -1,9 +1,11 @@
 // Whether the names in a relay's drawing can be read, as Chromium lays them out.
-import test_tabs { css }
+import test_tabs { BoundingBox, BrowserTab, css }
 import server/scenarios
+import ../share/pieces { Range, Ranges }
 import ../share/setups { Setup }
 import ./main { play }
 import ./turns { rehearsal_of }
+import ./relays
 
 // A selector for one beat of the first measure.
 fn on_beat(number: Int) -> Text { "[aria-label^='Measure 1, beat {number}']" }
@@ -19,6 +21,61 @@ test "a note's name isn't covered by the note a semitone below it" with scenario
     for (beat, upper, lower) in [(1, "soprano", "alto"), (2, "tenor", "bass")] {
       name = tab.bounding_box(css("{on_beat(beat)} .{upper} text"))
       expect not name.overlaps(tab.bounding_box(css("{on_beat(beat)} .{lower} rect")))
+    }
+  })
+}
+
+// Each name lies on a note's head, inside its beat's drawing, and nothing is painted over it.
+fn expect_readable(tab: BrowserTab) {
+  painted = tab.bounding_boxes(css(".score svg *:not(g)"))
+  heads = tab.bounding_boxes(css(".score .part rect"))
+  drawings = tab.bounding_boxes(css(".score svg"))
+  captions = tab.bounding_boxes(css(".score span"))
+  for name in tab.bounding_boxes(css(".score text")) {
+    at = painted.find_last_where(box => box == name) else never
+    expect painted[at + 1..].filter(box => box.overlaps(name)) == []
+    expect captions.filter(box => box.overlaps(name)) == []
+    expect heads.any(head => encloses(head, name)) and drawings.any(it => encloses(it, name))
+  }
+}
+
+fn encloses(outer: BoundingBox, inner: BoundingBox) -> Bool {
+  outer.x <= inner.x
+    and outer.y <= inner.y
+    and inner.x + inner.width <= outer.x + outer.width
+    and inner.y + inner.height <= outer.y + outer.height
+}
+
+// The upper voices come as close as chords let them, in a different way on each beat. The chords
+// have all twelve notes, some with the longest names, and every section may sing up to D5.
+const crowded_entries: [Str] = ["B4 F4 C5 Bb4 G4 Bb4", "G4 E4 Bb4 Bb4 G4 G4"]
+
+fn crowded() -> Setup {
+  var setup = Setup("Crowded", "C5 - - - - -", "D# Cmaj7 Fmaj7 Fsus4 C7 C D A Ab")
+  wide = Range { low: 50, high: 74 }
+  setup.ranges = Ranges { ..setup.ranges, alto: wide, tenor: wide, bass: wide }
+  setup.widest_leap = :full_octave
+  setup
+}
+
+test "every name can be read, whatever a singer chooses around the notes that are written"
+    with scenarios, test_tabs {
+  set_time_limit(5m)
+  play(() => {
+    taken = each(0, 1, 2)
+    relay = rehearsal_of(crowded(), crowded_entries[..taken])
+    limits = relay.director.send(Server.relays.one(relay.id)).score.piece.limits
+    tab = relay.writer(taken).open_tab("/relays/{relay.id}")
+    tab.resize(each(1280, 390), 800)
+
+    // Each beat gets every note in turn. Stepping by a fourth or fifth makes the lines steep.
+    notes = Range { low: 63, high: 74 }.notes()
+    for first in 0..notes.size {
+      for beat in 0..6 {
+        tab.click("{limits.spell(notes[(first + 7 * beat) % notes.size])} on beat {beat + 1}")
+      }
+
+      expect_readable(tab)
     }
   })
 }
