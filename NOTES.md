@@ -31,6 +31,9 @@ One server is one choir.
 - A measure that's refused for its notes is told the rule, and the first beat that can't be completed. Nothing is saved, and it costs no points.
 - A measure passes Check exactly when Send would accept it.
 
+### The drawing
+- The name of every note can be read in full, whether it has been sent or not.
+
 ## Other rules
 - The sopranos have the melody, so they watch and listen but have no turn.
 - A director writes only for the section that they're in. They may move between sections, even to take every turn.
@@ -41,7 +44,8 @@ One server is one choir.
 - A melody has one note on each beat, up to 6 beats in a measure and up to 16 measures. Measures may differ in length, as a pickup does. A `-` repeats the note before it. The melody's own leaps aren't judged.
 - Notes run from C2 to C6, where C4 is middle C. A voice's range spans at most two octaves. A relay allows up to 16 chords.
 - Notes are judged by how they sound, so F♯ and G♭ are the same. They're shown as the first allowed chord that has them spells them.
-- Where voices share a note, the upper one is drawn as a rim round the lower, so that all four parts show.
+- Where voices share a note, they share one name, and the upper one is drawn as a rim round the lower, so that all four parts show.
+- Where notes are too close for their names, the names move apart, in the order of their pitches and in their voices' colors. The lines stay at their pitches.
 - Each move from one note to the next scores for its section: 3 points for staying or a step, 2 for a third, 1 for a fourth, and none for more. A move across a bar line counts for the later measure.
 - The section with the most points wins a finished relay. Sections that tie share the win.
 - The notes that a singer has chosen but not sent are kept in their browser, and come back until that turn is over or they sign out.

@@ -37,13 +37,16 @@ src/rulebook.stet states the rules of harmony in terms of the entries themselves
 - **Points.** A turn earns what NOTES.md says, a section's total is the sum of its turns' points, and the winners are the sections with the most once the relay is finished. The "of 15" beside a total, and the points that are shown for a sketch, are only tested.
 - Judging a score and finding a hint always end, and never panic. How long they take is only measured, by test/largest_relay.py.
 
+### The drawing
+It's proved that each note on a beat, sent or not, is given a head to hold its name, and that those heads are placed apart, in the order of their pitches. That they stay near their lines is only tested. So is that each name fits its head and has nothing painted over it, which is measured in Chromium at a phone's width and a wide one.
+
 ### Who sees what
 It's proved that a singer with no section gets the same reply or refusal whatever the relays hold and whoever else has joined. That covers the six calls that are listed in src/privacy.stet, and says nothing of timing.
 
 The rest is only tested, by trying every route: that visitors see nothing, and that only directors see email addresses and who is waiting.
 
 ### Where the proofs stop
-The proofs trust Stet's libraries to say who is calling, and to store the rows. Accounts, the queries that list and show relays, and the page, with the sketches and setups that it keeps, are only tested. No test listens to the sound.
+The proofs trust Stet's libraries to say who is calling, and to store the rows. Accounts, the queries that list and show relays, and the rest of the page, with the sketches and setups that it keeps, are only tested. No test listens to the sound.
 
 `stet test --scripts` runs the tests. They need Chromium, and one script needs Python 3.
 

@@ -4,8 +4,8 @@ import server/scenarios
 import ../share/pieces { Range, Ranges }
 import ../share/setups { Setup }
 import ./main { play }
-import ./turns { rehearsal_of }
-import ./relays
+import ./turns { choose, rehearsal_of }
+import ./relays { drawn_line }
 
 // A selector for one beat of the first measure.
 fn on_beat(number: Int) -> Text { "[aria-label^='Measure 1, beat {number}']" }
@@ -22,8 +22,64 @@ test "a note's name isn't covered by the note a semitone below it" with scenario
       name = tab.bounding_box(css("{on_beat(beat)} .{upper} text"))
       expect not name.overlaps(tab.bounding_box(css("{on_beat(beat)} .{lower} rect")))
     }
+
+    expect_readable(tab)
+    expect [1, 2, 3].map(beat => names_on(tab, beat))
+      == ["C5 B4 G4 E3", "G4 E4 C4 B3", "G4 E4 C4 G3"]
+    expect drawn_line(tab, "alto") == "B4 E4 E4" and drawn_line(tab, "bass") == "E3 B3 G3"
+    expect tab.texts(css(".scoreboard dd b")) == ["3", "3", "2"]
+
+    // The tenors' head makes room on beat 2, but their line stays level from that C4 to the next.
+    held = css("{on_beat(2)} .tenor line[x2='100%']")
+    expect tab.attribute(held, "y1") == "98" and tab.attribute(held, "y2") == "98"
+
+    // It's as tall as ever: from two semitones over C5 to two under the basses' lowest, E2.
+    expect tab.bounding_box(css(on_beat(1))).height == 252.0
   })
 }
+
+test "the altos' and tenors' names can be read a semitone apart" with scenarios, test_tabs {
+  play(() => {
+    relay = rehearsal_of(Setup("Close", "C5 C5 A4 | C5 C5", "Cmaj7 Fmaj7 C F"), [
+      "B4 G4 F4", "G4 C4 E4", "E3 E3 C3",
+    ])
+
+    tab = relay.tom.open_tab("/relays/{relay.id}")
+    tab.resize(each(1280, 390), 800)
+    expect_readable(tab)
+    expect names_on(tab, 3) == "A4 F4 E4 C3"
+  })
+}
+
+test "an unsent note can be read under two that are a semitone apart" with scenarios, test_tabs {
+  play(() => {
+    relay = rehearsal_of(Setup("Close", "F4", "Fmaj7 Cm"), ["E4"])
+    tab = relay.tom.open_tab("/relays/{relay.id}")
+    tab.resize(each(1280, 390), 800)
+    choose(tab, "E♭4")
+    expect_readable(tab)
+    expect names_on(tab, 1) == "F4 E4 E♭4" and tab.texts(css(".tenor.draft text")) == ["E♭4"]
+    expect tab.count(css(".draft rect")) == 1
+  })
+}
+
+test "voices that share a note share one name, with the upper voice as a rim"
+    with scenarios, test_tabs {
+  play(() => {
+    relay = rehearsal_of(Setup("Amen", "G4 G4", "C"), ["G4 G4", "E4 E4", "C4 C4"])
+    tab = relay.tom.open_tab("/relays/{relay.id}")
+    tab.resize(each(1280, 390), 800)
+    expect_readable(tab)
+    for beat in [1, 2] {
+      expect names_on(tab, beat) == "G4 E4 C4"
+      rim = tab.bounding_box(css("{on_beat(beat)} .soprano rect"))
+      head = tab.bounding_box(css("{on_beat(beat)} .alto rect"))
+      expect encloses(rim, head) and rim.height > head.height
+    }
+  })
+}
+
+fn names_on(tab: BrowserTab, beat: Int) -> Text { tab.texts(css("{on_beat(beat)} text")).join(" ") }
 
 // Each name lies on a note's head, inside its beat's drawing, and nothing is painted over it.
 fn expect_readable(tab: BrowserTab) {

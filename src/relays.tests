@@ -6,7 +6,7 @@ import ./directing { cadence }
 import ./main { play }
 import ./turns { Rehearsal, rehearsal }
 
-// The names on one voice's line, from left to right.
+// The names on one voice's line, from left to right. A shared note's name is the lowest voice's.
 pub fn drawn_line(tab: BrowserTab, voice: Str) -> Text {
   tab.texts(css(".part.{voice} text")).join(" ")
 }

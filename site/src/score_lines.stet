@@ -4,8 +4,8 @@ import ../../share/pieces { Limits }
 import ../../share/pitches { octave }
 import ../../share/scores { Beat, Place, Turn }
 import ../../share/voices { Voice }
+import ./note_heads { heads, pixels_per_semitone, radius_around, voices_on }
 
-const pixels_per_semitone = 7.0
 const margin = 2
 const line_width = 2.5
 
@@ -18,10 +18,20 @@ fn Scale.new(limits: Limits, beats: [Beat], is_under_way: Bool) -> Scale {
   var notes = beats.flat_map(beat => beat.notes())
   if is_under_way { notes.push(limits.ranges.bass.low) }
   (some(lowest), some(highest)) = (notes.min(), notes.max()) else panic("a melody has notes")
-  Scale { top: highest + margin, bottom: lowest - margin }
+  var scale = Scale { top: highest + margin, bottom: lowest - margin }
+
+  // A sketch can crowd a head out past the margin.
+  for head in beats.flat_map(heads) {
+    scale.top = max(scale.top, head.top().ceil_div(pixels_per_semitone))
+    scale.bottom = min(scale.bottom, head.bottom().floor_div(pixels_per_semitone))
+  }
+
+  scale
 }
 
-fn Scale.y(self, pitch: Int) -> F64 { F64(@top - pitch) * pixels_per_semitone }
+fn Scale.y(self, pitch: Int) -> F64 { @y_of_level(pitch * pixels_per_semitone) }
+
+fn Scale.y_of_level(self, level: Int) -> F64 { F64(@top * pixels_per_semitone - level) }
 
 pub view ScoreLines(
   limits: Limits,
@@ -60,7 +70,7 @@ pub view ScoreLines(
   </div>
 }
 
-// Lower voices are painted on top. So a voice's mark has a rim of this many pixels, to show round
+// Lower voices are painted on top. So a voice's line has a rim of this many pixels, to show round
 // those that sing the same notes on these beats.
 fn rim(voice: Voice, beats: [Beat]) -> F64 {
   lower = Voice.all[Int(voice) + 1..]
@@ -88,9 +98,7 @@ view BeatLines(
     for pitch in scale.bottom..scale.top if pitch % octave == 0 {
       <line class="guide" x2="100%" y1={scale.y(pitch)} y2={scale.y(pitch)}/>
     }
-    for voice in Voice.all {
-      note = beat.note(voice) else continue
-      y = scale.y(note)
+    for voice in Voice.all if beat.note(voice) is not none {
       <g class="part {voice.name}" class.draft={writer == voice}>
         if before is some(other) {
           <HalfLine scale={scale} voice={voice} beat={beat} other={other} edge={0}/>
@@ -98,9 +106,17 @@ view BeatLines(
         if after is some(other) {
           <HalfLine scale={scale} voice={voice} beat={beat} other={other} edge={100}/>
         }
-        <NoteHead y={y} radius={8.0 + rim(voice, [beat])}/>
-        <text x="50%" y={y}>{limits.spell(note)}</text>
       </g>
+    }
+
+    // These come after all of the lines, so that none crosses a name.
+    for head in heads(beat).reversed() key head.pitch {
+      <NoteHead
+        y={scale.y_of_level(head.level)}
+        name={limits.spell(head.pitch)}
+        voices={voices_on(beat, head.pitch)}
+        writer={writer}
+      />
     }
   </svg>
 }
@@ -119,15 +135,22 @@ view HalfLine(scale: Scale, voice: Voice, beat: Beat, other: Beat, edge: Int) {
   />
 }
 
-view NoteHead(y: F64, radius: F64) {
-  half_width = radius + 7.0
-
-  <rect
-    x="50%"
-    y={y}
-    width={2.0 * half_width}
-    height={2.0 * radius}
-    rx={radius}
-    transform="translate({-half_width} {-radius})"
-  />
+// The lowest of the voices has the name, and each of the others is a rim round it.
+view NoteHead(y: F64, name: Text, voices: List<Voice>, writer: Voice?) {
+  for at, voice in voices key voice {
+    voices_within = voices.size - 1 - at
+    radius = radius_around(voices_within)
+    half_width = radius + 7
+    <g class="part {voice.name}" class.draft={writer == voice}>
+      <rect
+        x="50%"
+        y={y}
+        width={2 * half_width}
+        height={2 * radius}
+        rx={radius}
+        transform="translate({-half_width} {-radius})"
+      />
+      if voices_within == 0 { <text x="50%" y={y}>{name}</text> }
+    </g>
+  }
 }
