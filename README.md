@@ -40,8 +40,11 @@ src/rulebook.stet states the rules of harmony in terms of the entries themselves
 ### The drawing
 It's proved that each note on a beat, sent or not, is given a head to hold its name, and that those heads are placed apart, in the order of their pitches. That they stay near their lines is only tested. So is that each name fits its head and has nothing painted over it, which is measured in Chromium at a phone's width and a wide one.
 
+### Changing a name
+It's proved that changing my name saves the name that I asked for, whoever else has it, and changes no other name, section, request or relay. A refused change saves nothing. That my role stays, that a bad name or a visitor is refused, and that the new name shows on each screen are only tested.
+
 ### Who sees what
-It's proved that a singer with no section gets the same reply or refusal whatever the relays hold and whoever else has joined. That covers the six calls that are listed in src/privacy.stet, and says nothing of timing.
+It's proved that a singer with no section gets the same reply or refusal whatever the relays hold and whoever else has joined. That covers the seven calls that are listed in src/privacy.stet, and says nothing of timing.
 
 The rest is only tested, by trying every route: that visitors see nothing, and that only directors see email addresses and who is waiting.
 

@@ -18,6 +18,17 @@ pub fn State.viewer(self, user: User) -> Viewer {
   Viewer { section }
 }
 
+// ## Names
+
+pub fn State.own_name(self, user: User) -> UserName {
+  @names.get(user.id) else panic("every account is made with a name")
+}
+
+// Whether all that's saved is as it was before, apart from this person's name.
+pub spec fn State.differs_only_in_name(self, before: State, id: Str) -> Bool {
+  @names.differs_only_at(before.names, id) and identical(self, State { ..before, names: @names })
+}
+
 // ## Sections
 
 pub fn State.own_section(self, user: User) -> Voice? { @seats.get(user.id) }

@@ -1,5 +1,5 @@
 // Joining, signing in, and a user's own account.
-import calls
+import calls { Edit }
 import server/backend { Password, Session, User }
 import ../share/joining { anyone_may_join }
 import ./account_mail
@@ -36,6 +36,22 @@ export mutation sign_in(edit session: Session, email: Text, password: Password) 
   safe to repeat
 
   backend.sign_in(edit session, email, password, database)
+}
+
+// Returns the name as it's saved.
+export mutation change_name(user: User, edit db: State, change: Edit<UserName>) -> UserName {
+  claim if succeeds {
+    db.names.get(user.id) == result and db.differs_only_in_name(old db, user.id)
+  } else {
+    identical(db, old db)
+  }
+
+  // It's only refused if they've changed their name elsewhere since they were shown it.
+  claim if change.over((old db).own_name(user)) returns wanted { succeeds and result == wanted }
+
+  name = change.over(db.own_name(user))
+  db.names.put(user.id, name)
+  name
 }
 
 export mutation change_password(

@@ -1,11 +1,12 @@
 // Proves that someone who has joined, but has no section, is told nothing about the choir. Nothing
 // calls this code.
-import calls { CallError }
+import calls { CallError, Edit }
 import error
 import server/backend { Now, User }
 import ../share/pieces { Measure }
 import ../share/pitches { Pitch }
 import ../share/scores { Turn }
+import ./account { UserName }
 import ./choir
 import ./hints
 import ./relays
@@ -16,6 +17,7 @@ import ./turns
 // Each export that takes a `User` and replies from the State. Add a case for each new one.
 pub type Call =
   | me
+  | change_name(change: Edit<UserName>)
   | singers
   | relay(id: Text)
   | overview(before: Text?)
@@ -24,6 +26,7 @@ pub type Call =
 
 type Reply =
   | me(choir.Me)
+  | name(UserName)
   | singers(List<choir.Singer>)
   | relay(relays.RelayView)
   | overview(relays.Overview)
@@ -35,6 +38,7 @@ type Reply =
 fn reply_to(user: User, now: Now, edit db: State, call: Call) -> Reply {
   match call {
     :me => :me(choir.me(user, db))
+    :change_name(change) => :name(account.change_name(user, edit db, change))
     :singers => :singers(choir.singers(user, db))
     :relay(id) => :relay(relays.one(user, db, id))
     :overview(before) => :overview(relays.overview(user, db, before))
