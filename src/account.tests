@@ -1,15 +1,17 @@
 // Scenes get their users from `joined`, `signed_in` and `join_by_form`, and from people.tests.
 import calls { Edit, ExportCall }
 import tasks
-import test_tabs { BrowserTab, open_tab }
+import test_tabs { BrowserTab, css, open_tab }
 import server/scenarios {
-  Checkpoint, Reply, TestClient, anonymous, as_user, becomes_true, checkpoint, last_as_reply,
+  Checkpoint, Reply, TestClient, anonymous, as_user, becomes_true, checkpoint, kill, last_as_reply,
+  start, wait,
 }
+import ../share/setups { Setup }
 import ../share/voices { Voice }
 import ./choir { Me, singer }
 import ./main { play }
 import ./people { invited }
-import ./turns { rehearsal }
+import ./turns { rehearsal, rehearsal_of }
 import ./relays
 
 // `Server.FILE.NAME(…)` makes the call that the page would. A client's `send` sends it and returns
@@ -144,5 +146,87 @@ test "people who change their names at once each get their own, even with one na
       _ = tasks.map_index(3, i => people[i].post_call(changes[i]))
       expect names() == ["Admin", "Anna", "Bo", "Cyril"]
     })
+  })
+}
+
+fn rename_by_form(tab: BrowserTab, name: Str) {
+  tab.type("Name", name)
+  tab.click("Change name")
+}
+
+test "a new name shows on earlier turns and in the choir, and all else stays"
+    with scenarios, test_tabs {
+  play(() => {
+    relay = rehearsal_of(Setup("Close", "C5 G4 G4 | A4 C5", "Cmaj7 Fmaj7 C F"), [])
+    admin = relay.director
+    admin.send(Server.choir.seat(admin.send(Server.choir.newcomers())[0].id, :alto))
+    expect admin.send(relay.writing(0, "B4 E4 E4")) is :accepted
+    (watching, own) = (relay.tom.open_tab("/relays/{relay.id}"), admin.open_tab("/"))
+    authors = css(".turn-log td:nth-child(2)")
+    expect watching.texts(authors) == ["Admin"]
+
+    own.click("Your account")
+    expect own.value("Name") == "Admin"
+    rename_by_form(own, "Maestro")
+    expect own.is_visible("Your name has been changed.") and own.value("Name") == "Maestro"
+    expect own.has_text(css(".account-link"), "Maestro")
+    expect becomes_true(15s, () => watching.texts(authors) == ["Maestro"])
+
+    kill()
+    start([])
+    tab = relay.tom.open_tab("/relays/{relay.id}")
+    expect tab.texts(authors) == ["Maestro"] and tab.is_visible("Measure 1 of 2 · Tenors' turn")
+    expect tab.texts(css(".scoreboard dd b")) == ["3", "0", "0"] and relay.entries() == ["B4 E4 E4"]
+    tab.click("Choir")
+    expect tab.texts(css(".alto .name")) == ["ann", "Maestro"]
+    expect admin.send(Server.account.is_admin()) and names() == ["Maestro", "ann", "ben", "tom"]
+    expect relay.ann.send(relay.writing(0, "B4 E4 E4")) fails e
+      and e.message.starts_with("Maestro has already written")
+  })
+}
+
+const name_refusal = "Enter a name of up to 100 characters."
+
+test "a blank or overlong name is refused, and one of 100 letters is accepted"
+    with scenarios, test_tabs {
+  play(() => {
+    tab = each(singer("ann", :alto), joined("amy")).open_tab("/account")
+    (before, own) = (names(), tab.value("Name"))
+    for bad in [" ".repeat(3), "a".repeat(101)] {
+      rename_by_form(tab, bad)
+      expect tab.is_visible(name_refusal) and not tab.is_visible("Your name has been changed.")
+      tab.reload()
+      expect tab.value("Name") == own and names() == before
+    }
+
+    longest = "é".repeat(100)
+    rename_by_form(tab, longest)
+    expect names() == before.map(name => if name == own { longest } else { name })
+  })
+}
+
+test "the server refuses a bad name too, whatever the page does" with scenarios {
+  play(() => {
+    ann = joined("ann")
+    for bad in [Text(""), " ".repeat(3), "a".repeat(101)] {
+      reply =
+        ann.post("/_calls/account/change_name", `{"change":{"was":"ann","now":"` + bad + `"}}`)
+      expect reply.contains(name_refusal) and names() == ["Admin", "ann"]
+    }
+  })
+}
+
+test "a name is changed once, whatever the network does, and can be changed again"
+    with scenarios, test_tabs {
+  play(() => {
+    tab = joined("ann").open_tab("/account")
+    tab.set_network(each(:lost_request(1), :lost_reply(1), :repeat(5s)), only: "change_name")
+    for name in ["Anna", "Annie"] {
+      rename_by_form(tab, name)
+      expect becomes_true(45s, () => tab.is_visible("Your name has been changed."))
+    }
+
+    wait(45s)
+    expect names() == ["Admin", "Annie"] and tab.value("Name") == "Annie"
   })
 }

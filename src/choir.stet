@@ -4,17 +4,18 @@ import unicode
 import server/backend { Staff, Tx, User }
 import ../share/voices { Voice }
 import ./account
+import ./account { UserName }
 import ./roles { Role }
 import ./state { database, State }
 
-pub data Me { name: Text, section: Voice?, asked_for: Voice?, is_director: Bool }
+pub data Me { name: UserName, section: Voice?, asked_for: Voice?, is_director: Bool }
 pub data Singer { key id: Text, name: Text, section: Voice }
 pub data Newcomer { key id: Text, name: Text, email: Text, asked_for: Voice?, is_director: Bool }
 
 // This is all that someone may see while they wait for a section.
 export query me(user: User, db: State) -> Me {
   Me {
-    name: account.name_of(db, user.id),
+    name: db.own_name(user),
     section: db.own_section(user),
     asked_for: db.own_request(user),
     is_director: state.directs(user),
