@@ -38,7 +38,8 @@ One server is one choir.
 - The sopranos have the melody, so they watch and listen but have no turn.
 - A director writes only for the section that they're in. They may move between sections, even to take every turn.
 - Anyone who is signed in can change their name on "Your account", with no password. The new name shows wherever the old one did, including on their earlier turns.
-- A name has up to 100 characters and isn't blank, whether it's given on joining or later. Two people may share one.
+- A name has up to 100 characters and isn't blank, whether it's given on joining or later. Two people may share one. A long name wraps, so that it pushes nothing off the screen, and only the top bar cuts it short.
+- If someone's name was changed in another tab while they were typing a new one, they're asked which to keep.
 - A singer's calls aren't limited.
 - Disabling an account takes its owner out of their section, and they can't be given one until it's enabled. Their entries stay, under their name.
 - A melody has one note on each beat, up to 6 beats in a measure and up to 16 measures. Measures may differ in length, as a pickup does. A `-` repeats the note before it. The melody's own leaps aren't judged.

@@ -13,6 +13,7 @@
 .logo { width: 1.6em; height: 1.6em }
 .logo polyline { fill: none; stroke: var(--voice); stroke-width: 3; stroke-linecap: round; stroke-linejoin: round }
 .account-link { color: inherit; text-decoration: none }
+.account-link .wide-only { max-width: min(16rem, 15vw); overflow: hidden; text-overflow: ellipsis; white-space: nowrap }
 .voice-text { color: var(--voice); font-weight: 600 }
 .voice-badge { color: var(--voice); background: color-mix(in srgb, var(--voice) 12%, transparent) }
 .notice-card { max-width: 30rem; margin: 8vh auto 0; justify-items: center; align-items: center; text-align: center }
@@ -31,3 +32,6 @@
 .sign-in-again > .row { order: -1 }
 .sign-in-again::backdrop { background: var(--background) }
 fieldset[name=code] { display: contents }
+
+/* A name can be one word of 100 letters. Stet's own messages may quote one. */
+h1, [role=alert] { overflow-wrap: anywhere }

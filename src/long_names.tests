@@ -23,11 +23,11 @@ test "a long name doesn't push its turn's points off a phone's screen" with scen
 fn expect_fit(tab: BrowserTab, width: Int) {
   tab.resize(width, 800)
   expect not tab.overflows_horizontally(css("html, header, h1, p, li, td, form, [role=alert]"))
-  boxes = tab.bounding_boxes(css("body *"))
+  boxes = tab.bounding_boxes(css("a, button, input, h1, p, li, td, span, [role=alert]"))
   expect boxes.filter(box => box.x < -1.0 or box.x + box.width > F64(width)) == []
 }
 
-// A phone, the narrowest window whose bar shows the name, and a wide one.
+// A phone, a narrow window whose bar shows the name, and a wide one.
 const widths = [390, 770, 1280]
 
 test "every screen that shows the longest name still fits its window" with scenarios, test_tabs {

@@ -4,6 +4,7 @@
 dt { display: flex; align-items: center; justify-content: space-between; font-size: .85rem; font-weight: 600; color: var(--voice) }
 dd { margin: 0; font-size: .8rem; white-space: nowrap; color: var(--muted-foreground) }
 dd b { font-size: 1.5rem; line-height: 1.2; font-variant-numeric: tabular-nums; color: var(--foreground) }
+.author { white-space: normal; overflow-wrap: anywhere }
 
 @media (min-width: 60rem) { .scoreboard { flex-grow: 0 } }
 

@@ -84,6 +84,7 @@ pub view TurnLog(relay: RelayView) {
     view cell(row, field) {
       match field {
         "turn" => <span class="voice-text {row.voice.name}">{row.turn}</span>
+        "author" => <span class="author">{row.author}</span>
         "written_at" => <RelativeTime at={row.written_at} is_past={true} class="muted"/>
         else => "{@table.cell_text(row, field)}"
       }
