@@ -135,3 +135,21 @@ test "every name can be read, whatever a singer chooses around the notes that ar
     }
   })
 }
+
+test "the longest relay's names can be read, even where its beats are narrowest"
+    with scenarios, test_tabs {
+  set_time_limit(3m)
+  play(() => {
+    // Two measures of four beats only just fit across a phone.
+    beats = each(4, 6)
+    setup = Setup { ..crowded(), melody: "{"C5 ".repeat(beats)}|".repeat(16) }
+    measure = ["B4 F4 C5 Bb4 G4 Bb4", "G4 E4 Bb4 Bb4 G4 G4", "E4 A3 F4 F4 E4 E4"].map(
+      line => line.words().list()[..beats].join(" ")
+    )
+    relay = rehearsal_of(setup, List.filled_by(47, number => measure[number % 3][..]))
+    tab = relay.ben.open_tab("/relays/{relay.id}")
+    tab.resize(390, 800)
+    choose(tab, "C5 F4 C5 A♯4")
+    expect_readable(tab)
+  })
+}
