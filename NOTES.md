@@ -1,7 +1,7 @@
 # Notes
 
 ## Open questions
-None.
+- Should the tint also follow the stricter rules? The ticket only asks that it follow a set chord. So a note that fits the chord is tinted even if it's too far from the voice above, or would make a six-four chord, just as one that's too large a leap is.
 
 ## Rules that always hold
 
@@ -19,20 +19,27 @@ One server is one choir.
 - Each measure is written by the altos, then the tenors, then the basses.
 - Only someone in the section whose turn it is can write. They write one whole measure, in their own name.
 - A section's first accepted entry stands. Nobody can change it or take it back. A director may delete a whole relay, but never one entry.
-- A relay's melody, ranges, chords and widest leap never change once it has started.
+- A relay's melody, ranges, allowed chords, set chords, widest leap and stricter rules never change once it has started.
 - A relay keeps the rules of harmony that it started under, so a stricter rule may only ever apply to relays that start later. A release needn't judge saved relays again.
 
 ### Harmony
 - Every note is in its voice's range, and no higher than the voice above it. Neighbors may share a note.
 - No alto, tenor or bass leaps farther than the director allows, even across a bar line.
-- No two voices, the melody included, move in the same direction from one perfect fifth to another. A fifth plus octaves counts as a fifth. Parallel octaves are allowed.
-- On every beat the four voices sing one allowed chord: all of its notes and no others, with any of them in the bass.
-- A relay never gets stuck. It's started, and a measure is accepted, exactly when the rest can still be written within these rules, to the end of the melody. So a refusal can name a beat in a later measure.
+- No two voices, the melody included, move in the same direction from one perfect fifth to another. A fifth plus octaves counts as a fifth.
+- On every beat the four voices sing one allowed chord: all of its notes and no others, with any of them in the bass, unless a rule below says otherwise.
+- A beat that has a set chord sings just that chord, so G7 doesn't count as G. If its bass note is set too, the basses sing that note, in any octave.
+- A relay has each of these stricter rules only if its director chose it:
+  - **No parallel octaves.** No two voices, the melody included, move in the same direction from one unison or octave to another, however many octaves apart. Held notes and contrary motion are fine.
+  - **Close spacing.** The altos are at most an octave below the melody, and the tenors at most an octave below the altos. The basses are free.
+  - **No six-four chords.** A three-note chord doesn't have its fifth in the bass, unless the director set that bass note on that beat. Seventh chords are free.
+- A finished relay sings every chord and bass note that was set, and breaks no rule that was chosen.
+- A relay never gets stuck. It's started, and a measure is accepted, exactly when the rest can still be written within its own set chords and rules, to the end of the melody. So a refusal can name a beat in a later measure.
 - A measure that's refused for its notes is told the rule, and the first beat that can't be completed. Nothing is saved, and it costs no points.
 - A measure passes Check exactly when Send would accept it.
 
 ### The drawing
 - The name of every note can be read in full, whether it has been sent or not.
+- Each set chord shows under its beat from the start, in the setup's preview too. It looks different from a chord that the singers chose, and can be read on a phone.
 
 ## Other rules
 - The sopranos have the melody, so they watch and listen but have no turn.
@@ -43,8 +50,13 @@ One server is one choir.
 - A singer's calls aren't limited.
 - Disabling an account takes its owner out of their section, and they can't be given one until it's enabled. Their entries stay, under their name.
 - A melody has one note on each beat, up to 6 beats in a measure and up to 16 measures. Measures may differ in length, as a pickup does. A `-` repeats the note before it. The melody's own leaps aren't judged.
+- Any note or `-` may be followed directly by a set chord, as in `D5[G]`, or by one with its bass note, as in `E5[C/G]`. It covers that one beat, so a `-` never repeats it.
+- A set chord has to be an allowed one, and its bass note one of its notes, both judged by sound. If not, or if the brackets can't be read, the setup is refused, naming the measure, the beat and what's wrong.
+- The stricter rules are each off at first, and a sample tune leaves them alone. Playing a relay again copies them and its set chords, and a kept setup keeps both. "The rules" lists just those that the relay has.
+- A diminished chord's fifth is its flat fifth, so Bdim over F is a six-four chord. So is Csus4 over G.
 - Notes run from C2 to C6, where C4 is middle C. A voice's range spans at most two octaves. A relay allows up to 16 chords.
-- Notes are judged by how they sound, so F♯ and G♭ are the same. They're shown as the first allowed chord that has them spells them.
+- Notes are judged by how they sound, so F♯ and G♭ are the same. They're shown as the first allowed chord that has them spells them. A set chord is shown as the first allowed chord that sounds the same, with its bass note as that chord spells it.
+- A singer who is choosing notes sees a set chord above its beat. Only notes that fit it are tinted there, and for the basses only the set bass note, if there is one.
 - Where voices share a note, they share one name, and the upper one is drawn as a rim round the lower, so that all four parts show.
 - Where notes are too close for their names, the names move apart, in the order of their pitches and in their voices' colors. The lines stay at their pitches.
 - Each move from one note to the next scores for its section: 3 points for staying or a step, 2 for a third, 1 for a fourth, and none for more. A move across a bar line counts for the later measure.
@@ -52,4 +64,5 @@ One server is one choir.
 - The notes that a singer has chosen but not sent are kept in their browser, and come back until that turn is over or they sign out.
 - A director's setup is kept in their browser until they start it or cancel, even through a sign-out. A sample replaces a melody that they've typed only if they agree.
 - A hint is free. It gives a note that leaves a way forward, nearest the middle of the range, so it isn't always the smoothest. Checking a whole measure before sending it is free too. Only the section whose turn it is can do either. If the notes chosen so far leave no way forward, a hint names the beat and the rule instead.
-- If a beat breaks several rules, a refusal names one. Faults in the written notes come first, in this order: range, crossed voices, a note outside the chords, a leap, parallel fifths.
+- If a beat breaks several rules, a refusal names one. It also says which voices, notes or set chord are at fault. The order is: out of range, crossed voices, no allowed chord, not the set chord, fifth in the bass, voices too far apart, too large a leap, parallel fifths, parallel octaves. Faults in the written notes come first, in that order. If there are none, it names the first rule, from "no allowed chord" on, that together with those before it leaves no way to complete the beat.
+- In the written notes, "no allowed chord" means that no allowed chord has them all. "Not the set chord" means a note outside the set chord, a wrong bass note under a set one, or four notes that make another allowed chord. Four notes that only leave out a note of their chord are "no allowed chord" too, but any other fault in them is named first.
