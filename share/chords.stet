@@ -38,9 +38,36 @@ pub fn Chord.is_made_by(self, notes: [Pitch]) -> Bool {
     )
 }
 
+// F♯ and G♭ do. No two kinds of chord have the same notes, whatever their roots.
+pub fn Chord.sounds_like(self, other: Chord) -> Bool {
+  @quality == other.quality and pitch_class(@root) == pitch_class(other.root)
+}
+
+// The chord's own name for this tone, or none if it has no note that sounds the same.
+pub fn Chord.spelling_of(self, tone: Tone) -> Tone? {
+  @tones().first_where(it => pitch_class(it) == pitch_class(tone))
+}
+
 // Reads a name such as "C", "F#m" or "B♭7".
 pub fn parse(text: Str) -> Chord? {
   (root, suffix) = try pitches.parse_tone(text)
   quality = try Quality.all.first_where(it => it.suffix == suffix)
   Chord { root: try PlainTone.of(root), quality }
+}
+
+// The chord that a director has set for one beat, and the basses' note if they've set that too.
+pub data SetChord { chord: Chord, bass: Tone? }
+
+pub fn SetChord.name(self) -> Text {
+  bass = @bass else return @chord.name()
+  "{@chord.name()}/{pitches.tone_name(bass)}"
+}
+
+// Reads a name such as "G7" or "C/G".
+pub fn parse_set(text: Str) -> SetChord? {
+  (name, after_slash) = text.cut('/')
+  chord = try parse(name)
+  bass_name = after_slash else return SetChord { chord, bass: none }
+  (bass, rest) = try pitches.parse_tone(bass_name)
+  if rest.is_empty() { SetChord { chord, bass } } else { none }
 }

@@ -27,3 +27,15 @@ test "a chord takes all of its notes and no others" {
   expect not chord("C").is_made_by(notes("C5 G4 E4 A3"))
   expect not chord("G7").is_made_by(notes("G4 D4 B3 G2"))
 }
+
+test "two chords sound alike just when they have the same notes" {
+  every_chord = List
+    .filled_by(21, at => at - 8)
+    .flat_map(root => Quality.all.map(quality => Chord { root, quality }))
+  for one in every_chord {
+    for other in every_chord {
+      same_notes = one.tones().map(pitch_class).sorted() == other.tones().map(pitch_class).sorted()
+      expect one.sounds_like(other) == same_notes
+    }
+  }
+}

@@ -1,6 +1,7 @@
 // A piece is all that a director sets: a melody, and the limits within which it's harmonized.
-import ./chords { Chord }
+import ./chords { Chord, SetChord }
 import ./pitches { Pitch, octave }
+import ./scores { Place }
 import ./voices { Voice }
 
 pub const max_beats = 6
@@ -58,7 +59,7 @@ pub table Leap | semitones: Int | phrase: Str {
 pub data Limits { ranges: Ranges, chords: Chords, widest_leap: Leap }
   where Voice.all.all(voice => ranges.get(voice).is_singable())
 
-pub data Piece { melody: Melody, limits: Limits }
+pub data Piece { melody: Melody, limits: Limits, set_chords: Map<Place, SetChord> = Map() }
 
 // Whether some allowed chord has all of these notes, though they needn't be the whole of it.
 pub fn Limits.fits_a_chord(self, notes: [Pitch]) -> Bool {
@@ -68,6 +69,12 @@ pub fn Limits.fits_a_chord(self, notes: [Pitch]) -> Bool {
 // Spells a note as the allowed chords do, so that it's A♭ in F minor and G♯ in E major.
 pub fn Limits.spell(self, note: Pitch) -> Text {
   pitches.name(note, @chords.flat_map(chord => chord.tones()))
+}
+
+// Spells a set chord in the same way, so that G♭/B♭ is F♯/A♯ where F♯ is allowed.
+pub fn Limits.spell_chord(self, set: SetChord) -> Text {
+  chord = @chords.first_where(it => it.sounds_like(set.chord)) else set.chord
+  SetChord { chord, bass: set.bass.map(tone => chord.spelling_of(tone) else tone) }.name()
 }
 
 pub fn Limits.spell_range(self, voice: Voice) -> Text {

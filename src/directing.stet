@@ -42,19 +42,20 @@ export mutation start(director: Staff, edit db: State, edit tx: Tx, setup: Setup
 }
 
 fn read_piece(setup: Setup) -> Piece {
-  melody = notation.read_melody(setup.melody) catch e {
-    fail calls.invalid(e.message, field: "melody")
-  }
+  tune = notation.read_tune(setup.melody) catch e { fail calls.invalid(e.message, field: "melody") }
 
   chords = notation.read_chords(setup.chords) catch e {
     fail calls.invalid(e.message, field: "chords")
   }
 
+  tune.check_set_chords(chords) catch e { fail calls.invalid(e.message, field: "melody") }
+
   if Voice.all.first_where(voice => not setup.ranges.get(voice).is_singable()) is some(voice) {
     fail calls.invalid("The {voice.singers}' range has to run upward, for two octaves at most.")
   }
 
-  Piece { melody, limits: Limits { ranges: setup.ranges, chords, widest_leap: setup.widest_leap } }
+  limits = Limits { ranges: setup.ranges, chords, widest_leap: setup.widest_leap }
+  Piece { melody: tune.melody, limits, set_chords: tune.set_chords }
 }
 
 // How much work a director saw that they'd be deleting.

@@ -167,7 +167,7 @@ view Preview(score: Score) {
 
 // A melody is drawn as soon as it can be read. The chords only spell it, so any will do until then.
 fn preview(setup: Draft<Setup>) -> Score? {
-  melody = notation.read_melody(setup.melody.text()) catch _ { return none }
+  tune = notation.read_tune(setup.melody.text()) catch _ { return none }
   allowed = notation.read_chords(setup.chords.text()) catch _ {
     [Chord { root: 0, quality: :major }]
   }
@@ -178,7 +178,7 @@ fn preview(setup: Draft<Setup>) -> Score? {
     widest_leap: try setup.widest_leap.value(),
   }
 
-  Score { piece: Piece { melody, limits } }
+  Score { piece: Piece { melody: tune.melody, limits, set_chords: tune.set_chords } }
 }
 
 fn to_slider(draft: Draft<Range>) -> range_slider.Range {
