@@ -63,6 +63,11 @@ pub fn SetChord.name(self) -> Text {
   "{@chord.name()}/{pitches.tone_name(bass)}"
 }
 
+pub fn SetChord.allows_bass(self, note: Pitch) -> Bool {
+  bass = @bass else return true
+  pitch_class(bass) == note % octave
+}
+
 // Reads a name such as "G7" or "C/G".
 pub fn parse_set(text: Str) -> SetChord? {
   (name, after_slash) = text.cut('/')

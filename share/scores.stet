@@ -1,7 +1,7 @@
 // A score is a piece, with all that the sections have written beneath it so far.
 part scores_spec
 
-import ./chords { Chord }
+import ./chords { Chord, SetChord }
 import ./pieces { Limits, Measure, Melody, Piece }
 import ./pitches { Pitch }
 import ./voices { Voice }
@@ -38,7 +38,14 @@ pub fn Score.with_entry(self, notes: Measure) -> Score {
 }
 
 // What the voices sing on one beat. A voice that hasn't been written yet is none.
-pub data Beat { place: Place, soprano: Pitch, alto: Pitch?, tenor: Pitch?, bass: Pitch? }
+pub data Beat {
+  place: Place,
+  soprano: Pitch,
+  alto: Pitch?,
+  tenor: Pitch?,
+  bass: Pitch?,
+  set_chord: SetChord? = none,
+}
 
 pub fn Beat.note(self, voice: Voice) -> Pitch? {
   match voice {
@@ -84,6 +91,7 @@ pub fn Score.beats(self) -> List<Beat> {
         alto: @entries.get(first_entry)?.get(beat),
         tenor: @entries.get(first_entry + 1)?.get(beat),
         bass: @entries.get(first_entry + 2)?.get(beat),
+        set_chord: @piece.set_chords.get(Place { measure, beat }),
       })
     }
   }

@@ -25,12 +25,13 @@ pub spec fn Score.written(self, place: Place, voice: Voice) -> Pitch? {
   @entries.get(entry_number(place.measure, voice))?.get(place.beat)
 }
 
-// Each voice of this beat has what's written at its place, and nothing else.
+// Each voice of this beat has what's written at its place, and nothing else. So has its set chord.
 pub spec fn Score.shows(self, beat: Beat) -> Bool {
   beat.soprano == @written(beat.place, :soprano)
     and beat.alto == @written(beat.place, :alto)
     and beat.tenor == @written(beat.place, :tenor)
     and beat.bass == @written(beat.place, :bass)
+    and beat.set_chord == @piece.set_chords.get(beat.place)
 }
 
 // The same two, with `chosen` standing for the next entry.
@@ -44,6 +45,7 @@ pub spec fn Score.shows_with(self, chosen: [Pitch?], beat: Beat) -> Bool {
     and beat.alto == @sketched(chosen, beat.place, :alto)
     and beat.tenor == @sketched(chosen, beat.place, :tenor)
     and beat.bass == @sketched(chosen, beat.place, :bass)
+    and beat.set_chord == @piece.set_chords.get(beat.place)
 }
 
 // How many beats come before this measure.

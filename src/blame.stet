@@ -1,11 +1,15 @@
 // What it means for a refusal to name the right beat and the right rule. None of this runs.
+import ../share/chords { Chord }
 import ../share/pieces { Limits }
 import ../share/pitches { Pitch }
 import ../share/scores { Beat, Place }
 import ./harmony { Voicing, can_fill }
 import ./lookahead { can_end_on }
 import ./refusals { Rule }
-import ./rulebook { has_fifths, has_leap, is_within, leaps_too_far, move_in_fifths }
+import ./rulebook {
+  above_root, has_fifths, has_leap, is_set_bass, is_within, leaps_too_far, move_in_fifths, shape,
+  sings, sings_as_set,
+}
 
 // The place is that of the first beat that can't be completed, and the rule is what stops it.
 pub spec fn is_right(limits: Limits, beats: [Beat], place: Place, rule: Rule) -> Bool {
@@ -17,24 +21,29 @@ pub spec fn is_right(limits: Limits, beats: [Beat], place: Place, rule: Rule) ->
   }
 }
 
-// Either the notes that are written break the rule, or the notes still to come would have to.
+// It's the first rule that the written notes break. If they break none, it's the first that the
+// notes still to come would have to.
 pub spec fn stops(rule: Rule, limits: Limits, beats: [Beat], at: Int) -> Bool {
   require 0 <= at < beats.size
 
-  beat = beats[at]
-  match rule {
-    :range => is_out_of_range(limits, beat)
-    :order => is_crossed(beat)
-    :chord =>
-      not has_chord(limits, beat) and not is_out_of_range(limits, beat) and not is_crossed(beat)
-    :leap =>
-      at > 0 and (has_written_leap(limits, beats[at - 1], beat) or forces_leap(limits, beats, at))
-    :fifths =>
-      at > 0 and (has_written_fifths(beats[at - 1], beat) or forces_fifths(limits, beats, at))
-  }
+  rule == (first_broken(limits, beats, at) else first_forced(limits, beats, at))
 }
 
 // ## Notes that are written
+
+spec fn first_broken(limits: Limits, beats: [Beat], at: Int) -> Rule? {
+  require 0 <= at < beats.size
+
+  beat = beats[at]
+  if is_out_of_range(limits, beat) { return :range }
+  if is_crossed(beat) { return :order }
+  if not (any chord in limits.chords { is_part_of(chord, beat) }) { return :chord }
+  if strays_from_set_chord(limits, beat) { return :set_chord }
+  if at == 0 { return none }
+  if has_written_leap(limits, beats[at - 1], beat) { return :leap }
+  if has_written_fifths(beats[at - 1], beat) { return :fifths }
+  none
+}
 
 spec fn top_down(beat: Beat) -> [Pitch?] { [some(beat.soprano), beat.alto, beat.tenor, beat.bass] }
 
@@ -50,6 +59,27 @@ pub spec fn is_crossed(beat: Beat) -> Bool {
   any i in 1..4 {
     now[i - 1] is some(upper) and now[i] is some(lower) and lower > upper
   }
+}
+
+// Each note that's written is one of the chord's.
+pub spec fn is_part_of(chord: Chord, beat: Beat) -> Bool {
+  every i in 0..4 {
+    if top_down(beat)[i] is some(note) { shape(chord.quality).has(above_root(chord, note)) }
+  }
+}
+
+spec fn all_four(beat: Beat) -> Voicing? {
+  (some(alto), some(tenor), some(bass)) = (beat.alto, beat.tenor, beat.bass) else return none
+  Voicing { soprano: beat.soprano, alto, tenor, bass }
+}
+
+// A note isn't in the set chord, or the bass note is wrong, or the four make another allowed chord.
+pub spec fn strays_from_set_chord(limits: Limits, beat: Beat) -> Bool {
+  set = beat.set_chord else return false
+  if not is_part_of(set.chord, beat) { return true }
+  voicing = all_four(beat) else return false
+  if set.bass is not none and not is_set_bass(set, voicing.bass) { return true }
+  not sings(set.chord, voicing) and any chord in limits.chords { sings(chord, voicing) }
 }
 
 pub spec fn has_written_leap(limits: Limits, before: Beat, beat: Beat) -> Bool {
@@ -72,8 +102,29 @@ pub spec fn has_written_fifths(before: Beat, beat: Beat) -> Bool {
 
 // ## Notes still to come
 
+spec fn first_forced(limits: Limits, beats: [Beat], at: Int) -> Rule? {
+  require 0 <= at < beats.size
+
+  if first_to_rule_out(limits, beats[at]) is some(rule) { return rule }
+  if at == 0 { return none }
+  if forces_leap(limits, beats, at) { return :leap }
+  if forces_fifths(limits, beats, at) { return :fifths }
+  none
+}
+
+// The first rule about one beat that, together with those before it, leaves no way to complete it.
+pub spec fn first_to_rule_out(limits: Limits, beat: Beat) -> Rule? {
+  if not has_chord(limits, beat) { return :chord }
+  has_set_chord = any it: Voicing {
+    it.makes_a_chord(limits, beat) and sings_as_set(beat.set_chord, it)
+  }
+
+  if not has_set_chord { return :set_chord }
+  none
+}
+
 pub spec fn has_chord(limits: Limits, beat: Beat) -> Bool {
-  any voicing: Voicing { voicing.completes(limits, beat) }
+  any voicing: Voicing { voicing.makes_a_chord(limits, beat) }
 }
 
 // The choir could get as far as `from` within the rules, and `to` would complete the next beat.
@@ -83,31 +134,26 @@ pub spec fn is_way_in(limits: Limits, beats: [Beat], at: Int, from: Voicing, to:
   can_end_on(limits, beats, at, from) and to.completes(limits, beats[at])
 }
 
-// There's a chord to sing, but every way to it has too large a leap.
+// Every way in has too large a leap.
 pub spec fn forces_leap(limits: Limits, beats: [Beat], at: Int) -> Bool {
   require 0 <= at < beats.size
 
-  has_chord(limits, beats[at]) and every from: Voicing {
+  every from: Voicing {
     every to: Voicing {
       if is_way_in(limits, beats, at, from, to) { has_leap(limits, from, to) }
     }
   }
 }
 
-// Some ways to a chord have no such leap, but each of those makes parallel fifths.
+// Each way in that has no such leap makes parallel fifths.
 pub spec fn forces_fifths(limits: Limits, beats: [Beat], at: Int) -> Bool {
   require 0 <= at < beats.size
 
-  any from: Voicing {
-    any to: Voicing {
-      is_way_in(limits, beats, at, from, to) and not has_leap(limits, from, to)
-    }
-  }
-    and every from: Voicing {
-      every to: Voicing {
-        if is_way_in(limits, beats, at, from, to) {
-          has_leap(limits, from, to) or has_fifths(from, to)
-        }
+  every from: Voicing {
+    every to: Voicing {
+      if is_way_in(limits, beats, at, from, to) {
+        has_leap(limits, from, to) or has_fifths(from, to)
       }
     }
+  }
 }

@@ -53,6 +53,37 @@ test "a range has to run upward, for two octaves at most" {
   expect read_piece(setup) fails e and e.message.starts_with("The basses' range has to run upward")
 }
 
+test "a setup whose set chord can't be read, allowed or sung is refused at its beat"
+    with scenarios, test_tabs {
+  play(() => {
+    tab = signed_in("admin").open_tab("/relays/new")
+    tab.type("Title", "Amen")
+    tab.type("Allowed chords", "C G Dm")
+    for (melody, why) in [
+      ("C5 C5[F]", "F isn't one of the allowed chords."),
+      ("C5 C5[C/D]", "D isn't a note of the chord C."),
+      ("C5 C5[]", "“[]” isn't a chord that this app knows."),
+      ("C5 C5[C", "“[C” doesn't end with ]."),
+      ("C5 D5[C]", "not the set chord. This beat has to be C, and the sopranos' D5 isn't in it."),
+    ] {
+      tab.type("Melody", melody)
+      tab.click("Start the relay")
+      expect tab.has_text(css(".field-error"), "Measure 1, beat 2: {why}")
+      expect tab.value("Melody") == melody and tab.value("Allowed chords") == "C G Dm"
+    }
+  })
+}
+
+test "a relay starts with set chords that can be sung, however they're spelled" with scenarios {
+  play(() => {
+    (melody, allowed, shown) =
+      each(("C5[C/C] D5[Dm/D]", "C G Dm", "C5[C/C] D5[Dm/D]"), ("F#4[Gb/Bb]", "F#", "F♯4[F♯/A♯]"))
+    admin = signed_in("admin")
+    id = admin.send(Server.directing.start(Setup("Amen", melody, allowed)))
+    expect notation.write_melody(admin.send(Server.relays.one(id)).score.piece) == shown
+  })
+}
+
 test "each sample tune can be finished" {
   for sample in setups.samples {
     expect refusals.judge(Score { piece: read_piece(sample) }) is none

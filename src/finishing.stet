@@ -4,7 +4,7 @@
 import ../share/pieces { Measure, Melody, Piece }
 import ../share/pitches { Pitch }
 import ../share/scores {
-  Beat, Score, are_whole, has_place, is_in_place, measures_are_apart, start_of,
+  Beat, Place, Score, are_whole, has_place, is_in_place, measures_are_apart, start_of,
 }
 import ./harmony { Voicing, can_fill, is_legal, may_follow }
 import ./rulebook {
@@ -74,6 +74,7 @@ spec fn keep_beats(melody: Melody, beats: [Beat], entries: [Measure]) -> Bool {
 proof fn entries_make_path(piece: Piece, beats: [Beat], entries: [Measure]) {
   require harmonize(piece, entries), is_in_place(piece.melody, beats)
   require keep_beats(piece.melody, beats, entries)
+  require every beat in beats { beat.set_chord == piece.set_chords.get(beat.place) }
   claim can_fill(piece.limits, beats, beats.size)
 
   melody = piece.melody
@@ -134,6 +135,7 @@ proof fn path_makes_harmony(piece: Piece, beats: [Beat], path: [Voicing], entrie
   require is_in_place(piece.melody, beats), follow_path(piece.melody, path, entries)
   require every beat in beats {
     beat.soprano == piece.melody[beat.place.measure][beat.place.beat]
+      and beat.set_chord == piece.set_chords.get(beat.place)
   }
 
   require is_legal(piece.limits, beats, path), path.size == beats.size
@@ -143,7 +145,9 @@ proof fn path_makes_harmony(piece: Piece, beats: [Beat], path: [Voicing], entrie
   prove every measure, notes in melody {
     every beat in 0..notes.size {
       at = start_of(melody, measure) + beat
-      at < path.size and sung_at(melody, entries, measure, beat) == path[at]
+      at < path.size
+        and sung_at(melody, entries, measure, beat) == path[at]
+        and beats[at].place == Place { measure, beat }
     }
   } by {
     has_place(melody, beats, measure, beat)

@@ -1,5 +1,5 @@
 // The rules of harmony. Some are about one beat, and the rest about the move to the next.
-import ../share/chords { Chord }
+import ../share/chords { Chord, SetChord }
 import ../share/pieces { Limits, Ranges }
 import ../share/pitches { Pitch, octave }
 import ../share/scores { Beat }
@@ -34,9 +34,9 @@ pub fn Voicing.fits(self, ranges: Ranges, beat: Beat) -> Bool {
   @keeps(beat) and @is_in_range(ranges) and @is_in_order()
 }
 
-// Whether this is a way to fill in the beat that keeps every rule about one beat.
-pub fn Voicing.completes(self, limits: Limits, beat: Beat) -> Bool {
-  claim result == (@keeps(beat) and rulebook.allows_beat(limits, self))
+// Whether this fills in the beat with any of the allowed chords.
+pub fn Voicing.makes_a_chord(self, limits: Limits, beat: Beat) -> Bool {
+  claim result == (@keeps(beat) and rulebook.allows_chord(limits, self))
 
   prove every chord in limits.chords {
     chord.is_made_by(@notes()) == rulebook.sings(chord, self)
@@ -45,6 +45,26 @@ pub fn Voicing.completes(self, limits: Limits, beat: Beat) -> Bool {
   }
 
   @fits(limits.ranges, beat) and limits.chords.any(chord => chord.is_made_by(@notes()))
+}
+
+pub fn Voicing.is_as_set(self, set: SetChord?) -> Bool {
+  claim result == rulebook.sings_as_set(set, self)
+
+  it = set else return true
+  proof chords_agree(it.chord, self)
+  it.chord.is_made_by(@notes()) and it.allows_bass(@bass)
+}
+
+// Whether this is a way to fill in the beat that keeps every rule about one beat.
+pub fn Voicing.completes(self, limits: Limits, beat: Beat) -> Bool {
+  claim result == (@keeps(beat) and rulebook.allows_beat(limits, beat.set_chord, self))
+
+  @makes_a_chord(limits, beat) and @is_as_set(beat.set_chord)
+}
+
+// The beat's own notes, once all four are written.
+pub fn written_voicing(beat: Beat) -> Voicing? {
+  Voicing { soprano: beat.soprano, alto: try beat.alto, tenor: try beat.tenor, bass: try beat.bass }
 }
 
 // One voice's way from a beat to the next.

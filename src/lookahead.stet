@@ -61,6 +61,13 @@ pub fn find_dead_end(limits: Limits, beats: [Beat]) -> DeadEnd? {
 pub fn voicings(limits: Limits, beat: Beat) -> List<Voicing> {
   claim every voicing: Voicing { result.has(voicing) == voicing.completes(limits, beat) }
 
+  chord_voicings(limits, beat).filter(it => it.is_as_set(beat.set_chord))
+}
+
+// Every way to fill in one beat with any of the allowed chords.
+pub fn chord_voicings(limits: Limits, beat: Beat) -> List<Voicing> {
+  claim every voicing: Voicing { result.has(voicing) == voicing.makes_a_chord(limits, beat) }
+
   limits.chords.flat_map(chord => voicings_of(chord, limits.ranges, beat))
 }
 

@@ -13,6 +13,7 @@ pub table Rule | title: Str {
   range        | "out of range"
   order        | "crossed voices"
   chord        | "no allowed chord"
+  set_chord    | "not the set chord"
   leap         | "too large a leap"
   fifths       | "parallel fifths"
 }
@@ -70,6 +71,7 @@ fn explain(limits: Limits, beats: [Beat], dead_end: lookahead.DeadEnd) -> Fault 
   out_of_range(limits, beat)
     else crossed_voices(limits, beat)
     else outside_the_chords(limits, beat)
+    else outside_the_set_chord(limits, beat)
     else wide_leap(limits, before, beat)
     else parallel_fifths(limits, before, beat)
     else no_way_forward(limits, dead_end.reachable, before, beat)
@@ -105,10 +107,46 @@ fn crossed_voices(limits: Limits, beat: Beat) -> Fault? {
 
 fn outside_the_chords(limits: Limits, beat: Beat) -> Fault? {
   claim if result is some(fault) { fault.rule == :chord and not blame.has_chord(limits, beat) }
+  claim (result is none) == any chord in limits.chords { blame.is_part_of(chord, beat) }
 
   notes = beat.notes()
   if limits.fits_a_chord(notes) { return none }
   Fault { rule: :chord, detail: "None of the chords has {spell_notes(limits, beat)}." }
+}
+
+fn outside_the_set_chord(limits: Limits, beat: Beat) -> Fault? {
+  claim if blame.strays_from_set_chord(limits, beat) {
+    result?.rule == :set_chord
+  } else {
+    result is none
+  }
+
+  set = try beat.set_chord
+  wanted = "This beat has to be {limits.spell_chord(set)}"
+  for voice in Voice.all {
+    note = beat.note(voice) else continue
+    if set.chord.has(note) { continue }
+    return Fault {
+      rule: :set_chord,
+      detail: "{wanted}, and the {voice.singers}' {limits.spell(note)} isn't in it.",
+    }
+  }
+
+  voicing = try harmony.written_voicing(beat)
+  if not set.allows_bass(voicing.bass) {
+    return Fault {
+      rule: :set_chord,
+      detail: "{wanted}, so the basses can't sing {limits.spell(voicing.bass)}.",
+    }
+  }
+
+  // These are all notes of the set chord, but G7 without its F is G.
+  if set.chord.is_made_by(voicing.notes()) { return none }
+  made = try limits.chords.first_where(chord => chord.is_made_by(voicing.notes()))
+  Fault {
+    rule: :set_chord,
+    detail: "{wanted}, but {spell_notes(limits, beat)} make {made.name()}.",
+  }
 }
 
 fn written_move(voice: Voice, before: Beat, beat: Beat) -> Move? {
@@ -153,6 +191,7 @@ fn parallel_fifths(limits: Limits, before: Beat, beat: Beat) -> Fault? {
 }
 
 // The written notes break no rule by themselves, so this says what stops the voices still to come.
+// It takes the rules in order, until one leaves no way to complete the beat.
 fn no_way_forward(limits: Limits, reachable: [Voicing], before: Beat, beat: Beat) -> Fault {
   spec must_leap = every to: Voicing {
     if to.completes(limits, beat) {
@@ -161,15 +200,21 @@ fn no_way_forward(limits: Limits, reachable: [Voicing], before: Beat, beat: Beat
   }
 
   claim result.rule
-    == if not blame.has_chord(limits, beat) { :chord } else if must_leap { :leap } else { :fifths }
+    == (blame.first_to_rule_out(limits, beat) else if must_leap { :leap } else { :fifths })
 
-  voicings = lookahead.voicings(limits, beat)
-  if voicings.is_empty() {
+  with_a_chord = lookahead.chord_voicings(limits, beat)
+  if with_a_chord.is_empty() {
     return Fault { rule: :chord, detail: why_no_chord(limits, beat) }
   }
 
+  goal = beat.set_chord.map(set => "the set chord {limits.spell_chord(set)}") else "a chord"
+  voicings = with_a_chord.filter(it => it.is_as_set(beat.set_chord))
+  if voicings.is_empty() {
+    return Fault { rule: :set_chord, detail: no_way_beneath(limits, beat, goal) }
+  }
+
   // A sketch can have a gap, so a voice with a note on this beat may still have no way to reach it.
-  stuck = no_way_for(writers.filter(voice => written_move(voice, before, beat) is none))
+  stuck = no_way_for(writers.filter(voice => written_move(voice, before, beat) is none), goal)
   if voicings.all(to => reachable.all(from => harmony.has_wide_leap(limits, from, to))) {
     Fault { rule: :leap, detail: "{stuck} without leaping more than {limits.widest_leap.phrase}." }
   } else {
@@ -181,16 +226,17 @@ fn no_way_forward(limits: Limits, reachable: [Voicing], before: Beat, beat: Beat
 }
 
 fn why_no_chord(limits: Limits, beat: Beat) -> Text {
-  waiting = writers.filter(voice => beat.note(voice) is none)
-  if waiting.is_empty() {
-    return "{spell_notes(limits, beat)} leave out a note of the chord."
-  }
-
-  "{no_way_for(waiting)} in their range, beneath {spell_notes(limits, beat)}."
+  if harmony.written_voicing(beat) is none { return no_way_beneath(limits, beat, "a chord") }
+  "{spell_notes(limits, beat)} leave out a note of the chord."
 }
 
-fn no_way_for(stuck: [Voice]) -> Text {
-  "The {listed(stuck.map(voice => Text(voice.singers)))} would have no way to complete a chord there"
+fn no_way_beneath(limits: Limits, beat: Beat, goal: Str) -> Text {
+  waiting = writers.filter(voice => beat.note(voice) is none)
+  "{no_way_for(waiting, goal)} in their range, beneath {spell_notes(limits, beat)}."
+}
+
+fn no_way_for(stuck: [Voice], goal: Str) -> Text {
+  "The {listed(stuck.map(voice => Text(voice.singers)))} would have no way to complete {goal} there"
 }
 
 fn spell_move(limits: Limits, move: Move) -> Text {

@@ -1,9 +1,9 @@
 // The rules of harmony in NOTES.md, written out a second time for claims to use. None of this runs.
 // It calls none of the code that it checks, so that one slip can't change both.
-import ../share/chords { Chord, Quality }
+import ../share/chords { Chord, Quality, SetChord }
 import ../share/pieces { Leap, Limits, Measure, Melody, Piece, Range }
 import ../share/pitches { Pitch }
-import ../share/scores { Score, are_whole }
+import ../share/scores { Place, Score, are_whole }
 import ./harmony { Voicing }
 
 // ## One beat
@@ -11,7 +11,7 @@ import ./harmony { Voicing }
 pub spec fn is_within(range: Range, note: Int) -> Bool { range.low <= note <= range.high }
 
 // A chord's notes, in semitones above its root.
-spec fn shape(quality: Quality) -> [Int] {
+pub spec fn shape(quality: Quality) -> [Int] {
   match quality {
     :major => [0, 4, 7]
     :minor => [0, 3, 7]
@@ -38,7 +38,8 @@ pub spec fn sings(chord: Chord, voicing: Voicing) -> Bool {
     and every step in shape(chord.quality) { sung.has(step) }
 }
 
-pub spec fn allows_beat(limits: Limits, voicing: Voicing) -> Bool {
+// The voices are in range and in order, and sing one of the allowed chords.
+pub spec fn allows_chord(limits: Limits, voicing: Voicing) -> Bool {
   opaque
   is_within(limits.ranges.soprano, voicing.soprano)
     and is_within(limits.ranges.alto, voicing.alto)
@@ -46,6 +47,21 @@ pub spec fn allows_beat(limits: Limits, voicing: Voicing) -> Bool {
     and is_within(limits.ranges.bass, voicing.bass)
     and voicing.soprano >= voicing.alto >= voicing.tenor >= voicing.bass
     and any chord in limits.chords { sings(chord, voicing) }
+}
+
+// Whether this is the note that's set for the basses, in any octave. It's false if none is.
+pub spec fn is_set_bass(set: SetChord?, note: Int) -> Bool {
+  set?.bass is some(tone) and (note - 7 * tone).floor_mod(12) == 0
+}
+
+pub spec fn sings_as_set(set: SetChord?, voicing: Voicing) -> Bool {
+  it = set else return true
+  sings(it.chord, voicing) and (it.bass is none or is_set_bass(set, voicing.bass))
+}
+
+// `set` is the chord that's set for this beat, if there is one.
+pub spec fn allows_beat(limits: Limits, set: SetChord?, voicing: Voicing) -> Bool {
+  allows_chord(limits, voicing) and sings_as_set(set, voicing)
 }
 
 // ## From one beat to the next
@@ -116,7 +132,10 @@ pub spec fn harmonize(piece: Piece, entries: [Measure]) -> Bool {
   (melody, limits) = (piece.melody, piece.limits)
   are_complete(melody, entries)
     and every measure, notes in melody {
-      every beat in 0..notes.size { allows_beat(limits, sung_at(melody, entries, measure, beat)) }
+      every beat in 0..notes.size {
+        set = piece.set_chords.get(Place { measure, beat })
+        allows_beat(limits, set, sung_at(melody, entries, measure, beat))
+      }
     }
     and every measure, notes in melody {
       every beat in 1..notes.size {

@@ -84,9 +84,10 @@ test "a relay's melody and limits never change" {
     == "a relay's melody and limits never change"
 
   var changed = relay_on("C5 D5")
-  match each("range", "chords", "leap") {
+  match each("range", "chords", "set chord", "leap") {
     "range" => changed.piece.limits.ranges.bass.low += 1
     "chords" => changed.piece.limits.chords = notation.read_chords("C F G")
+    "set chord" => changed = relay_on("C5 D5[G]")
     else => changed.piece.limits.widest_leap = :sixth
   }
 
