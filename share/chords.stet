@@ -38,6 +38,12 @@ pub fn Chord.is_made_by(self, notes: [Pitch]) -> Bool {
     )
 }
 
+// Whether this is a three-note chord, and `bass` is its fifth.
+pub fn Chord.is_six_four_over(self, bass: Pitch) -> Bool {
+  [_root, _third, its_fifth] = @quality.intervals else return false
+  pitch_class(@root + its_fifth) == bass % octave
+}
+
 // F♯ and G♭ do. No two kinds of chord have the same notes, whatever their roots.
 pub fn Chord.sounds_like(self, other: Chord) -> Bool {
   @quality == other.quality and pitch_class(@root) == pitch_class(other.root)

@@ -1,10 +1,21 @@
-import ./pieces { Leap, Limits, usual_ranges }
+import ./pieces { Leap, Limits, Stricter, usual_ranges }
 
 // A piece for voices with the usual ranges.
-pub fn piece_of(melody: Str, allowed: Str, widest_leap: Leap = :fifth) -> Piece {
-  limits = Limits { ranges: usual_ranges, chords: read_chords(allowed), widest_leap }
+pub fn piece_of(
+  melody: Str,
+  allowed: Str,
+  widest_leap: Leap = :fifth,
+  stricter: Stricter = Stricter {},
+) -> Piece {
+  limits = Limits { ranges: usual_ranges, chords: read_chords(allowed), widest_leap, stricter }
   tune = read_tune(melody)
   Piece { melody: tune.melody, limits, set_chords: tune.set_chords }
+}
+
+pub const all_three = Stricter {
+  no_parallel_octaves: true,
+  close_spacing: true,
+  no_six_fours: true,
 }
 
 fn tidied(melody: Str) -> Text { write_melody(piece_of(melody, "C")) }

@@ -56,8 +56,20 @@ pub table Leap | semitones: Int | phrase: Str {
   full_octave  | octave         | "an octave"
 }
 
-pub data Limits { ranges: Ranges, chords: Chords, widest_leap: Leap }
-  where Voice.all.all(voice => ranges.get(voice).is_singable())
+// The stricter rules that a director may choose. A relay that was saved before one of them existed
+// is read with its default, so that has to stay off.
+pub data Stricter {
+  no_parallel_octaves: Bool = false,
+  close_spacing: Bool = false,
+  no_six_fours: Bool = false,
+}
+
+pub data Limits {
+  ranges: Ranges,
+  chords: Chords,
+  widest_leap: Leap,
+  stricter: Stricter = Stricter {},
+} where Voice.all.all(voice => ranges.get(voice).is_singable())
 
 pub data Piece { melody: Melody, limits: Limits, set_chords: Map<Place, SetChord> = Map() }
 

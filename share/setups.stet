@@ -1,8 +1,15 @@
 // What a director fills in to start a relay.
 import ./notation
-import ./pieces { Leap, Piece, Ranges, usual_ranges }
+import ./pieces { Leap, Piece, Ranges, Stricter, usual_ranges }
 
-pub data Setup { title: Text, melody: Text, chords: Text, ranges: Ranges, widest_leap: Leap }
+pub data Setup {
+  title: Text,
+  melody: Text,
+  chords: Text,
+  ranges: Ranges,
+  widest_leap: Leap,
+  stricter: Stricter = Stricter {},
+}
 
 pub fn Setup.new(title: Str, melody: Str, chords: Str) -> Setup {
   Setup { title, melody, chords, ranges: usual_ranges, widest_leap: :fifth }
@@ -15,6 +22,7 @@ pub fn Setup.of_piece(title: Str, piece: Piece) -> Setup {
     chords: notation.write_chords(piece.limits.chords),
     ranges: piece.limits.ranges,
     widest_leap: piece.limits.widest_leap,
+    stricter: piece.limits.stricter,
   }
 }
 

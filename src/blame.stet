@@ -7,8 +7,8 @@ import ./harmony { Voicing, can_fill }
 import ./lookahead { can_end_on }
 import ./refusals { Rule }
 import ./rulebook {
-  above_root, has_fifths, has_leap, is_set_bass, is_within, leaps_too_far, move_in_fifths, shape,
-  sings, sings_as_set,
+  has_fifth_in_bass, has_octaves, move_in_octaves, above_root, has_fifths, has_leap, is_set_bass,
+  is_within, leaps_too_far, move_in_fifths, shape, sings, sings_as_set,
 }
 
 // The place is that of the first beat that can't be completed, and the rule is what stops it.
@@ -39,9 +39,12 @@ spec fn first_broken(limits: Limits, beats: [Beat], at: Int) -> Rule? {
   if is_crossed(beat) { return :order }
   if not (any chord in limits.chords { is_part_of(chord, beat) }) { return :chord }
   if strays_from_set_chord(limits, beat) { return :set_chord }
+  if has_written_six_four(limits, beat) { return :six_four }
+  if has_written_gap(limits, beat) { return :spacing }
   if at == 0 { return none }
   if has_written_leap(limits, beats[at - 1], beat) { return :leap }
   if has_written_fifths(beats[at - 1], beat) { return :fifths }
+  if has_written_octaves(limits, beats[at - 1], beat) { return :octaves }
   none
 }
 
@@ -82,6 +85,17 @@ pub spec fn strays_from_set_chord(limits: Limits, beat: Beat) -> Bool {
   not sings(set.chord, voicing) and any chord in limits.chords { sings(chord, voicing) }
 }
 
+pub spec fn has_written_six_four(limits: Limits, beat: Beat) -> Bool {
+  all_four(beat) is some(voicing) and has_fifth_in_bass(limits, beat.set_chord, voicing)
+}
+
+pub spec fn has_written_gap(limits: Limits, beat: Beat) -> Bool {
+  now = top_down(beat)
+  limits.stricter.close_spacing and any i in 1..3 {
+    now[i - 1] is some(upper) and now[i] is some(lower) and lower < upper - 12
+  }
+}
+
 pub spec fn has_written_leap(limits: Limits, before: Beat, beat: Beat) -> Bool {
   (was, now) = (top_down(before), top_down(beat))
   any i in 1..4 {
@@ -100,6 +114,17 @@ pub spec fn has_written_fifths(before: Beat, beat: Beat) -> Bool {
   }
 }
 
+pub spec fn has_written_octaves(limits: Limits, before: Beat, beat: Beat) -> Bool {
+  (was, now) = (top_down(before), top_down(beat))
+  limits.stricter.no_parallel_octaves and any i in 0..4 {
+    any j in i + 1..4 {
+      (was[i], now[i], was[j], now[j])
+          is (some(upper_was), some(upper), some(lower_was), some(lower))
+        and move_in_octaves(upper_was, upper, lower_was, lower)
+    }
+  }
+}
+
 // ## Notes still to come
 
 spec fn first_forced(limits: Limits, beats: [Beat], at: Int) -> Rule? {
@@ -109,6 +134,7 @@ spec fn first_forced(limits: Limits, beats: [Beat], at: Int) -> Rule? {
   if at == 0 { return none }
   if forces_leap(limits, beats, at) { return :leap }
   if forces_fifths(limits, beats, at) { return :fifths }
+  if forces_octaves(limits, beats, at) { return :octaves }
   none
 }
 
@@ -120,6 +146,15 @@ pub spec fn first_to_rule_out(limits: Limits, beat: Beat) -> Rule? {
   }
 
   if not has_set_chord { return :set_chord }
+  has_good_bass = any it: Voicing {
+    it.makes_a_chord(limits, beat)
+      and sings_as_set(beat.set_chord, it)
+      and not has_fifth_in_bass(limits, beat.set_chord, it)
+  }
+
+  if not has_good_bass { return :six_four }
+  has_good_spacing = any it: Voicing { it.completes(limits, beat) }
+  if not has_good_spacing { return :spacing }
   none
 }
 
@@ -153,6 +188,19 @@ pub spec fn forces_fifths(limits: Limits, beats: [Beat], at: Int) -> Bool {
     every to: Voicing {
       if is_way_in(limits, beats, at, from, to) {
         has_leap(limits, from, to) or has_fifths(from, to)
+      }
+    }
+  }
+}
+
+// Each way in that has neither makes parallel octaves, and the relay forbids those.
+pub spec fn forces_octaves(limits: Limits, beats: [Beat], at: Int) -> Bool {
+  require 0 <= at < beats.size
+
+  every from: Voicing {
+    every to: Voicing {
+      if is_way_in(limits, beats, at, from, to) {
+        has_leap(limits, from, to) or has_fifths(from, to) or has_octaves(limits, from, to)
       }
     }
   }

@@ -54,7 +54,13 @@ fn read_piece(setup: Setup) -> Piece {
     fail calls.invalid("The {voice.singers}' range has to run upward, for two octaves at most.")
   }
 
-  limits = Limits { ranges: setup.ranges, chords, widest_leap: setup.widest_leap }
+  limits = Limits {
+    ranges: setup.ranges,
+    chords,
+    widest_leap: setup.widest_leap,
+    stricter: setup.stricter,
+  }
+
   Piece { melody: tune.melody, limits, set_chords: tune.set_chords }
 }
 

@@ -55,11 +55,43 @@ pub fn Voicing.is_as_set(self, set: SetChord?) -> Bool {
   it.chord.is_made_by(@notes()) and it.allows_bass(@bass)
 }
 
+// Whether this is a six-four chord, in a relay that forbids those unless the director sets one.
+pub fn Voicing.has_fifth_in_bass(self, limits: Limits, set: SetChord?) -> Bool {
+  claim result == rulebook.has_fifth_in_bass(limits, set, self)
+
+  if not limits.stricter.no_six_fours { return false }
+  if set is some(it) and it.bass is not none and it.allows_bass(@bass) { return false }
+  prove every chord in limits.chords {
+    (chord.is_six_four_over(@bass) and chord.is_made_by(@notes()))
+      == rulebook.is_six_four(chord, self)
+  } by {
+    six_fours_agree(chord, self)
+  }
+
+  limits.chords.any(chord => chord.is_six_four_over(@bass) and chord.is_made_by(@notes()))
+}
+
+// This is for the altos and the tenors, each beneath the voice above. The basses are free.
+pub fn is_too_far_below(limits: Limits, upper: Pitch, lower: Pitch) -> Bool {
+  limits.stricter.close_spacing and upper - lower > octave
+}
+
+pub fn Voicing.is_spread_out(self, limits: Limits) -> Bool {
+  claim result == rulebook.is_spread_out(limits, self)
+
+  is_too_far_below(limits, @soprano, @alto) or is_too_far_below(limits, @alto, @tenor)
+}
+
+// Whether a voicing that makes a chord keeps the other rules about one beat.
+pub fn Voicing.suits(self, limits: Limits, set: SetChord?) -> Bool {
+  @is_as_set(set) and not @has_fifth_in_bass(limits, set) and not @is_spread_out(limits)
+}
+
 // Whether this is a way to fill in the beat that keeps every rule about one beat.
 pub fn Voicing.completes(self, limits: Limits, beat: Beat) -> Bool {
   claim result == (@keeps(beat) and rulebook.allows_beat(limits, beat.set_chord, self))
 
-  @makes_a_chord(limits, beat) and @is_as_set(beat.set_chord)
+  @makes_a_chord(limits, beat) and @suits(limits, beat.set_chord)
 }
 
 // The beat's own notes, once all four are written.
@@ -84,13 +116,28 @@ pub fn are_parallel_fifths(upper: Move, lower: Move) -> Bool {
   claim if stay_a_fifth_apart { result == (upper.to != upper.from) }
   claim result == rulebook.move_in_fifths(upper.from, upper.to, lower.from, lower.to)
 
-  // Nobody is refused for holding a note, for contrary motion, or for parallel fourths or octaves.
+  // This refuses no held note, no contrary motion, and no parallel fourths or octaves.
   claim if (upper.to - upper.from) * (lower.to - lower.from) <= 0 { not result }
   claim if (upper.to - lower.to) % 12 is 0 | 5 { not result }
 
+  go_together(upper, lower) and is_fifth(upper.from, lower.from) and is_fifth(upper.to, lower.to)
+}
+
+fn is_octave(upper: Pitch, lower: Pitch) -> Bool { upper % octave == lower % octave }
+
+pub fn are_parallel_octaves(upper: Move, lower: Move) -> Bool {
+  claim result == rulebook.move_in_octaves(upper.from, upper.to, lower.from, lower.to)
+
+  // Held notes and contrary motion are fine.
+  claim if (upper.to - upper.from) * (lower.to - lower.from) <= 0 { not result }
+
+  go_together(upper, lower) and is_octave(upper.from, lower.from) and is_octave(upper.to, lower.to)
+}
+
+fn go_together(upper: Move, lower: Move) -> Bool {
   both_rise = upper.to > upper.from and lower.to > lower.from
   both_fall = upper.to < upper.from and lower.to < lower.from
-  (both_rise or both_fall) and is_fifth(upper.from, lower.from) and is_fifth(upper.to, lower.to)
+  both_rise or both_fall
 }
 
 fn moves(from: Voicing, to: Voicing) -> (Move, Move, Move, Move) {
@@ -110,14 +157,26 @@ pub fn has_wide_leap(limits: Limits, from: Voicing, to: Voicing) -> Bool {
   alto.is_too_wide(limits) or tenor.is_too_wide(limits) or bass.is_too_wide(limits)
 }
 
-fn has_parallel_fifths(from: Voicing, to: Voicing) -> Bool {
+fn any_two_voices(from: Voicing, to: Voicing, are_parallel: fn(Move, Move) -> Bool) -> Bool {
   (soprano, alto, tenor, bass) = moves(from, to)
-  are_parallel_fifths(soprano, alto)
-    or are_parallel_fifths(soprano, tenor)
-    or are_parallel_fifths(soprano, bass)
-    or are_parallel_fifths(alto, tenor)
-    or are_parallel_fifths(alto, bass)
-    or are_parallel_fifths(tenor, bass)
+  are_parallel(soprano, alto)
+    or are_parallel(soprano, tenor)
+    or are_parallel(soprano, bass)
+    or are_parallel(alto, tenor)
+    or are_parallel(alto, bass)
+    or are_parallel(tenor, bass)
+}
+
+pub fn has_parallel_fifths(from: Voicing, to: Voicing) -> Bool {
+  claim result == rulebook.has_fifths(from, to)
+
+  any_two_voices(from, to, are_parallel_fifths)
+}
+
+fn has_forbidden_octaves(limits: Limits, from: Voicing, to: Voicing) -> Bool {
+  claim result == rulebook.has_octaves(limits, from, to)
+
+  limits.stricter.no_parallel_octaves and any_two_voices(from, to, are_parallel_octaves)
 }
 
 pub fn may_follow(limits: Limits, from: Voicing, to: Voicing) -> Bool {
@@ -131,10 +190,18 @@ pub fn may_follow(limits: Limits, from: Voicing, to: Voicing) -> Bool {
     }
   }
 
-  claim result == (not leaps and not makes_fifths)
+  spec makes_octaves = limits.stricter.no_parallel_octaves and any i in 0..4 {
+    any j in i + 1..4 {
+      are_parallel_octaves(Move { from: was[i], to: now[i] }, Move { from: was[j], to: now[j] })
+    }
+  }
+
+  claim result == (not leaps and not makes_fifths and not makes_octaves)
   claim result == rulebook.allows_move(limits, from, to)
 
-  not has_wide_leap(limits, from, to) and not has_parallel_fifths(from, to)
+  not has_wide_leap(limits, from, to)
+    and not has_parallel_fifths(from, to)
+    and not has_forbidden_octaves(limits, from, to)
 }
 
 // Whether `path` fills in the first few beats, or all of them, without breaking any rule.
@@ -161,5 +228,13 @@ proof fn chords_agree(chord: Chord, voicing: Voicing) {
     }
   }
 
+  cases chord.quality
+}
+
+proof fn six_fours_agree(chord: Chord, voicing: Voicing) {
+  claim (chord.is_six_four_over(voicing.bass) and chord.is_made_by(voicing.notes()))
+    == rulebook.is_six_four(chord, voicing)
+
+  chords_agree(chord, voicing)
   cases chord.quality
 }

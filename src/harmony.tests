@@ -1,4 +1,4 @@
-import ../share/notation { piece_of }
+import ../share/notation { all_three, piece_of }
 import ../share/pieces { Leap }
 import ../share/pitches { note, notes }
 
@@ -59,6 +59,46 @@ test "a fifth counts with any octaves added, even if their number changes on the
   expect makes_fifths(from, "A5 E2 E2 D2") and makes_fifths("A5 E2 E2 D2", from)
 }
 
-test "parallel octaves are allowed" {
+test "parallel octaves are allowed unless the director forbids them" {
   expect may_follow(piece_of("C4", "C").limits, voicing("C5 E4 E3 C3"), voicing("D5 F4 F3 D3"))
+}
+
+fn makes_octaves(from: Str, to: Str) -> Bool {
+  has_forbidden_octaves(piece_of("C4", "C", stricter: all_three).limits, voicing(from), voicing(to))
+}
+
+test "parallel octaves are found between each pair of voices, rising or falling" {
+  (from, to) = each(
+    ("C5 C4 G3 E2", "D5 D4 G3 E2"),
+    ("C5 G4 C4 E2", "D5 G4 D4 E2"),
+    ("C5 G4 E4 C2", "D5 G4 E4 D2"),
+    ("E5 C4 C4 G2", "E5 D4 D4 G2"),  // a unison
+    ("E5 C4 G3 C3", "E5 D4 G3 D3"),
+    ("E5 G4 C3 C3", "E5 G4 D4 D3"),  // from a unison to an octave
+  )
+  expect makes_octaves(from, to) and makes_octaves(to, from)
+}
+
+test "an octave that's held, or that's reached another way, is allowed" {
+  start = "C5 G4 E4 C3"
+  expect not makes_octaves(start, start)
+  expect not makes_octaves(start, "C5 G4 E4 C4")          // with one voice still
+  expect not makes_octaves(start, "F5 G4 E4 F2")          // by contrary motion
+  expect not makes_octaves("C5 G4 E4 A2", "D5 G4 E4 D3")  // from another interval
+}
+
+test "a three-note chord is a six-four over its own fifth, and a seventh chord never is" {
+  (name, sung, is_six_four) = each(
+    ("C", "C5 E4 C4 G3", true),
+    ("C", "C5 G4 C4 E3", false),
+    ("Am", "C5 A4 C4 E3", true),
+    ("Bdim", "D5 B4 D4 F3", true),
+    ("Csus4", "C5 F4 C4 G3", true),
+    ("Csus4", "C5 G4 C4 F3", false),
+    ("G7 G", "B4 G4 F4 D3", false),
+    ("Am7 Am", "C5 A4 G4 E3", false),
+    ("C Em", "B4 G4 E4 G3", false),  // G is only the fifth of the other chord.
+  )
+  limits = piece_of("C4", name, stricter: all_three).limits
+  expect voicing(sung).has_fifth_in_bass(limits, none) == is_six_four
 }

@@ -61,7 +61,7 @@ pub fn find_dead_end(limits: Limits, beats: [Beat]) -> DeadEnd? {
 pub fn voicings(limits: Limits, beat: Beat) -> List<Voicing> {
   claim every voicing: Voicing { result.has(voicing) == voicing.completes(limits, beat) }
 
-  chord_voicings(limits, beat).filter(it => it.is_as_set(beat.set_chord))
+  chord_voicings(limits, beat).filter(it => it.suits(limits, beat.set_chord))
 }
 
 // Every way to fill in one beat with any of the allowed chords.

@@ -14,8 +14,11 @@ pub table Rule | title: Str {
   order        | "crossed voices"
   chord        | "no allowed chord"
   set_chord    | "not the set chord"
+  six_four     | "fifth in the bass"
+  spacing      | "voices too far apart"
   leap         | "too large a leap"
   fifths       | "parallel fifths"
+  octaves      | "parallel octaves"
 }
 
 pub data Fault { rule: Rule, detail: Text }
@@ -72,8 +75,11 @@ fn explain(limits: Limits, beats: [Beat], dead_end: lookahead.DeadEnd) -> Fault 
     else crossed_voices(limits, beat)
     else outside_the_chords(limits, beat)
     else outside_the_set_chord(limits, beat)
+    else fifth_in_the_bass(limits, beat)
+    else too_far_apart(limits, beat)
     else wide_leap(limits, before, beat)
     else parallel_fifths(limits, before, beat)
+    else parallel_octaves(limits, before, beat)
     else no_way_forward(limits, dead_end.reachable, before, beat)
 }
 
@@ -149,6 +155,32 @@ fn outside_the_set_chord(limits: Limits, beat: Beat) -> Fault? {
   }
 }
 
+fn fifth_in_the_bass(limits: Limits, beat: Beat) -> Fault? {
+  claim if blame.has_written_six_four(limits, beat) {
+    result?.rule == :six_four
+  } else {
+    result is none
+  }
+
+  voicing = try harmony.written_voicing(beat)
+  if not voicing.has_fifth_in_bass(limits, beat.set_chord) { return none }
+  detail = "The basses' {limits.spell(voicing.bass)} is the fifth of the chord that {spell_notes(limits, beat)} make."
+  Fault { rule: :six_four, detail }
+}
+
+fn too_far_apart(limits: Limits, beat: Beat) -> Fault? {
+  claim if blame.has_written_gap(limits, beat) { result?.rule == :spacing } else { result is none }
+
+  for (upper, lower) in [(Voice.soprano, Voice.alto), (Voice.alto, Voice.tenor)] {
+    (some(high), some(low)) = (beat.note(upper), beat.note(lower)) else continue
+    if not harmony.is_too_far_below(limits, high, low) { continue }
+    detail = "The {lower.singers}' {limits.spell(low)} is more than an octave below the {upper.singers}' {limits.spell(high)}."
+    return Fault { rule: :spacing, detail }
+  }
+
+  none
+}
+
 fn written_move(voice: Voice, before: Beat, beat: Beat) -> Move? {
   Move { from: try before.note(voice), to: try beat.note(voice) }
 }
@@ -177,13 +209,35 @@ fn parallel_fifths(limits: Limits, before: Beat, beat: Beat) -> Fault? {
     result is none
   }
 
+  pair = try parallel_pair(limits, before, beat, harmony.are_parallel_fifths)
+  Fault { rule: :fifths, detail: "The {pair} move together, a fifth apart." }
+}
+
+fn parallel_octaves(limits: Limits, before: Beat, beat: Beat) -> Fault? {
+  claim if blame.has_written_octaves(limits, before, beat) {
+    result?.rule == :octaves
+  } else {
+    result is none
+  }
+
+  if not limits.stricter.no_parallel_octaves { return none }
+  pair = try parallel_pair(limits, before, beat, harmony.are_parallel_octaves)
+  Fault { rule: :octaves, detail: "The {pair} move together, in unison or octaves." }
+}
+
+// Names the first two voices whose written moves are parallel, with their notes.
+fn parallel_pair(
+  limits: Limits,
+  before: Beat,
+  beat: Beat,
+  are_parallel: fn(Move, Move) -> Bool,
+) -> Text? {
   for i, upper in Voice.all {
     high = written_move(upper, before, beat) else continue
     for lower in Voice.all[i + 1..] {
       low = written_move(lower, before, beat) else continue
-      if not harmony.are_parallel_fifths(high, low) { continue }
-      pair = "{upper.singers} ({spell_move(limits, high)}) and the {lower.singers} ({spell_move(limits, low)})"
-      return Fault { rule: :fifths, detail: "The {pair} move together, a fifth apart." }
+      if not are_parallel(high, low) { continue }
+      return "{upper.singers} ({spell_move(limits, high)}) and the {lower.singers} ({spell_move(limits, low)})"
     }
   }
 
@@ -199,8 +253,23 @@ fn no_way_forward(limits: Limits, reachable: [Voicing], before: Beat, beat: Beat
     }
   }
 
-  claim result.rule
-    == (blame.first_to_rule_out(limits, beat) else if must_leap { :leap } else { :fifths })
+  spec must_leap_or_make_fifths = every to: Voicing {
+    if to.completes(limits, beat) {
+      every from in reachable {
+        rulebook.has_leap(limits, from, to) or rulebook.has_fifths(from, to)
+      }
+    }
+  }
+
+  spec about_moves = if must_leap {
+    Rule.leap
+  } else if must_leap_or_make_fifths {
+    Rule.fifths
+  } else {
+    Rule.octaves
+  }
+
+  claim result.rule == (blame.first_to_rule_out(limits, beat) else about_moves)
 
   with_a_chord = lookahead.chord_voicings(limits, beat)
   if with_a_chord.is_empty() {
@@ -208,31 +277,53 @@ fn no_way_forward(limits: Limits, reachable: [Voicing], before: Beat, beat: Beat
   }
 
   goal = beat.set_chord.map(set => "the set chord {limits.spell_chord(set)}") else "a chord"
-  voicings = with_a_chord.filter(it => it.is_as_set(beat.set_chord))
+  as_set = with_a_chord.filter(it => it.is_as_set(beat.set_chord))
+  if as_set.is_empty() {
+    return Fault { rule: :set_chord, detail: "{no_way_beneath(limits, beat, goal)}." }
+  }
+
+  with_good_bass = as_set.filter(it => not it.has_fifth_in_bass(limits, beat.set_chord))
+  if with_good_bass.is_empty() {
+    detail = "{no_way_beneath(limits, beat, goal)}, without its fifth in the bass."
+    return Fault { rule: :six_four, detail }
+  }
+
+  voicings = with_good_bass.filter(it => not it.is_spread_out(limits))
   if voicings.is_empty() {
-    return Fault { rule: :set_chord, detail: no_way_beneath(limits, beat, goal) }
+    detail = "{no_way_beneath(limits, beat, goal)}, without the altos or tenors being more than an octave below the voice above."
+    return Fault { rule: :spacing, detail }
   }
 
   // A sketch can have a gap, so a voice with a note on this beat may still have no way to reach it.
   stuck = no_way_for(writers.filter(voice => written_move(voice, before, beat) is none), goal)
   if voicings.all(to => reachable.all(from => harmony.has_wide_leap(limits, from, to))) {
-    Fault { rule: :leap, detail: "{stuck} without leaping more than {limits.widest_leap.phrase}." }
-  } else {
-    Fault {
-      rule: :fifths,
-      detail: "{stuck}, since each one within their reach makes parallel fifths.",
+    return Fault {
+      rule: :leap,
+      detail: "{stuck} without leaping more than {limits.widest_leap.phrase}.",
     }
+  }
+
+  if voicings.all(to => reachable.all(from => {
+    harmony.has_wide_leap(limits, from, to) or harmony.has_parallel_fifths(from, to)
+  })) {
+    detail = "{stuck}, since each one within their reach makes parallel fifths."
+    return Fault { rule: :fifths, detail }
+  }
+
+  Fault {
+    rule: :octaves,
+    detail: "{stuck} without two voices moving together in unison or octaves.",
   }
 }
 
 fn why_no_chord(limits: Limits, beat: Beat) -> Text {
-  if harmony.written_voicing(beat) is none { return no_way_beneath(limits, beat, "a chord") }
+  if harmony.written_voicing(beat) is none { return "{no_way_beneath(limits, beat, "a chord")}." }
   "{spell_notes(limits, beat)} leave out a note of the chord."
 }
 
 fn no_way_beneath(limits: Limits, beat: Beat, goal: Str) -> Text {
   waiting = writers.filter(voice => beat.note(voice) is none)
-  "{no_way_for(waiting, goal)} in their range, beneath {spell_notes(limits, beat)}."
+  "{no_way_for(waiting, goal)} in their range, beneath {spell_notes(limits, beat)}"
 }
 
 fn no_way_for(stuck: [Voice], goal: Str) -> Text {

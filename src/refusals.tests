@@ -1,5 +1,5 @@
-import ../share/notation { piece_of }
-import ../share/pieces { Piece }
+import ../share/notation { all_three, piece_of }
+import ../share/pieces { Piece, Range, Stricter }
 import ../share/scores { score_of }
 
 // Judges the last entry, with the chords C, F and G, and leaps of up to a fourth.
@@ -126,4 +126,72 @@ test "a wrong set chord is named after a note that's in no chord, and before a l
 test "notes that leave out part of a set chord make no allowed chord, unless the bass is wrong" {
   expect verdict("C5[C]", ["G4", "C4", "C3"]).starts_with("Measure 1, beat 1: no allowed chord.")
   expect verdict("C5[C/E]", ["G4", "C4", "C3"]).starts_with("Measure 1, beat 1: not the set chord.")
+}
+
+// ## Stricter rules
+
+test "parallel octaves name both voices, and contrary motion is fine" {
+  piece = piece_of("C5 G4", "C G", stricter: Stricter { no_parallel_octaves: true })
+  expect verdict_on(piece, ["C5 G4"])
+    == "Measure 1, beat 2: parallel octaves. The sopranos (C5 to G4) and the altos (C5 to G4) move together, in unison or octaves."
+  expect verdict_on(piece, ["E4 D4", "G3 B3", "C3 G2"])
+    == "Measure 1, beat 2: parallel octaves. The sopranos (C5 to G4) and the basses (C3 to G2) move together, in unison or octaves."
+  expect verdict_on(piece, ["E4 D4", "G3 B3", "C3 G3"]) == "accepted"
+  expect verdict_on(piece_of("C5 G4", "C G"), ["E4 D4", "G3 B3", "C3 G2"]) == "accepted"
+}
+
+test "set bass notes can't force parallel octaves" {
+  piece = piece_of("C5[C/C] D5[Dm/D]", "C G Dm", stricter: Stricter { no_parallel_octaves: true })
+  expect verdict_on(piece, [])
+    == "Measure 1, beat 2: parallel octaves. The altos, tenors and basses would have no way to complete the set chord Dm/D there without two voices moving together in unison or octaves."
+}
+
+test "close spacing allows just an octave, and leaves the basses free" {
+  piece = piece_of("E5", "C", stricter: Stricter { close_spacing: true })
+  expect verdict_on(piece, ["C4"])
+    == "Measure 1, beat 1: voices too far apart. The altos' C4 is more than an octave below the sopranos' E5."
+  expect verdict_on(piece, ["E4", "C3"])
+    == "Measure 1, beat 1: voices too far apart. The tenors' C3 is more than an octave below the altos' E4."
+  expect verdict_on(piece, ["E4", "C4", "G2"]) == "accepted"
+  expect verdict_on(piece, ["G4", "G3", "C3"]) == "accepted"
+}
+
+test "the altos can't sing where the tenors couldn't stay close" {
+  var piece = piece_of("C5", "C", stricter: Stricter { close_spacing: true })
+  piece.limits.ranges.tenor = Range { low: 48, high: 59 }
+  expect verdict_on(piece, ["C5"])
+    == "Measure 1, beat 1: voices too far apart. The tenors and basses would have no way to complete a chord there in their range, beneath C5 and C5, without the altos or tenors being more than an octave below the voice above."
+}
+
+const no_six_fours = Stricter { no_six_fours: true }
+
+test "the fifth may only be in the bass where it's set, or under a seventh chord" {
+  piece = piece_of("C5 C5[C/G] B4 C5", "C G G7", stricter: no_six_fours)
+  upper = ["G4 G4 G4 G4", "E4 E4 F4 E4"]
+  expect verdict_on(piece, upper + ["G2 G2 D3 C3"])
+    == "Measure 1, beat 1: fifth in the bass. The basses' G2 is the fifth of the chord that C5, G4, E4 and G2 make."
+  expect verdict_on(piece, upper + ["C3 G2 D3 C3"]) == "accepted"
+
+  // Setting the chord alone isn't enough.
+  expect verdict_on(piece_of("C5[C]", "C", stricter: no_six_fours), ["G4", "E4", "G2"])
+    .starts_with("Measure 1, beat 1: fifth in the bass.")
+}
+
+test "the tenors can't leave the basses only the fifth" {
+  piece = piece_of("C5", "C", stricter: no_six_fours)
+  expect verdict_on(piece, ["E4", "C4"])
+    == "Measure 1, beat 1: fifth in the bass. The basses would have no way to complete a chord there in their range, beneath C5, E4 and C4, without its fifth in the bass."
+  expect verdict_on(piece, ["E4", "G3"]) == "accepted"
+}
+
+test "of several rules that stop a beat, the first is named, and written faults come before the rest" {
+  (melody, entries, rule) = each(
+    ("C5[C/C]", "G4 | E4 | G2", "not the set chord"),  // It's also a six-four.
+    ("E5 E5", "C5 C4", "voices too far apart"),  // It's also a leap.
+    ("E5", "E4 | C3", "voices too far apart"),  // It also leaves only the fifth.
+    ("C5 D5", "G4 A4 | E4 F4 | C3 D3", "parallel fifths"),  // It also has octaves.
+    ("C5 D5[G7]", "C5 D5", "parallel octaves"),  // It also leaves three notes to two voices.
+  )
+  piece = piece_of(melody, "C Dm G7", stricter: all_three)
+  expect verdict_on(piece, entries.split('|').list()).contains(": {rule}. ")
 }

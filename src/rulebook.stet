@@ -59,9 +59,31 @@ pub spec fn sings_as_set(set: SetChord?, voicing: Voicing) -> Bool {
   sings(it.chord, voicing) and (it.bass is none or is_set_bass(set, voicing.bass))
 }
 
+// A three-note chord is over its fifth, which is flat if it's diminished.
+pub spec fn is_six_four(chord: Chord, voicing: Voicing) -> Bool {
+  sings(chord, voicing)
+    and shape(chord.quality).size == 3
+    and above_root(chord, voicing.bass) is 6 | 7
+}
+
+// This and the other stricter rules are only broken in a relay that has them.
+pub spec fn has_fifth_in_bass(limits: Limits, set: SetChord?, voicing: Voicing) -> Bool {
+  limits.stricter.no_six_fours
+    and not is_set_bass(set, voicing.bass)
+    and any chord in limits.chords { is_six_four(chord, voicing) }
+}
+
+pub spec fn is_spread_out(limits: Limits, voicing: Voicing) -> Bool {
+  limits.stricter.close_spacing
+    and (voicing.alto < voicing.soprano - 12 or voicing.tenor < voicing.alto - 12)
+}
+
 // `set` is the chord that's set for this beat, if there is one.
 pub spec fn allows_beat(limits: Limits, set: SetChord?, voicing: Voicing) -> Bool {
-  allows_chord(limits, voicing) and sings_as_set(set, voicing)
+  allows_chord(limits, voicing)
+    and sings_as_set(set, voicing)
+    and not has_fifth_in_bass(limits, set, voicing)
+    and not is_spread_out(limits, voicing)
 }
 
 // ## From one beat to the next
@@ -89,6 +111,17 @@ pub spec fn move_in_fifths(upper_was: Int, upper: Int, lower_was: Int, lower: In
     and (upper > upper_was) == (lower > lower_was)
 }
 
+// A unison, or as many octaves as fit between C2 and C6.
+spec fn is_octave(semitones: Int) -> Bool { semitones.abs() is 0 | 12 | 24 | 36 | 48 }
+
+pub spec fn move_in_octaves(upper_was: Int, upper: Int, lower_was: Int, lower: Int) -> Bool {
+  is_octave(upper_was - lower_was)
+    and is_octave(upper - lower)
+    and upper != upper_was
+    and lower != lower_was
+    and (upper > upper_was) == (lower > lower_was)
+}
+
 pub spec fn has_leap(limits: Limits, from: Voicing, to: Voicing) -> Bool {
   leaps_too_far(limits.widest_leap, from.alto, to.alto)
     or leaps_too_far(limits.widest_leap, from.tenor, to.tenor)
@@ -103,9 +136,17 @@ pub spec fn has_fifths(from: Voicing, to: Voicing) -> Bool {
   }
 }
 
+pub spec fn has_octaves(limits: Limits, from: Voicing, to: Voicing) -> Bool {
+  was = [from.soprano, from.alto, from.tenor, from.bass]
+  now = [to.soprano, to.alto, to.tenor, to.bass]
+  limits.stricter.no_parallel_octaves and any i in 0..4 {
+    any j in i + 1..4 { move_in_octaves(was[i], now[i], was[j], now[j]) }
+  }
+}
+
 pub spec fn allows_move(limits: Limits, from: Voicing, to: Voicing) -> Bool {
   opaque
-  not has_leap(limits, from, to) and not has_fifths(from, to)
+  not has_leap(limits, from, to) and not has_fifths(from, to) and not has_octaves(limits, from, to)
 }
 
 // ## A whole score

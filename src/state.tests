@@ -84,10 +84,11 @@ test "a relay's melody and limits never change" {
     == "a relay's melody and limits never change"
 
   var changed = relay_on("C5 D5")
-  match each("range", "chords", "set chord", "leap") {
+  match each("range", "chords", "set chord", "switch", "leap") {
     "range" => changed.piece.limits.ranges.bass.low += 1
     "chords" => changed.piece.limits.chords = notation.read_chords("C F G")
     "set chord" => changed = relay_on("C5 D5[G]")
+    "switch" => changed.piece.limits.stricter.close_spacing = true
     else => changed.piece.limits.widest_leap = :sixth
   }
 
