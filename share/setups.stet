@@ -30,6 +30,11 @@ pub fn Setup.of_piece(title: Str, piece: Piece) -> Setup {
 pub const samples: List<Setup> = [
   Setup("A first cadence", "C5 C5 D5 E5 | F5 E5 D5 - | C5 - - -", "C F G Am"),
   Setup(
+    "A cadence with set chords",
+    "C5[C/C] C5 D5 E5 | F5 E5[C/G] D5[G/G] - | C5[C/C] - - -[C/C]",
+    "C F G Am",
+  ),
+  Setup(
     "Ode to Joy",
     "B4 B4 C5 D5 | D5 C5 B4 A4 | G4 G4 A4 B4 | B4 A4 A4 -\n"
       + "B4 B4 C5 D5 | D5 C5 B4 A4 | G4 G4 A4 B4 | A4 G4 G4 -",

@@ -1,11 +1,12 @@
 import random
 import test_tabs { css }
 import server/scenarios
-import ../share/notation { piece_of }
+import ../share/notation { all_three, piece_of }
 import ../share/pieces { Leap, Piece }
 import ../share/pitches
 import ../share/scores { nth_turn, score_of }
 import ../share/setups
+import ./lookahead { make_stricter }
 import ./main { play }
 import ./relays { drawn_line }
 import ./turns { rehearsal }
@@ -20,6 +21,37 @@ fn measure_from_hints(score: Score, turn: Turn) -> Measure {
   chosen.filter_map(it => it)
 }
 
+// The director's wishes, checked on a finished score's own notes. It calls none of the rules' code.
+pub fn expect_as_directed(score: Score) {
+  (beats, stricter) = (score.beats(), score.piece.limits.stricter)
+  for at, beat in beats {
+    now = beat.notes()
+    [soprano, alto, tenor, bass] = now else panic("the score isn't finished")
+    sounds = Set.of(now.map(note => note % 12))
+    set = score.piece.set_chords.get(beat.place)
+    if set is some(it) {
+      expect sounds == Set.of(it.chord.tones().map(pitches.pitch_class))
+      if it.bass is some(tone) { expect bass % 12 == pitches.pitch_class(tone) }
+    }
+
+    if stricter.close_spacing { expect soprano - alto <= 12 and alto - tenor <= 12 }
+    if stricter.no_six_fours and sounds.size == 3 and set?.bass is none {
+      expect bass % 12
+        != pitches.pitch_class((beat.chord(score.piece.limits) else never).tones()[2])
+    }
+
+    if stricter.no_parallel_octaves and at > 0 {
+      was = beats[at - 1].notes()
+      for i in 0..4 {
+        for j in i + 1..4 {
+          are_octaves = (was[i] - was[j]) % 12 == 0 and (now[i] - now[j]) % 12 == 0
+          expect not are_octaves or (now[i] - was[i]) * (now[j] - was[j]) <= 0
+        }
+      }
+    }
+  }
+}
+
 test "a choir that only follows hints finishes every sample tune" {
   sample = setups.samples[each(0..setups.samples.size)]
   var score = Score { piece: piece_of(sample.melody, sample.chords, :fourth) }
@@ -27,6 +59,18 @@ test "a choir that only follows hints finishes every sample tune" {
     score = score.with_entry(measure_from_hints(score, turn))
     expect refusals.judge(score) is none
   }
+}
+
+test "hints finish the sample with set chords, under all three stricter rules" {
+  sample = setups.samples[1]
+  var score = Score { piece: piece_of(sample.melody, sample.chords, stricter: all_three) }
+  while score.turn() is some(turn) {
+    score = score.with_entry(measure_from_hints(score, turn))
+    expect refusals.judge(score) is none
+  }
+
+  expect score.piece.set_chords.size == 5
+  expect_as_directed(score)
 }
 
 // Its ranges are narrow and its measures differ in length, so that dead ends are common.
@@ -47,9 +91,12 @@ fn random_sketch(edit rng: random.Rng, piece: Piece, turn: Turn) -> List<Pitch?>
 }
 
 test "on random tunes, hints fill the gaps of any sketch that isn't stuck, up to the last measure" {
+  set_time_limit(2m)
+  (is_strict, rounds, rule_count) = each((false, 100, 4), (true, 400, 8))
   var rng = random.new(1), finished = 0, rules = Set<Text>()
-  for _ in 0..100 {
+  for _ in 0..rounds {
     var score = Score { piece: random_piece(edit rng) }
+    if is_strict { make_stricter(edit rng, edit score.piece) }
     if refusals.judge(score) is not none { continue }
     while score.turn() is some(turn) {
       var chosen = random_sketch(edit rng, score.piece, turn)
@@ -70,11 +117,12 @@ test "on random tunes, hints fill the gaps of any sketch that isn't stuck, up to
       expect refusals.judge(score) is none
     }
 
+    expect_as_directed(score)
     finished += 1
   }
 
   // Sketches were stuck for each rule but the range, which they keep to.
-  expect finished >= 50 and rules.size == 4
+  expect finished >= 50 and rules.size == rule_count
 }
 
 fn objection_to(score: Score, chosen: [Pitch?]) -> Text {

@@ -1,8 +1,9 @@
 import random
+import ../share/chords { SetChord }
 import ../share/notation { piece_of }
-import ../share/pieces { Leap, Measure, Piece }
+import ../share/pieces { Leap, Measure, Piece, Stricter }
 import ../share/pitches { notes }
-import ../share/scores { Score, score_of }
+import ../share/scores { Place, Score, score_of }
 
 test "a beat's voicings are all those that make a whole chord, in range and in order" {
   score = score_of(piece_of("E4", "C Am"), ["C4"])
@@ -41,7 +42,28 @@ fn narrow_range(edit rng: random.Rng, lowest: Pitch) -> Range {
   Range { low, high: low + 4 + rng.below(6) }
 }
 
+// Chooses the stricter rules, and sets a chord on about a third of the beats.
+pub fn make_stricter(edit rng: random.Rng, edit piece: Piece) {
+  piece.limits.stricter = Stricter {
+    no_parallel_octaves: rng.below(2) == 0,
+    close_spacing: rng.below(2) == 0,
+    no_six_fours: rng.below(2) == 0,
+  }
+
+  for measure, tune in piece.melody {
+    for beat, soprano in tune {
+      fitting = piece.limits.chords.filter(chord => chord.has(soprano))
+      chord = fitting.get(rng.below(3 * fitting.size)) else continue
+      piece.set_chords[Place { measure, beat }] = SetChord {
+        chord,
+        bass: chord.tones().get(rng.below(6)),
+      }
+    }
+  }
+}
+
 test "the first dead end is where a search of every note finds it" {
+  is_strict = each(false, true)
   var rng = random.new(1), outcomes = Set<Int>()
   for round in 0..600 {
     var score = Score { piece: piece_of("C4", "C Dm F G7 Am", Leap.all[rng.below(3)]) }
@@ -49,6 +71,7 @@ test "the first dead end is where a search of every note finds it" {
     score.piece.limits.ranges.alto = narrow_range(edit rng, 57)
     score.piece.limits.ranges.tenor = narrow_range(edit rng, 50)
     score.piece.limits.ranges.bass = narrow_range(edit rng, 43)
+    if is_strict { make_stricter(edit rng, edit score.piece) }
     if round % 2 == 0 {
       score.entries.push(random_measure(edit rng, notes("C4 D4 E4 F4")))
     }
