@@ -1,6 +1,6 @@
 import test_tabs { css }
 import server/scenarios { anonymous, becomes_true }
-import ../share/pieces { Range }
+import ../share/pieces { Range, Stricter }
 import ./account { joined, signed_in }
 import ./choir { singer }
 import ./main { play }
@@ -176,6 +176,60 @@ test "every part of a setup outlasts any way of leaving, until it's started"
 
     tab.visit(address)
     expect tab.value("Title") == first_title and tab.value("Lowest tenor note") == "48"
+  })
+}
+
+const switches: [Str] = ["No parallel octaves", "Close spacing", "No six-four chords"]
+
+test "each switch is off at first, and gives the relay its own rule and no other"
+    with scenarios, test_tabs {
+  set_time_limit(3m)
+  play(() => {
+    admin = signed_in("admin")
+    tab = admin.open_tab("/relays/new")
+    expect switches.all(it => not tab.is_checked(it))
+    tab.type("Title", "Amen")
+    tab.type("Melody", "E5")
+    tab.type("Allowed chords", "C")
+
+    (chosen, meant) = each(
+      (switches[..0], Stricter {}),
+      (switches[0..1], Stricter { no_parallel_octaves: true }),
+      (switches[1..2], Stricter { close_spacing: true }),
+      (switches[2..3], Stricter { no_six_fours: true }),
+    )
+    for label in chosen { tab.click(label) }
+    tab.click("Start the relay")
+    expect tab.is_visible("The rules")
+    expect tab.texts(css(".stricter b")).join(", ") == chosen.join(", ")
+    [started] = admin.send(Server.relays.overview(none)).under_way else never
+    expect started.score.piece.limits.stricter == meant
+  })
+}
+
+test "set chords and switches outlast a sample and a reload, and are offered again"
+    with scenarios, test_tabs {
+  set_time_limit(3m)
+  play(() => {
+    admin = signed_in("admin")
+    first = admin.open_tab("/relays/new")
+    for label in switches { first.click(label) }
+    first.click("Use a sample tune")
+    first.click("A cadence with set chords")
+
+    tab = leave_and_return(admin, first)
+    expect tab.value("Melody") == "C5[C/C] C5 D5 E5 | F5 E5[C/G] D5[G/G] - | C5[C/C] - - -[C/C]"
+    expect tab.value("Allowed chords") == "C F G Am" and switches.all(it => tab.is_checked(it))
+    tab.click("Start the relay")
+    expect tab.texts(css(".stricter b")).join(", ") == switches.join(", ")
+
+    tab.click("More")
+    tab.click("Start a new relay from this")
+    expect tab.value("Melody") == "C5[C/C] C5 D5 E5 | F5 E5[C/G] D5[G/G] D5 | C5[C/C] C5 C5 C5[C/C]"
+    expect switches.all(it => tab.is_checked(it))
+    tab.click("Start the relay")
+    [again, earlier] = admin.send(Server.relays.overview(none)).under_way else never
+    expect again.score == earlier.score
   })
 }
 

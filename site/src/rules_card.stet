@@ -24,6 +24,24 @@ pub view RulesCard(limits: Limits) {
     <p>
       "No parallel fifths: two voices a fifth apart can't move up or down together to another fifth."
     </p>
+    if limits.stricter.no_parallel_octaves {
+      <p class="stricter">
+        <b>"No parallel octaves"</b>
+        ": two voices in unison or octaves can't move up or down together to another unison or octave."
+      </p>
+    }
+    if limits.stricter.close_spacing {
+      <p class="stricter">
+        <b>"Close spacing"</b>
+        ": the altos are at most an octave below the melody, and the tenors at most an octave below the altos."
+      </p>
+    }
+    if limits.stricter.no_six_fours {
+      <p class="stricter">
+        <b>"No six-four chords"</b>
+        ": a three-note chord can't have its fifth in the bass, unless that bass note is set."
+      </p>
+    }
     <p>"Leave a way forward. A measure is accepted only if the rest can still be written."</p>
     <p>
       "Score by moving smoothly: 3 points for staying or a step, 2 for a third and 1 for a fourth."

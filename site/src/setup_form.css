@@ -1,5 +1,7 @@
 .panels { display: grid; gap: 1.25rem; grid-template-columns: minmax(0, 1fr) }
 .panels > section { align-content: start }
+.stricter { grid-column: 1 / -1 }
+.switch-words { display: grid }
 textarea { min-height: 7.5rem; word-spacing: .25em }
 output { font-variant-numeric: tabular-nums }
 

@@ -8,7 +8,7 @@ import widgets/menus
 import widgets/range_slider
 import ../../share/chords { Chord }
 import ../../share/notation
-import ../../share/pieces { Leap, Limits, Piece, Range, Ranges, usual_ranges }
+import ../../share/pieces { Leap, Limits, Piece, Range, Ranges, Stricter, usual_ranges }
 import ../../share/pitches
 import ../../share/scores { Score }
 import ../../share/setups { Setup }
@@ -67,6 +67,10 @@ pub view SetupForm(first: Setup) {
           </select>
         </label>
       </section>
+      <section class="card stack stricter">
+        <h2>"Stricter rules"</h2>
+        <StricterFields stricter={edit @setup.stricter}/>
+      </section>
     </div>
     if preview(@setup) is some(score) { <Preview score={score}/> }
     <footer>
@@ -108,6 +112,9 @@ view TuneFields(edit setup: Draft<Setup>) {
       <small>
         "Give each beat a note, such as G4, F#4 or Bb4, where C4 is middle C. Put | between measures, and - to repeat a note."
       </small>
+      <small>
+        "To set a beat's chord, put it in brackets, as in D5[G]. E5[C/G] sets the basses' note too."
+      </small>
     </label>
   </div>
   <div>
@@ -124,6 +131,27 @@ view TuneFields(edit setup: Draft<Setup>) {
       <small>"Write them like C, F#m, Bdim, Dsus4, G7, Am7 or Bbmaj7."</small>
     </label>
   </div>
+}
+
+view StricterFields(edit stricter: Draft<Stricter>) {
+  <div class="columns">
+    <Switch label="No parallel octaves" is_on={edit @stricter.no_parallel_octaves}>
+      "No two voices move the same way from one unison or octave to another."
+    </Switch>
+    <Switch label="Close spacing" is_on={edit @stricter.close_spacing}>
+      "Altos stay within an octave of the melody, and tenors of the altos."
+    </Switch>
+    <Switch label="No six-four chords" is_on={edit @stricter.no_six_fours}>
+      "A three-note chord has its fifth in the bass only where you set it."
+    </Switch>
+  </div>
+}
+
+view Switch(label: Text, edit is_on: Draft<Bool>, children: view()) {
+  <label>
+    <input type="checkbox" role="switch" aria-label={label} checked={edit @is_on}/>
+    <span class="switch-words">{label}<small class="muted">children()</small></span>
+  </label>
 }
 
 view RangeField(voice: Voice, edit range: Draft<Range>) {
