@@ -3,6 +3,7 @@ import test_tabs { BoundingBox, BrowserTab, css }
 import server/scenarios
 import ../share/pieces { Range, Ranges }
 import ../share/setups { Setup }
+import ./account { signed_in }
 import ./main { play }
 import ./turns { choose, rehearsal_of }
 import ./relays { drawn_line }
@@ -151,5 +152,67 @@ test "the longest relay's names can be read, even where its beats are narrowest"
     tab.resize(390, 800)
     choose(tab, "C5 F4 C5 A♯4")
     expect_readable(tab)
+  })
+}
+
+// ## Set chords
+
+// What's under each beat, with a set chord in brackets, and a dot where there's nothing yet.
+fn chords_drawn(tab: BrowserTab) -> Text {
+  set = tab.texts(css(".score .set-chord"))
+  tab.texts(css(".beat > :last-child"))
+    .map(it => if set.has(it) { "[{it}]" } else if it.is_empty() { "." } else { it })
+    .join(" ")
+}
+
+test "each set chord is under its beat from the start, and the singers' chords join them"
+    with scenarios, test_tabs {
+  play(() => {
+    entries: [Str] = ["G4 G4", "C4 B3", "C3 G2", "G4 A4", "E4 E4", "C3 A2"]
+    (taken, drawn) = each((0, ". [G] [C/C] ."), (6, "C [G] [C/C] Am"))
+    relay = rehearsal_of(Setup("Set", "E5 D5[G] | C5[C/C] -", "C F G Am"), entries[..taken])
+    tab = relay.tom.open_tab("/relays/{relay.id}")
+    expect chords_drawn(tab) == drawn
+    if taken == 6 { expect tab.texts(css(".scoreboard dd b")) == ["9", "7", "4"] }
+  })
+}
+
+test "the preview has each set chord as soon as it's typed" with scenarios, test_tabs {
+  play(() => {
+    tab = signed_in("admin").open_tab("/relays/new")
+    tab.type("Melody", "F#4 -[Gb/Bb] | -")
+    expect chords_drawn(tab) == ". [G♭/B♭] ."
+    tab.type("Allowed chords", "F#")
+    expect chords_drawn(tab) == ". [F♯/A♯] ."
+  })
+}
+
+// Every beat but the second has a set chord, with names as long as any.
+pub fn long_chords(beats: Int) -> Setup {
+  measure = ["A#4[A#maj7/G##]", "-", "-[A#maj7/C##]", "-[A#maj7]", "-[A#maj7/E#]", "-[A#maj7/G##]"]
+  Setup("Long", "{measure[..beats].join(" ")} |".repeat(4), "A#maj7")
+}
+
+// Each label is in its own column, in type that's large enough, on no more than two lines.
+pub fn expect_set_chords_fit(tab: BrowserTab, column: Str, count: Int) {
+  columns = tab.bounding_boxes(css("{column}:has(.set-chord)"))
+  labels = tab.bounding_boxes(css("{column} .set-chord"))
+  expect labels.size == count and not tab.overflows_horizontally(css("html, .set-chord"))
+  for at, label in labels {
+    expect encloses(columns[at], label) and 18.0 <= label.height <= 36.0
+  }
+}
+
+test "the longest set chords can be read, on a phone too" with scenarios, test_tabs {
+  set_time_limit(3m)
+  play(() => {
+    beats = each(4, 6)
+    relay = rehearsal_of(long_chords(beats), [])
+    tab = relay.tom.open_tab("/relays/{relay.id}")
+    for width in [390, 1280] {
+      tab.resize(width, 800)
+      expect_set_chords_fit(tab, ".beat", 4 * (beats - 1))
+      expect_readable(tab)
+    }
   })
 }

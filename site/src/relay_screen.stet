@@ -78,7 +78,7 @@ view Workspace(relay: RelayView, edit sounding: Size?) {
           }
         </div>
       }
-      <RulesCard limits={@limits}/>
+      <RulesCard limits={@limits} has_set_chords={not relay.score.piece.set_chords.is_empty()}/>
     </div>
   </div>
 }

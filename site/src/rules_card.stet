@@ -3,7 +3,7 @@ import ../../share/pieces { Limits }
 import ../../share/pitches
 import ../../share/voices { Voice }
 
-pub view RulesCard(limits: Limits) {
+pub view RulesCard(limits: Limits, has_set_chords: Bool) {
   <section class="card stack">
     <h2>"The rules"</h2>
     <p>
@@ -14,6 +14,11 @@ pub view RulesCard(limits: Limits) {
         <li><b>{chord.name()}</b>" {chord.tones().map(pitches.tone_name).join(" ")}"</li>
       }
     </ul>
+    if has_set_chords {
+      <p>
+        "A chord in a box is set for its beat. A note after its slash is the one for the basses."
+      </p>
+    }
     <p>"Stay in your range, and never above the voice over you."</p>
     <ul class="facts ranges">
       for voice in Voice.all {

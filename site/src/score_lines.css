@@ -5,6 +5,8 @@
   flex: var(--beats) 1 calc(var(--beats) * 2.45rem); max-width: calc(var(--beats) * 5.5rem);
   box-shadow: -1px 0 var(--border), inset -1px 0 var(--border);
 }
+/* A set chord's box needs a wider beat than a note's head does. */
+.roomy { flex-basis: calc(var(--beats) * 3.5rem) }
 .measure-number { position: absolute; top: 0; left: .4rem; font-size: .75rem; color: var(--muted-foreground) }
 .current .measure-number { font-weight: 700; color: var(--foreground) }
 

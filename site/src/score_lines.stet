@@ -5,6 +5,7 @@ import ../../share/pitches { octave }
 import ../../share/scores { Beat, Place, Turn }
 import ../../share/voices { Voice }
 import ./note_heads { heads, pixels_per_semitone, radius_around, voices_on }
+import ./set_chord_label { SetChordLabel }
 
 const margin = 2
 const line_width = 2.5
@@ -49,6 +50,9 @@ pub view ScoreLines(
       <div
         class="measure"
         class.current={writer is not none}
+        class.roomy={beats.any(
+          beat => beat.place.measure == measure and beat.set_chord is not none
+        )}
         style.--beats={beats.count(beat => beat.place.measure == measure)}
       >
         <span class="measure-number" aria-hidden="true">"{measure + 1}"</span>
@@ -62,7 +66,11 @@ pub view ScoreLines(
               after={beats.get(at + 1)}
               writer={writer}
             />
-            <span class="chord">{beat.chord(limits)?.name() else ""}</span>
+            if beat.set_chord is some(set) {
+              <SetChordLabel limits={limits} set={set}/>
+            } else {
+              <span class="chord">{beat.chord(limits)?.name() else ""}</span>
+            }
           </div>
         }
       </div>
