@@ -188,13 +188,13 @@ test "the preview has each set chord as soon as it's typed" with scenarios, test
 }
 
 // Every beat but the second has a set chord, with names as long as any.
-pub fn long_chords(beats: Int) -> Setup {
+fn long_chords(beats: Int) -> Setup {
   measure = ["A#4[A#maj7/G##]", "-", "-[A#maj7/C##]", "-[A#maj7]", "-[A#maj7/E#]", "-[A#maj7/G##]"]
   Setup("Long", "{measure[..beats].join(" ")} |".repeat(4), "A#maj7")
 }
 
 // Each label is in its own column, in type that's large enough, on no more than two lines.
-pub fn expect_set_chords_fit(tab: BrowserTab, column: Str, count: Int) {
+fn expect_set_chords_fit(tab: BrowserTab, column: Str, count: Int) {
   columns = tab.bounding_boxes(css("{column}:has(.set-chord)"))
   labels = tab.bounding_boxes(css("{column} .set-chord"))
   expect labels.size == count and not tab.overflows_horizontally(css("html, .set-chord"))
@@ -208,11 +208,16 @@ test "the longest set chords can be read, on a phone too" with scenarios, test_t
   play(() => {
     beats = each(4, 6)
     relay = rehearsal_of(long_chords(beats), [])
-    tab = relay.tom.open_tab("/relays/{relay.id}")
+    tab = relay.ann.open_tab("/relays/{relay.id}")
     for width in [390, 1280] {
       tab.resize(width, 800)
       expect_set_chords_fit(tab, ".beat", 4 * (beats - 1))
+      expect_set_chords_fit(tab, ".beat-keys", beats - 1)
       expect_readable(tab)
+
+      // The keys line up, whether or not their beat has a set chord.
+      tops = tab.bounding_boxes(css(".above + .key")).map(box => box.y)
+      expect tops == List.filled(beats, tops[0])
     }
   })
 }

@@ -257,6 +257,54 @@ test "the tinted notes are those that fit a chord beneath the voices above"
   })
 }
 
+fn tinted(tab: BrowserTab, beat: Int) -> Text {
+  tab.texts(css("[aria-label='Beat {beat}'] .fits")).join(" ")
+}
+
+test "a singer sees the set chord over its beat, and only its notes are tinted there"
+    with scenarios, test_tabs {
+  play(() => {
+    relay =
+      rehearsal_of(Setup("Set", "E5 D5[G] | C5[C/C] -", "C F G Am"), ["G4 G4", "C4 B3", "C3 G2"])
+    altos = relay.ann.open_tab("/relays/{relay.id}")
+    expect altos.texts(css("[aria-label='Beat 1'] .set-chord")) == ["C/C"]
+    expect altos.count(css(".composer .set-chord")) == 1
+    expect tinted(altos, 1) == "C5 G4 E4 C4 G3" and tinted(altos, 2) == "C5 A4 G4 F4 E4 C4 A3 G3"
+    choose(altos, "A4 A4")
+    altos.click("Send measure")
+    expect altos.is_visible("Measure 2, beat 1: not the set chord.")
+
+    expect relay.ann.send(relay.writing(3, "G4 A4")) is :accepted
+    expect relay.tom.send(relay.writing(4, "E4 E4")) is :accepted
+    expect tinted(relay.ben.open_tab("/relays/{relay.id}"), 1) == "C4 C3"
+  })
+}
+
+test "with no set bass note, the basses' tinted notes are those that complete the set chord"
+    with scenarios, test_tabs {
+  play(() => {
+    relay = rehearsal_of(Setup("Set", "D5[G7] -[G]", "C G G7"), ["G4 G4", "B3 B3"])
+    tab = relay.ben.open_tab("/relays/{relay.id}")
+    expect tinted(tab, 1) == "F3 F2" and tinted(tab, 2) == "B3 G3 D3 B2 G2"
+  })
+}
+
+test "Check and Send both refuse notes that cut off a later set bass note"
+    with scenarios, test_tabs {
+  play(() => {
+    setup = Setup { ..Setup("Set", "A4 | B4[G/G]", "C F G Am"), widest_leap: :third }
+    relay = rehearsal_of(setup, ["F4"])
+    tab = relay.tom.open_tab("/relays/{relay.id}")
+    choose(tab, "A3")
+    tab.click(each("Check", "Send measure"))
+    expect tab.is_visible("Measure 2, beat 1: too large a leap.") and relay.entries() == ["F4"]
+
+    choose(tab, "C4")
+    tab.click("Send measure")
+    expect relay.entries() == ["F4", "C4"]
+  })
+}
+
 test "a singer who is beaten to it is told by whom, and their sketch goes"
     with scenarios, test_tabs {
   play(() => {

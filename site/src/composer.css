@@ -6,10 +6,11 @@ output { margin-inline-end: auto; font-weight: 600; color: var(--voice) }
 .earned { min-height: 1.25rem; font-weight: 600; color: var(--voice) }
 
 .keys { display: flex; gap: 2px; direction: ltr }
-.beat-keys { flex: 1; min-width: 0; display: grid; gap: 2px; padding: 3px; border-radius: 8px; text-align: center }
+/* The first row takes up the slack, so that the keys line up beside a beat that has a set chord. */
+.beat-keys { flex: 1; min-width: 0; display: grid; grid-template: 1fr / minmax(0, 1fr); gap: 2px; padding: 3px; border-radius: 8px; text-align: center }
 .refused { outline: 2px solid var(--destructive); outline-offset: -1px }
 
-.above { display: grid; margin-bottom: .25rem; font-size: .8rem; font-weight: 600; line-height: 1.3 }
+.above { display: grid; grid-template-columns: minmax(0, 1fr); align-content: end; margin-bottom: .25rem; font-size: .8rem; font-weight: 600; line-height: 1.3 }
 .above small { font-weight: 400; color: var(--muted-foreground) }
 .above span { color: var(--voice) }
 

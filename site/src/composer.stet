@@ -7,6 +7,7 @@ import ../../share/scores { Beat, Score, Turn }
 import ../../share/voices { Voice }
 import ../../src/hints
 import ../../src/turns
+import ./set_chord_label { SetChordLabel }
 import ./sketches { Sketch }
 import ./synth
 
@@ -99,6 +100,7 @@ view BeatKeys(
 
   <div class="beat-keys" role="radiogroup" aria-label="Beat {@number}" ...>
     <div class="above">
+      if beat.set_chord is some(set) { <SetChordLabel limits={limits} set={set}/> }
       <small>"Beat {@number}"</small>
       for upper in Voice.all {
         if beat.note(upper) is some(note) { <span class={upper.name}>{limits.spell(note)}</span> }
@@ -126,10 +128,12 @@ view BeatKeys(
 fn fits(limits: Limits, beat: Beat, voice: Voice, note: Pitch) -> Bool {
   var filled = copy beat
   filled.set(voice, note)
-  is_in_chord = if voice == :bass {
-    filled.chord(limits) is not none
-  } else {
-    limits.fits_a_chord(filled.notes())
+  notes = filled.notes()
+  is_in_chord = match (beat.set_chord, voice) {
+    (some(set), :bass) => set.chord.is_made_by(notes) and set.allows_bass(note)
+    (some(set), _) => notes.all(it => set.chord.has(it))
+    (none, :bass) => filled.chord(limits) is not none
+    (none, _) => limits.fits_a_chord(notes)
   }
 
   is_in_chord and beat.notes().all(above => note <= above)
