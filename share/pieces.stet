@@ -84,10 +84,12 @@ pub fn Limits.spell(self, note: Pitch) -> Text {
 }
 
 // Spells a set chord in the same way, so that G♭/B♭ is F♯/A♯ where F♯ is allowed.
-pub fn Limits.spell_chord(self, set: SetChord) -> Text {
+pub fn Limits.respell(self, set: SetChord) -> SetChord {
   chord = @chords.first_where(it => it.sounds_like(set.chord)) else set.chord
-  SetChord { chord, bass: set.bass.map(tone => chord.spelling_of(tone) else tone) }.name()
+  SetChord { chord, bass: set.bass.map(tone => chord.spelling_of(tone) else tone) }
 }
+
+pub fn Limits.spell_chord(self, set: SetChord) -> Text { @respell(set).name() }
 
 pub fn Limits.spell_range(self, voice: Voice) -> Text {
   range = @ranges.get(voice)

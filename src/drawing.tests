@@ -193,13 +193,14 @@ fn long_chords(beats: Int) -> Setup {
   Setup("Long", "{measure[..beats].join(" ")} |".repeat(4), "A#maj7")
 }
 
-// Each label is in its own column, in type that's large enough, on no more than two lines.
+// Each label is in its own column, and no part of its name is broken or spills out.
 fn expect_set_chords_fit(tab: BrowserTab, column: Str, count: Int) {
   columns = tab.bounding_boxes(css("{column}:has(.set-chord)"))
   labels = tab.bounding_boxes(css("{column} .set-chord"))
   expect labels.size == count and not tab.overflows_horizontally(css("html, .set-chord"))
-  for at, label in labels {
-    expect encloses(columns[at], label) and 18.0 <= label.height <= 36.0
+  for at, label in labels { expect encloses(columns[at], label) }
+  for part in tab.bounding_boxes(css("{column} .set-chord span")) {
+    expect part.height == 15.0 and labels.any(label => encloses(label, part))
   }
 }
 
