@@ -1,5 +1,7 @@
 // These tests break each rule in `State.rules` on purpose. The mutations never do, so nothing else
 // would notice if a rule were weakened or removed.
+import bytes
+import codec
 import ../share/notation { piece_of }
 import ../share/pitches
 
@@ -139,4 +141,22 @@ test "every entry has one note for each beat" {
   var db = sample_state()
   for entry in entries.split('|') { force_entry(edit db, "new", "ann", entry) }
   expect stays_whole(none, db.relays.get("new")) == is_whole
+}
+
+// This row was written by the last build before set chords and stricter rules. Its melody is C5 G4,
+// its chords are C and G, and the altos have written E4 D4 and the tenors G3 B3.
+const earlier_row = "8440066c2d8c77abed82415fabc9838b17146806bfc08d7f84a91acf1f8036a6e482d025208418"
+  + "3c184f82d02520841830184382d02520841837184a82d02520841828183ca202b82ef3ca00c0dc"
+  + "8101c0dc816142484344416d656e00a203f15cdabe4bdd43616e6e0042403e43746f6d0042373b"
+
+test "a relay that was saved before there were stricter rules still accepts parallel octaves" {
+  relay =
+    bytes.read_row<Relay>(codec.from_hex(earlier_row) else never) else panic("it doesn't open")
+  expect relay.piece == piece_of("C5 G4", "C G")
+  expect relay.score().entries == [pitches.notes("E4 D4"), pitches.notes("G3 B3")]
+
+  var db = State {}
+  db.relays.put("earlier", relay)
+  entry = Entry { notes: pitches.notes("C3 G2"), author_id: "ben", written_at: Moment.epoch() }
+  expect db.take_turn(Viewer { section: :bass }, "earlier", scores.nth_turn(2), entry) is none
 }

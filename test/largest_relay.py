@@ -3,6 +3,8 @@
 
 It has the most beats and chords and the widest ranges, and every chord has the melody's note, so
 each beat has hundreds of voicings. Its leaps are the narrowest, so few of those can follow each other.
+It's played again with set chords and all three stricter rules, and with just the rule on parallel
+octaves, which is the slowest to search since it rules out moves and no voicings.
 """
 import json
 import os
@@ -26,6 +28,12 @@ SETUP = {
     },
     "widest_leap": "third",
 }
+STRICT = {
+    **SETUP,
+    "melody": "C6[C/E] - - - - -[C] |" * 16,
+    "stricter": {"no_parallel_octaves": True, "close_spacing": True, "no_six_fours": True},
+}
+NO_OCTAVES = {**SETUP, "stricter": {"no_parallel_octaves": True}}
 
 cookie = ""
 slowest = {}
@@ -65,10 +73,8 @@ def notes_from_hints(relay, turn):
     return notes
 
 
-def play():
-    call("account/sign_in", email=EMAIL, password=PASSWORD)
-    director = call("choir/newcomers")[0]["id"]
-    relay = call("directing/start", setup=SETUP)
+def finish(setup, director):
+    relay = call("directing/start", setup=setup)
 
     # The melody never moves, so each voice can repeat its first measure.
     lines = {}
@@ -81,7 +87,14 @@ def play():
             verdict = call("turns/write", id=relay, turn=turn, notes=lines[voice])
             assert verdict == "accepted", verdict
 
-    assert [listed["id"] for listed in call("relays/overview")["finished"]] == [relay]
+    return relay
+
+
+def play():
+    call("account/sign_in", email=EMAIL, password=PASSWORD)
+    director = call("choir/newcomers")[0]["id"]
+    relays = [finish(setup, director) for setup in [SETUP, STRICT, NO_OCTAVES]]
+    assert [listed["id"] for listed in call("relays/overview")["finished"]] == relays[::-1]
     for export, seconds in slowest.items():
         print(f"The slowest {export} took {seconds * 1000:.0f} ms.")
 
