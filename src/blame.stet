@@ -141,25 +141,33 @@ spec fn first_forced(limits: Limits, beats: [Beat], at: Int) -> Rule? {
 // The first rule about one beat that, together with those before it, leaves no way to complete it.
 pub spec fn first_to_rule_out(limits: Limits, beat: Beat) -> Rule? {
   if not has_chord(limits, beat) { return :chord }
-  has_set_chord = any it: Voicing {
-    it.makes_a_chord(limits, beat) and sings_as_set(beat.set_chord, it)
-  }
-
-  if not has_set_chord { return :set_chord }
-  has_good_bass = any it: Voicing {
-    it.makes_a_chord(limits, beat)
-      and sings_as_set(beat.set_chord, it)
-      and not has_fifth_in_bass(limits, beat.set_chord, it)
-  }
-
-  if not has_good_bass { return :six_four }
-  has_good_spacing = any it: Voicing { it.completes(limits, beat) }
-  if not has_good_spacing { return :spacing }
+  if not has_set_chord(limits, beat) { return :set_chord }
+  if not has_good_bass(limits, beat) { return :six_four }
+  if not has_good_spacing(limits, beat) { return :spacing }
   none
 }
 
+// Each of these four asks for a way to complete the beat that keeps one more rule.
 pub spec fn has_chord(limits: Limits, beat: Beat) -> Bool {
   any voicing: Voicing { voicing.makes_a_chord(limits, beat) }
+}
+
+pub spec fn has_set_chord(limits: Limits, beat: Beat) -> Bool {
+  any voicing: Voicing {
+    voicing.makes_a_chord(limits, beat) and sings_as_set(beat.set_chord, voicing)
+  }
+}
+
+pub spec fn has_good_bass(limits: Limits, beat: Beat) -> Bool {
+  any voicing: Voicing {
+    voicing.makes_a_chord(limits, beat)
+      and sings_as_set(beat.set_chord, voicing)
+      and not has_fifth_in_bass(limits, beat.set_chord, voicing)
+  }
+}
+
+pub spec fn has_good_spacing(limits: Limits, beat: Beat) -> Bool {
+  any voicing: Voicing { voicing.completes(limits, beat) }
 }
 
 // The choir could get as far as `from` within the rules, and `to` would complete the next beat.

@@ -56,6 +56,14 @@ pub proof fn has_a_measure(score: Score) {
   }
 }
 
+// Once every entry is written, the only way to finish a score is as it stands.
+pub proof fn is_its_own_finish(score: Score) {
+  claim if can_be_finished(score) and are_complete(score.piece.melody, score.entries) {
+    harmonize(score.piece, score.entries)
+      and rulebook.sing_all_that_is_set(score.piece, score.entries)
+  }
+}
+
 pub proof fn is_next_entry(score: Score, notes: Measure, next: Score) {
   require next.piece == score.piece, next.entries == score.entries + [notes]
   claim accepts(score, notes) == can_be_finished(next)

@@ -218,7 +218,7 @@ pub spec fn can_fill(limits: Limits, beats: [Beat], count: Int) -> Bool {
 // ## For the proof
 
 // The code counts a chord's notes in fifths, and the rulebook counts them in semitones.
-proof fn chords_agree(chord: Chord, voicing: Voicing) {
+pub proof fn chords_agree(chord: Chord, voicing: Voicing) {
   claim chord.is_made_by(voicing.notes()) == rulebook.sings(chord, voicing)
 
   prove every note in voicing.notes() {
@@ -226,6 +226,17 @@ proof fn chords_agree(chord: Chord, voicing: Voicing) {
       (pitches.pitch_class(chord.root + interval) == note % 12)
         == (rulebook.above_root(chord, note) == (7 * interval).floor_mod(12))
     }
+  }
+
+  cases chord.quality
+}
+
+pub proof fn notes_agree(chord: Chord, note: Pitch) {
+  claim chord.has(note) == rulebook.shape(chord.quality).has(rulebook.above_root(chord, note))
+
+  prove every interval in chord.quality.intervals {
+    (pitches.pitch_class(chord.root + interval) == note % 12)
+      == (rulebook.above_root(chord, note) == (7 * interval).floor_mod(12))
   }
 
   cases chord.quality

@@ -1,4 +1,5 @@
 // Decides whether a score may stand, and if not, says which beat and which rule stop it.
+import ../share/chords { Chord }
 import ../share/pieces { Limits }
 import ../share/scores { Beat, Place, Score, writers }
 import ../share/voices { Voice }
@@ -80,7 +81,8 @@ fn explain(limits: Limits, beats: [Beat], dead_end: lookahead.DeadEnd) -> Fault 
     else wide_leap(limits, before, beat)
     else parallel_fifths(limits, before, beat)
     else parallel_octaves(limits, before, beat)
-    else no_way_forward(limits, dead_end.reachable, before, beat)
+    else no_way_to_complete(limits, beat)
+    else no_way_to_reach(limits, dead_end.reachable, before, beat)
 }
 
 fn out_of_range(limits: Limits, beat: Beat) -> Fault? {
@@ -116,6 +118,12 @@ fn outside_the_chords(limits: Limits, beat: Beat) -> Fault? {
   claim (result is none) == any chord in limits.chords { blame.is_part_of(chord, beat) }
 
   notes = beat.notes()
+  prove every chord in limits.chords {
+    notes.all(note => chord.has(note)) == blame.is_part_of(chord, beat)
+  } by {
+    parts_agree(chord, beat)
+  }
+
   if limits.fits_a_chord(notes) { return none }
   Fault { rule: :chord, detail: "None of the chords has {spell_notes(limits, beat)}." }
 }
@@ -128,6 +136,7 @@ fn outside_the_set_chord(limits: Limits, beat: Beat) -> Fault? {
   }
 
   set = try beat.set_chord
+  proof parts_agree(set.chord, beat)
   wanted = "This beat has to be {limits.spell_chord(set)}"
   for voice in Voice.all {
     note = beat.note(voice) else continue
@@ -144,6 +153,13 @@ fn outside_the_set_chord(limits: Limits, beat: Beat) -> Fault? {
       rule: :set_chord,
       detail: "{wanted}, so the basses can't sing {limits.spell(voicing.bass)}.",
     }
+  }
+
+  proof harmony.chords_agree(set.chord, voicing)
+  prove every chord in limits.chords {
+    chord.is_made_by(voicing.notes()) == rulebook.sings(chord, voicing)
+  } by {
+    harmony.chords_agree(chord, voicing)
   }
 
   // These are all notes of the set chord, but G7 without its F is G.
@@ -244,9 +260,35 @@ fn parallel_pair(
   none
 }
 
-// The written notes break no rule by themselves, so this says what stops the voices still to come.
-// It takes the rules in order, until one leaves no way to complete the beat.
-fn no_way_forward(limits: Limits, reachable: [Voicing], before: Beat, beat: Beat) -> Fault {
+// The written notes break no rule by themselves, so the next two say what stops the voices still to
+// come. They add one rule at a time, until no way is left. This has the rules about one beat.
+fn no_way_to_complete(limits: Limits, beat: Beat) -> Fault? {
+  claim result?.rule == blame.first_to_rule_out(limits, beat)
+
+  (voicings, set) = (lookahead.chord_voicings(limits, beat), beat.set_chord)
+  if voicings.is_empty() {
+    return Fault { rule: :chord, detail: why_no_chord(limits, beat) }
+  }
+
+  stuck = no_way_beneath(limits, beat, goal_of(limits, beat))
+  if not voicings.any(it => it.is_as_set(set)) {
+    return Fault { rule: :set_chord, detail: "{stuck}." }
+  }
+
+  if not voicings.any(it => it.is_as_set(set) and not it.has_fifth_in_bass(limits, set)) {
+    return Fault { rule: :six_four, detail: "{stuck}, without its fifth in the bass." }
+  }
+
+  if not voicings.any(it => it.suits(limits, set)) {
+    detail = "{stuck}, without the altos or tenors being more than an octave below the voice above."
+    return Fault { rule: :spacing, detail }
+  }
+
+  none
+}
+
+// This has the rules about the move from the beat before.
+fn no_way_to_reach(limits: Limits, reachable: [Voicing], before: Beat, beat: Beat) -> Fault {
   spec must_leap = every to: Voicing {
     if to.completes(limits, beat) {
       every from in reachable { rulebook.has_leap(limits, from, to) }
@@ -261,41 +303,14 @@ fn no_way_forward(limits: Limits, reachable: [Voicing], before: Beat, beat: Beat
     }
   }
 
-  spec about_moves = if must_leap {
-    Rule.leap
-  } else if must_leap_or_make_fifths {
-    Rule.fifths
-  } else {
-    Rule.octaves
-  }
+  claim result.rule
+    == if must_leap { :leap } else if must_leap_or_make_fifths { :fifths } else { :octaves }
 
-  claim result.rule == (blame.first_to_rule_out(limits, beat) else about_moves)
-
-  with_a_chord = lookahead.chord_voicings(limits, beat)
-  if with_a_chord.is_empty() {
-    return Fault { rule: :chord, detail: why_no_chord(limits, beat) }
-  }
-
-  goal = beat.set_chord.map(set => "the set chord {limits.spell_chord(set)}") else "a chord"
-  as_set = with_a_chord.filter(it => it.is_as_set(beat.set_chord))
-  if as_set.is_empty() {
-    return Fault { rule: :set_chord, detail: "{no_way_beneath(limits, beat, goal)}." }
-  }
-
-  with_good_bass = as_set.filter(it => not it.has_fifth_in_bass(limits, beat.set_chord))
-  if with_good_bass.is_empty() {
-    detail = "{no_way_beneath(limits, beat, goal)}, without its fifth in the bass."
-    return Fault { rule: :six_four, detail }
-  }
-
-  voicings = with_good_bass.filter(it => not it.is_spread_out(limits))
-  if voicings.is_empty() {
-    detail = "{no_way_beneath(limits, beat, goal)}, without the altos or tenors being more than an octave below the voice above."
-    return Fault { rule: :spacing, detail }
-  }
+  voicings = lookahead.voicings(limits, beat)
 
   // A sketch can have a gap, so a voice with a note on this beat may still have no way to reach it.
-  stuck = no_way_for(writers.filter(voice => written_move(voice, before, beat) is none), goal)
+  moving = writers.filter(voice => written_move(voice, before, beat) is none)
+  stuck = no_way_for(moving, goal_of(limits, beat))
   if voicings.all(to => reachable.all(from => harmony.has_wide_leap(limits, from, to))) {
     return Fault {
       rule: :leap,
@@ -321,6 +336,10 @@ fn why_no_chord(limits: Limits, beat: Beat) -> Text {
   "{spell_notes(limits, beat)} leave out a note of the chord."
 }
 
+fn goal_of(limits: Limits, beat: Beat) -> Text {
+  beat.set_chord.map(set => "the set chord {limits.spell_chord(set)}") else "a chord"
+}
+
 fn no_way_beneath(limits: Limits, beat: Beat, goal: Str) -> Text {
   waiting = writers.filter(voice => beat.note(voice) is none)
   "{no_way_for(waiting, goal)} in their range, beneath {spell_notes(limits, beat)}"
@@ -336,4 +355,18 @@ fn spell_move(limits: Limits, move: Move) -> Text {
 
 fn spell_notes(limits: Limits, beat: Beat) -> Text {
   listed(beat.notes().map(note => limits.spell(note)))
+}
+
+// ## For the proof
+
+proof fn parts_agree(chord: Chord, beat: Beat) {
+  claim blame.is_part_of(chord, beat) == beat.notes().all(note => chord.has(note))
+  claim blame.is_part_of(chord, beat) == every voice in Voice.all {
+    if beat.note(voice) is some(note) { chord.has(note) }
+  }
+
+  harmony.notes_agree(chord, beat.soprano)
+  if beat.alto is some(note) { harmony.notes_agree(chord, note) }
+  if beat.tenor is some(note) { harmony.notes_agree(chord, note) }
+  if beat.bass is some(note) { harmony.notes_agree(chord, note) }
 }

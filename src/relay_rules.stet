@@ -41,10 +41,17 @@ fn has_way_forward(now: Relay?) -> Bool {
     result == rulebook.can_be_finished(saved.score())
   }
 
+  // A finished relay breaks none of its own rules, and has all that its director set.
+  claim if result and now is some(saved) and saved.is_whole() and saved.score().turn() is none {
+    rulebook.harmonize(saved.piece, saved.score().entries)
+      and rulebook.sing_all_that_is_set(saved.piece, saved.score().entries)
+  }
+
   relay = now else return true
 
   // Any way to finish the score has such a measure, as its next entry.
   proof finishing.has_a_measure(relay.score())
+  proof finishing.is_its_own_finish(relay.score())
   refusals.judge(relay.score()) is none
 }
 

@@ -1,7 +1,7 @@
 // The rules of harmony in NOTES.md, written out a second time for claims to use. None of this runs.
 // It calls none of the code that it checks, so that one slip can't change both.
 import ../share/chords { Chord, Quality, SetChord }
-import ../share/pieces { Leap, Limits, Measure, Melody, Piece, Range }
+import ../share/pieces { Leap, Limits, Measure, Melody, Piece, Range, Stricter }
 import ../share/pitches { Pitch }
 import ../share/scores { Place, Score, are_whole }
 import ./harmony { Voicing }
@@ -55,6 +55,7 @@ pub spec fn is_set_bass(set: SetChord?, note: Int) -> Bool {
 }
 
 pub spec fn sings_as_set(set: SetChord?, voicing: Voicing) -> Bool {
+  opaque
   it = set else return true
   sings(it.chord, voicing) and (it.bass is none or is_set_bass(set, voicing.bass))
 }
@@ -68,6 +69,7 @@ pub spec fn is_six_four(chord: Chord, voicing: Voicing) -> Bool {
 
 // This and the other stricter rules are only broken in a relay that has them.
 pub spec fn has_fifth_in_bass(limits: Limits, set: SetChord?, voicing: Voicing) -> Bool {
+  opaque
   limits.stricter.no_six_fours
     and not is_set_bass(set, voicing.bass)
     and any chord in limits.chords { is_six_four(chord, voicing) }
@@ -149,6 +151,15 @@ pub spec fn allows_move(limits: Limits, from: Voicing, to: Voicing) -> Bool {
   not has_leap(limits, from, to) and not has_fifths(from, to) and not has_octaves(limits, from, to)
 }
 
+// With no set chord and no stricter rule, a relay has just the rules that there were before those.
+pub proof fn plain_relay_has_no_new_rule(limits: Limits, from: Voicing, to: Voicing) {
+  require limits.stricter
+    == Stricter { no_parallel_octaves: false, close_spacing: false, no_six_fours: false }
+  claim allows_beat(limits, none, to) == allows_chord(limits, to)
+  claim allows_move(limits, from, to)
+    == (not has_leap(limits, from, to) and not has_fifths(from, to))
+}
+
 // ## A whole score
 
 // Every measure has its altos', tenors' and basses' entries, in that order.
@@ -188,6 +199,19 @@ pub spec fn harmonize(piece: Piece, entries: [Measure]) -> Bool {
       from = sung_at(melody, entries, measure - 1, melody[measure - 1].size - 1)
       allows_move(limits, from, sung_at(melody, entries, measure, 0))
     }
+}
+
+// What a director listens for: each chord that they set on a beat, over the bass note that they
+// set.
+pub spec fn sing_all_that_is_set(piece: Piece, entries: [Measure]) -> Bool {
+  are_complete(piece.melody, entries) and every place, set in piece.set_chords {
+    if place.measure < piece.melody.size and place.beat < piece.melody[place.measure].size {
+      sung = sung_at(piece.melody, entries, place.measure, place.beat)
+      sings(set.chord, sung)
+        and (set.bass is none
+          or set.bass is some(tone) and sung.bass % 12 == (7 * tone).floor_mod(12))
+    }
+  }
 }
 
 // `entries` finish the score within the rules, and the next of them has each note that's `chosen`.
