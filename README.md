@@ -1,6 +1,6 @@
 # Four Voices in Turn
 
-A harmony relay for one choir. A director enters a melody, each voice's range and the allowed chords. Altos, tenors and basses then take turns adding a measure beneath it, and score for moving smoothly. Everyone watches the four lines grow, and can play them aloud. A measure is accepted only if the rest of the piece can still be written, and a refusal names the beat and the rule. NOTES.md has all the rules.
+A harmony relay for one choir. A director enters a melody, each voice's range and the allowed chords. They can also set the chord and bass note of any beat, as in `E5[C/G]`, and choose stricter rules: no parallel octaves, close spacing and no six-four chords. Altos, tenors and basses then take turns adding a measure beneath it, and score for moving smoothly. Everyone watches the four lines grow, and can play them aloud. A measure is accepted only if the rest of the piece can still be written, and a refusal names the beat and the rule. NOTES.md has all the rules.
 
 ## Starting it
 
@@ -16,29 +16,30 @@ Singers join with a code that's mailed to them, which `stet run` prints. A direc
 `stet prove` shows that no mutation can break these, and the server also checks them on every change:
 
 - Only the section whose turn it is can write, one whole measure at a time, in the writer's own name. Each measure goes to the altos, then the tenors, then the basses.
-- While a relay exists, its accepted entries, melody and limits never change.
+- While a relay exists, its accepted entries, melody, set chords, stricter rules and other limits never change.
 - Only a director starts or deletes a relay, or decides who is in which section.
 - Every relay that's saved can be finished, so the section whose turn it is always has a measure that would be accepted.
+- A finished relay sings every chord and bass note that's set on its beats, and breaks none of its own rules.
 - Every entry has one note for each beat of its measure. The proofs below rest on this one.
 
-A new release checks the last of those on the relays that are already saved, and won't start if it's false. It doesn't judge their harmony again, so a stricter rule may only apply to relays that start later. Nothing enforces that: there has been one set of rules so far, and a relay doesn't record it.
+A new release checks the last of those on the relays that are already saved, and won't start if it's false. It doesn't judge their harmony again, so a stricter rule may only apply to relays that start later. Each relay records its own set chords and stricter rules, and one that was saved before those existed opens with none, which is only tested. Any later rule needs a field of its own that's off by default. Once this release has saved a relay, an earlier one may refuse the data, so going back takes a backup.
 
 Three more rules are checked on every change, but not proved: only a director sets someone else's name, nobody asks for a section in another's name, and a disabled account isn't given a section.
 
 ### Playing
-src/rulebook.stet states the rules of harmony in terms of the entries themselves, and calls none of the code that it checks. It has the ranges, the order of the voices, each chord's notes, the five widest leaps, and fifths with any octaves added. By that rulebook, these are proved:
+src/rulebook.stet states the rules of harmony in terms of the entries themselves, and calls none of the code that it checks. It has the ranges, the order of the voices, each chord's notes, the five widest leaps, fifths with any octaves added, set chords and their bass notes, and the three stricter rules. A relay with no set chord and no stricter rule is held to just the others. By that rulebook, these are proved:
 
 - **Sending.** A whole measure that's sent in turn is accepted exactly when the rest of the piece can still be written. Every saved note counts, in its own voice and on its own beat. A refused measure changes nothing, and an accepted one is saved as it was given.
-- **Starting.** A setup that can be read is started exactly when it can be finished. Reading its note names, chords and ranges is only tested, and so is the message that a director gets.
+- **Starting.** A setup that can be read is started exactly when it can be finished. Reading its note names, brackets, chords, ranges and switches is only tested, and so is the message that a director gets.
 - **Deleting.** A relay is deleted only if it has as many entries as the director saw. Starting, sending and deleting each leave every other relay as it was.
-- **Refusals.** A singer is told the first beat that can't be completed, and a rule that stops it: either the written notes break that rule, or the notes still to come would have to. src/blame.stet defines that for each rule. The rules' titles, and the sentence that names voices and notes, are only tested.
+- **Refusals.** A singer is told the first beat that can't be completed, and the rule that stops it. That's the first, in the order of NOTES.md, that the written notes break, or if they break none, the first that leaves the notes still to come no way. src/blame.stet defines that for each rule. The rules' titles, and the sentence that names voices, notes and set chords, are only tested.
 - **Hints.** Only the section whose turn it is gets one. It's for their first empty beat, and leaves a way forward. They're told that they're stuck exactly when they are.
 - **Checking.** A measure passes Check exactly when Send would accept it at that moment. If Send would refuse it for its notes, Check does so in the same words.
 - **Points.** A turn earns what NOTES.md says, a section's total is the sum of its turns' points, and the winners are the sections with the most once the relay is finished. The "of 15" beside a total, and the points that are shown for a sketch, are only tested.
 - Judging a score and finding a hint always end, and never panic. How long they take is only measured, by test/largest_relay.py.
 
 ### The drawing
-It's proved that each note on a beat, sent or not, is given a head to hold its name, and that those heads are placed apart, in the order of their pitches. That they stay near their lines is only tested. So is that each name fits its head and has nothing painted over it, which is measured in Chromium at a phone's width and a wide one.
+It's proved that each note on a beat, sent or not, is given a head to hold its name, and that those heads are placed apart, in the order of their pitches. That they stay near their lines is only tested. So is that each name fits its head and has nothing painted over it, which is measured in Chromium at a phone's width and a wide one. Set chords' boxes are measured in the same way. That they're under the right beats, and which notes are tinted, are only tested.
 
 ### Changing a name
 It's proved that changing my name saves the name that I asked for, whoever else has it, and changes no other name, section, request or relay. A refused change saves nothing. That my role stays, that a bad name or a visitor is refused, and that the new name shows on each screen are only tested.
