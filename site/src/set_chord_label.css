@@ -1,6 +1,6 @@
 .set-chord {
   display: block; width: fit-content; max-width: 100%; margin-inline: auto; padding: 1px 2px;
-  border: 1px solid; border-radius: 4px; color: var(--primary);
+  border: 1px solid; border-radius: 4px; color: light-dark(var(--primary), #f0a8cb);
   font: 600 .75rem/1.25 var(--font-sans); text-align: center;
 }
 
