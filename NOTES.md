@@ -1,7 +1,7 @@
 # Notes
 
 ## Open questions
-- Should the tint also follow the stricter rules? The ticket only asks that it follow a set chord. So a note that fits the chord is tinted even if it's too far from the voice above, or would make a six-four chord, just as one that's too large a leap is.
+- Should a relay that started before the rule on awkward leaps get any of it? The ticket says "from now on", but a relay keeps the rules that it started under, and one that already has a tritone, or has no way but one, would be stuck. So it accepts awkward leaps to its end, and its hints may still give them. "Start a new relay from this" plays the same tune under the new rule.
 
 ## Rules that always hold
 
@@ -25,6 +25,8 @@ One server is one choir.
 ### Harmony
 - Every note is in its voice's range, and no higher than the voice above it. Neighbors may share a note.
 - No alto, tenor or bass leaps farther than the director allows, even across a bar line.
+- No alto, tenor or bass makes an awkward leap: a tritone (6 semitones) or a seventh (10 or 11), up or down, even across a bar line. Every relay that's started now has this rule, whatever its widest leap, and no setup can turn it off. A relay that started before the rule doesn't have it.
+- The widest leap, and every smaller one that isn't awkward, is allowed.
 - No two voices, the melody included, move in the same direction from one perfect fifth to another. A fifth plus octaves counts as a fifth.
 - On every beat the four voices sing one allowed chord: all of its notes and no others, with any of them in the bass, unless a rule below says otherwise.
 - A beat that has a set chord sings just that chord, so G7 doesn't count as G. If its bass note is set too, the basses sing that note, in any octave.
@@ -35,6 +37,7 @@ One server is one choir.
 - A finished relay sings every chord and bass note that was set, and breaks no rule that was chosen.
 - A relay never gets stuck. It's started, and a measure is accepted, exactly when the rest can still be written within its own set chords and rules, to the end of the melody. So a refusal can name a beat in a later measure.
 - A measure that's refused for its notes is told the rule, and the first beat that can't be completed. Nothing is saved, and it costs no points.
+- In a relay that forbids awkward leaps, a hint never leads a section into one, or leaves a later section no way but one.
 - A measure passes Check exactly when Send would accept it.
 
 ### The drawing
@@ -53,10 +56,12 @@ One server is one choir.
 - Any note or `-` may be followed directly by a set chord, as in `D5[G]`, or by one with its bass note, as in `E5[C/G]`. It covers that one beat, so a `-` never repeats it.
 - A set chord has to be an allowed one, and its bass note one of its notes, both judged by sound. If not, or if the brackets can't be read, the setup is refused, naming the measure, the beat and what's wrong.
 - The stricter rules are each off at first, and a sample tune leaves them alone. Playing a relay again copies them and its set chords, and a kept setup keeps both. "The rules" lists just those that the relay has.
+- "The rules" gives the rule on awkward leaps under the widest leap, in a relay that has it, and the setup mentions it beside that choice. Playing an earlier relay again adds the rule, so its setup is refused if it has no way but an awkward leap.
 - A diminished chord's fifth is its flat fifth, so Bdim over F is a six-four chord. So is Csus4 over G.
 - Notes run from C2 to C6, where C4 is middle C. A voice's range spans at most two octaves. A relay allows up to 16 chords.
 - Notes are judged by how they sound, so F♯ and G♭ are the same. They're shown as the first allowed chord that has them spells them. A set chord is shown as the first allowed chord that sounds the same, with its bass note as that chord spells it.
 - A singer who is choosing notes sees a set chord above its beat. Only notes that fit it are tinted there, and for the basses only the set bass note, if there is one.
+- The tint shows what fits a chord. It doesn't follow the rules on leaps or the stricter rules, so a tinted note may be refused.
 - Where voices share a note, they share one name, and the upper one is drawn as a rim round the lower, so that all four parts show.
 - Where notes are too close for their names, the names move apart, in the order of their pitches and in their voices' colors. The lines stay at their pitches.
 - Each move from one note to the next scores for its section: 3 points for staying or a step, 2 for a third, 1 for a fourth, and none for more. A move across a bar line counts for the later measure.
@@ -64,5 +69,6 @@ One server is one choir.
 - The notes that a singer has chosen but not sent are kept in their browser, and come back until that turn is over or they sign out.
 - A director's setup is kept in their browser until they start it or cancel, even through a sign-out. A sample replaces a melody that they've typed only if they agree.
 - A hint is free. It gives a note that leaves a way forward, nearest the middle of the range, so it isn't always the smoothest. Checking a whole measure before sending it is free too. Only the section whose turn it is can do either. If the notes chosen so far leave no way forward, a hint names the beat and the rule instead.
-- If a beat breaks several rules, a refusal names one. It also says which voices, notes or set chord are at fault. The order is: out of range, crossed voices, no allowed chord, not the set chord, fifth in the bass, voices too far apart, too large a leap, parallel fifths, parallel octaves. Faults in the written notes come first, in that order. If there are none, it names the first rule, from "no allowed chord" on, that together with those before it leaves no way to complete the beat.
+- If a beat breaks several rules, a refusal names one. It also says which voices, notes or set chord are at fault. The order is: out of range, crossed voices, no allowed chord, not the set chord, fifth in the bass, voices too far apart, too large a leap, awkward leap, parallel fifths, parallel octaves. Faults in the written notes come first, in that order. If there are none, it names the first rule, from "no allowed chord" on, that together with those before it leaves no way to complete the beat.
 - In the written notes, "no allowed chord" means that no allowed chord has them all. "Not the set chord" means a note outside the set chord, a wrong bass note under a set one, or four notes that make another allowed chord. Four notes that only leave out a note of their chord are "no allowed chord" too, but any other fault in them is named first.
+- A written awkward leap is named with its section, both notes, and whether it's a tritone or a seventh. That goes by sound, so F3 to G♯2, which is 9 semitones, is allowed. A forced one names every section whose move to that beat isn't written yet, as too large a leap does.
