@@ -1,13 +1,20 @@
 import ./pieces { Leap, Limits, Stricter, usual_ranges }
 
-// A piece for voices with the usual ranges.
+// A piece as it would be started now, for voices with the usual ranges.
 pub fn piece_of(
   melody: Str,
   allowed: Str,
   widest_leap: Leap = :fifth,
   stricter: Stricter = Stricter {},
 ) -> Piece {
-  limits = Limits { ranges: usual_ranges, chords: read_chords(allowed), widest_leap, stricter }
+  limits = Limits {
+    ranges: usual_ranges,
+    chords: read_chords(allowed),
+    widest_leap,
+    stricter,
+    no_awkward_leaps: true,
+  }
+
   tune = read_tune(melody)
   Piece { melody: tune.melody, limits, set_chords: tune.set_chords }
 }

@@ -69,6 +69,10 @@ pub data Limits {
   chords: Chords,
   widest_leap: Leap,
   stricter: Stricter = Stricter {},
+
+  // This isn't a director's choice. It's on in every relay that's started, and off in those that
+  // were saved before the rule existed, which keep the rules that they started under.
+  no_awkward_leaps: Bool = false,
 } where Voice.all.all(voice => ranges.get(voice).is_singable())
 
 pub data Piece { melody: Melody, limits: Limits, set_chords: Map<Place, SetChord> = Map() }

@@ -8,7 +8,8 @@ import ./lookahead { can_end_on }
 import ./refusals { Rule }
 import ./rulebook {
   has_fifth_in_bass, has_octaves, move_in_octaves, above_root, has_fifths, has_leap, is_set_bass,
-  is_within, leaps_too_far, move_in_fifths, shape, sings, sings_as_set,
+  has_awkward_leap, leaps_awkwardly, is_within, leaps_too_far, move_in_fifths, shape, sings,
+  sings_as_set,
 }
 
 // The place is that of the first beat that can't be completed, and the rule is what stops it.
@@ -43,6 +44,7 @@ spec fn first_broken(limits: Limits, beats: [Beat], at: Int) -> Rule? {
   if has_written_gap(limits, beat) { return :spacing }
   if at == 0 { return none }
   if has_written_leap(limits, beats[at - 1], beat) { return :leap }
+  if has_written_awkward_leap(limits, beats[at - 1], beat) { return :awkward_leap }
   if has_written_fifths(beats[at - 1], beat) { return :fifths }
   if has_written_octaves(limits, beats[at - 1], beat) { return :octaves }
   none
@@ -103,6 +105,13 @@ pub spec fn has_written_leap(limits: Limits, before: Beat, beat: Beat) -> Bool {
   }
 }
 
+pub spec fn has_written_awkward_leap(limits: Limits, before: Beat, beat: Beat) -> Bool {
+  (was, now) = (top_down(before), top_down(beat))
+  any i in 1..4 {
+    was[i] is some(from) and now[i] is some(to) and leaps_awkwardly(limits, from, to)
+  }
+}
+
 pub spec fn has_written_fifths(before: Beat, beat: Beat) -> Bool {
   (was, now) = (top_down(before), top_down(beat))
   any i in 0..4 {
@@ -133,6 +142,7 @@ spec fn first_forced(limits: Limits, beats: [Beat], at: Int) -> Rule? {
   if first_to_rule_out(limits, beats[at]) is some(rule) { return rule }
   if at == 0 { return none }
   if forces_leap(limits, beats, at) { return :leap }
+  if forces_awkward_leap(limits, beats, at) { return :awkward_leap }
   if forces_fifths(limits, beats, at) { return :fifths }
   if forces_octaves(limits, beats, at) { return :octaves }
   none
@@ -188,27 +198,43 @@ pub spec fn forces_leap(limits: Limits, beats: [Beat], at: Int) -> Bool {
   }
 }
 
-// Each way in that has no such leap makes parallel fifths.
+// Each way in that has no such leap has an awkward one.
+pub spec fn forces_awkward_leap(limits: Limits, beats: [Beat], at: Int) -> Bool {
+  require 0 <= at < beats.size
+
+  every from: Voicing {
+    every to: Voicing {
+      if is_way_in(limits, beats, at, from, to) {
+        has_leap(limits, from, to) or has_awkward_leap(limits, from, to)
+      }
+    }
+  }
+}
+
+// Each way in that has neither kind of leap makes parallel fifths.
 pub spec fn forces_fifths(limits: Limits, beats: [Beat], at: Int) -> Bool {
   require 0 <= at < beats.size
 
   every from: Voicing {
     every to: Voicing {
       if is_way_in(limits, beats, at, from, to) {
-        has_leap(limits, from, to) or has_fifths(from, to)
+        has_leap(limits, from, to) or has_awkward_leap(limits, from, to) or has_fifths(from, to)
       }
     }
   }
 }
 
-// Each way in that has neither makes parallel octaves, and the relay forbids those.
+// Each way in that has none of those makes parallel octaves, and the relay forbids those.
 pub spec fn forces_octaves(limits: Limits, beats: [Beat], at: Int) -> Bool {
   require 0 <= at < beats.size
 
   every from: Voicing {
     every to: Voicing {
       if is_way_in(limits, beats, at, from, to) {
-        has_leap(limits, from, to) or has_fifths(from, to) or has_octaves(limits, from, to)
+        has_leap(limits, from, to)
+          or has_awkward_leap(limits, from, to)
+          or has_fifths(from, to)
+          or has_octaves(limits, from, to)
       }
     }
   }

@@ -24,6 +24,11 @@ export mutation start(director: Staff, edit db: State, edit tx: Tx, setup: Setup
       and saved.entries.is_empty()
   }
 
+  // No setup can leave out the rule on awkward leaps.
+  claim if succeeds {
+    db.saved_relay(result)?.piece.limits.no_awkward_leaps == true
+  }
+
   // No other relay is replaced or changed.
   claim if succeeds {
     (old db).saved_relay(result) is none and db.keeps_other_relays(old db, result)
@@ -59,6 +64,7 @@ fn read_piece(setup: Setup) -> Piece {
     chords,
     widest_leap: setup.widest_leap,
     stricter: setup.stricter,
+    no_awkward_leaps: true,
   }
 
   Piece { melody: tune.melody, limits, set_chords: tune.set_chords }

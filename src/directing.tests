@@ -84,6 +84,14 @@ test "a relay starts with set chords that can be sung, however they're spelled" 
   })
 }
 
+test "a setup that has no way but an awkward leap isn't started" with scenarios {
+  play(() => {
+    starting = Server.directing.start(Setup("Amen", "C5[F/F] D5[G/B]", "C F G"))
+    expect signed_in("admin").send(starting) fails e
+      and e.message.starts_with("Measure 1, beat 2: awkward leap.")
+  })
+}
+
 test "each sample tune can be finished" {
   for sample in setups.samples {
     expect refusals.judge(Score { piece: read_piece(sample) }) is none

@@ -105,7 +105,7 @@ fn encloses(outer: BoundingBox, inner: BoundingBox) -> Bool {
 
 // The upper voices come as close as chords let them, in a different way on each beat. The chords
 // have all twelve notes, some with the longest names, and every section may sing up to D5.
-const crowded_entries: [Str] = ["B4 F4 C5 Bb4 G4 Bb4", "G4 E4 Bb4 Bb4 G4 G4"]
+const crowded_entries: [Str] = ["B4 Bb4 C5 Bb4 F4 G4", "G4 Bb4 Bb4 G4 E4 G4"]
 
 fn crowded() -> Setup {
   var setup = Setup("Crowded", "C5 - - - - -", "D# Cmaj7 Fmaj7 Fsus4 C7 C D A Ab")
@@ -144,13 +144,18 @@ test "the longest relay's names can be read, even where its beats are narrowest"
     // Two measures of four beats only just fit across a phone.
     beats = each(4, 6)
     setup = Setup { ..crowded(), melody: "{"C5 ".repeat(beats)}|".repeat(16) }
-    measure = ["B4 F4 C5 Bb4 G4 Bb4", "G4 E4 Bb4 Bb4 G4 G4", "E4 A3 F4 F4 E4 E4"].map(
-      line => line.words().list()[..beats].join(" ")
-    )
-    relay = rehearsal_of(setup, List.filled_by(47, number => measure[number % 3][..]))
+
+    // Each section goes round and round its six notes, so that short measures have them all too.
+    lines =
+      [crowded_entries[0], crowded_entries[1], "E4 F4 F4 E4 A3 E4"].map(line => line.words().list())
+    entries = List.filled_by(47, number => {
+      List.filled_by(beats, beat => lines[number % 3][(number / 3 * beats + beat) % 6]).join(" ")
+    })
+
+    relay = rehearsal_of(setup, entries.map(entry => entry[..]))
     tab = relay.ben.open_tab("/relays/{relay.id}")
     tab.resize(390, 800)
-    choose(tab, "C5 F4 C5 A♯4")
+    choose(tab, "C5 A♯4 C5 F4")
     expect_readable(tab)
   })
 }

@@ -5,7 +5,10 @@ import ../share/pitches { Pitch, octave }
 import ../share/scores { Beat }
 import ./rulebook
 
+const tritone = 6
 const perfect_fifth = 7
+const minor_seventh = 10
+const major_seventh = 11
 
 // A note for each of the four voices.
 pub data Voicing { soprano: Pitch, alto: Pitch, tenor: Pitch, bass: Pitch }
@@ -102,10 +105,25 @@ pub fn written_voicing(beat: Beat) -> Voicing? {
 // One voice's way from a beat to the next.
 pub data Move { from: Pitch, to: Pitch }
 
+fn Move.semitones(self) -> Int { (@to - @from).abs() }
+
 pub fn Move.is_too_wide(self, limits: Limits) -> Bool {
   claim result == rulebook.leaps_too_far(limits.widest_leap, @from, @to)
 
-  (@to - @from).abs() > limits.widest_leap.semitones
+  @semitones() > limits.widest_leap.semitones
+}
+
+pub fn Move.is_tritone(self) -> Bool { @semitones() == tritone }
+
+fn Move.is_seventh(self) -> Bool { minor_seventh <= @semitones() <= major_seventh }
+
+pub fn Move.is_awkward(self, limits: Limits) -> Bool {
+  claim result == rulebook.leaps_awkwardly(limits, @from, @to)
+
+  // This never refuses the widest leap that the director chose, or a fourth or less.
+  claim if @semitones() == limits.widest_leap.semitones or @semitones() <= 5 { not result }
+
+  limits.no_awkward_leaps and (@is_tritone() or @is_seventh())
 }
 
 fn is_fifth(upper: Pitch, lower: Pitch) -> Bool { (upper - lower) % octave == perfect_fifth }
@@ -157,6 +175,13 @@ pub fn has_wide_leap(limits: Limits, from: Voicing, to: Voicing) -> Bool {
   alto.is_too_wide(limits) or tenor.is_too_wide(limits) or bass.is_too_wide(limits)
 }
 
+pub fn has_awkward_leap(limits: Limits, from: Voicing, to: Voicing) -> Bool {
+  claim result == rulebook.has_awkward_leap(limits, from, to)
+
+  (_, alto, tenor, bass) = moves(from, to)
+  alto.is_awkward(limits) or tenor.is_awkward(limits) or bass.is_awkward(limits)
+}
+
 fn any_two_voices(from: Voicing, to: Voicing, are_parallel: fn(Move, Move) -> Bool) -> Bool {
   (soprano, alto, tenor, bass) = moves(from, to)
   are_parallel(soprano, alto)
@@ -184,6 +209,8 @@ pub fn may_follow(limits: Limits, from: Voicing, to: Voicing) -> Bool {
   spec was = from.notes()
   spec now = to.notes()
   spec leaps = any i in 1..4 { (now[i] - was[i]).abs() > limits.widest_leap.semitones }
+  spec is_awkward = limits.no_awkward_leaps
+    and any i in 1..4 { (now[i] - was[i]).abs() is 6 | 10 | 11 }
   spec makes_fifths = any i in 0..4 {
     any j in i + 1..4 {
       are_parallel_fifths(Move { from: was[i], to: now[i] }, Move { from: was[j], to: now[j] })
@@ -196,10 +223,11 @@ pub fn may_follow(limits: Limits, from: Voicing, to: Voicing) -> Bool {
     }
   }
 
-  claim result == (not leaps and not makes_fifths and not makes_octaves)
+  claim result == (not leaps and not is_awkward and not makes_fifths and not makes_octaves)
   claim result == rulebook.allows_move(limits, from, to)
 
   not has_wide_leap(limits, from, to)
+    and not has_awkward_leap(limits, from, to)
     and not has_parallel_fifths(from, to)
     and not has_forbidden_octaves(limits, from, to)
 }

@@ -54,6 +54,31 @@ test "each widest leap allows the interval that it's named for, and not a semito
   expect Move { from: high, to: low }.is_too_wide(limits) == (beyond == 1)
 }
 
+test "each lower voice may move any distance up to the widest leap, but a tritone or a seventh" {
+  (leap, allowed) = each(
+    (Leap.third, "0 1 2 3 4"),
+    (Leap.fourth, "0 1 2 3 4 5"),
+    (Leap.fifth, "0 1 2 3 4 5 7"),
+    (Leap.sixth, "0 1 2 3 4 5 7 8 9"),
+    (Leap.full_octave, "0 1 2 3 4 5 7 8 9 12"),
+  )
+  (limits, start) = (piece_of("C4", "C", leap).limits, voicing("C6 G4 C4 E3"))
+  (voice, direction) = (each("alto", "tenor", "bass"), each(1, -1))
+  var found = List<Text>()
+  for semitones in 0..=16 {
+    var next = copy start
+    match voice {
+      "alto" => next.alto += direction * semitones
+      "tenor" => next.tenor += direction * semitones
+      else => next.bass += direction * semitones
+    }
+
+    if may_follow(limits, start, next) { found.push("{semitones}") }
+  }
+
+  expect found.join(" ") == allowed
+}
+
 test "a fifth counts with any octaves added, even if their number changes on the way" {
   from = each("G2 C2 C2 C2", "G3 C2 C2 C2", "G4 C2 C2 C2", "G5 C2 C2 C2")
   expect makes_fifths(from, "A5 E2 E2 D2") and makes_fifths("A5 E2 E2 D2", from)

@@ -40,6 +40,11 @@ pub fn expect_as_directed(score: Score) {
         != pitches.pitch_class((beat.chord(score.piece.limits) else never).tones()[2])
     }
 
+    if at > 0 {
+      was = beats[at - 1].notes()
+      for i in 1..4 { expect (now[i] - was[i]).abs() is not 6 | 10 | 11 }
+    }
+
     if stricter.no_parallel_octaves and at > 0 {
       was = beats[at - 1].notes()
       for i in 0..4 {
@@ -92,7 +97,7 @@ fn random_sketch(edit rng: random.Rng, piece: Piece, turn: Turn) -> List<Pitch?>
 
 test "on random tunes, hints fill the gaps of any sketch that isn't stuck, up to the last measure" {
   set_time_limit(2m)
-  (is_strict, rounds, rule_count) = each((false, 100, 4), (true, 400, 8))
+  (is_strict, rounds, rule_count) = each((false, 100, 5), (true, 400, 9))
   var rng = random.new(1), finished = 0, rules = Set<Text>()
   for _ in 0..rounds {
     var score = Score { piece: random_piece(edit rng) }

@@ -18,6 +18,7 @@ pub table Rule | title: Str {
   six_four     | "fifth in the bass"
   spacing      | "voices too far apart"
   leap         | "too large a leap"
+  awkward_leap | "awkward leap"
   fifths       | "parallel fifths"
   octaves      | "parallel octaves"
 }
@@ -79,6 +80,7 @@ fn explain(limits: Limits, beats: [Beat], dead_end: lookahead.DeadEnd) -> Fault 
     else fifth_in_the_bass(limits, beat)
     else too_far_apart(limits, beat)
     else wide_leap(limits, before, beat)
+    else awkward_leap(limits, before, beat)
     else parallel_fifths(limits, before, beat)
     else parallel_octaves(limits, before, beat)
     else no_way_to_complete(limits, beat)
@@ -218,6 +220,24 @@ fn wide_leap(limits: Limits, before: Beat, beat: Beat) -> Fault? {
   none
 }
 
+fn awkward_leap(limits: Limits, before: Beat, beat: Beat) -> Fault? {
+  claim if blame.has_written_awkward_leap(limits, before, beat) {
+    result?.rule == :awkward_leap
+  } else {
+    result is none
+  }
+
+  for voice in writers {
+    move = written_move(voice, before, beat) else continue
+    if not move.is_awkward(limits) { continue }
+    interval = if move.is_tritone() { "a tritone" } else { "a seventh" }
+    detail = "The {voice.singers} leap from {spell_move(limits, move)}, which is {interval}."
+    return Fault { rule: :awkward_leap, detail }
+  }
+
+  none
+}
+
 fn parallel_fifths(limits: Limits, before: Beat, beat: Beat) -> Fault? {
   claim if blame.has_written_fifths(before, beat) {
     result?.rule == :fifths
@@ -295,16 +315,34 @@ fn no_way_to_reach(limits: Limits, reachable: [Voicing], before: Beat, beat: Bea
     }
   }
 
-  spec must_leap_or_make_fifths = every to: Voicing {
+  spec must_leap_badly = every to: Voicing {
     if to.completes(limits, beat) {
       every from in reachable {
-        rulebook.has_leap(limits, from, to) or rulebook.has_fifths(from, to)
+        rulebook.has_leap(limits, from, to) or rulebook.has_awkward_leap(limits, from, to)
+      }
+    }
+  }
+
+  spec must_leap_badly_or_make_fifths = every to: Voicing {
+    if to.completes(limits, beat) {
+      every from in reachable {
+        rulebook.has_leap(limits, from, to)
+          or rulebook.has_awkward_leap(limits, from, to)
+          or rulebook.has_fifths(from, to)
       }
     }
   }
 
   claim result.rule
-    == if must_leap { :leap } else if must_leap_or_make_fifths { :fifths } else { :octaves }
+    == if must_leap {
+      :leap
+    } else if must_leap_badly {
+      :awkward_leap
+    } else if must_leap_badly_or_make_fifths {
+      :fifths
+    } else {
+      :octaves
+    }
 
   voicings = lookahead.voicings(limits, beat)
 
@@ -319,7 +357,15 @@ fn no_way_to_reach(limits: Limits, reachable: [Voicing], before: Beat, beat: Bea
   }
 
   if voicings.all(to => reachable.all(from => {
-    harmony.has_wide_leap(limits, from, to) or harmony.has_parallel_fifths(from, to)
+    harmony.has_wide_leap(limits, from, to) or harmony.has_awkward_leap(limits, from, to)
+  })) {
+    return Fault { rule: :awkward_leap, detail: "{stuck} without leaping a tritone or a seventh." }
+  }
+
+  if voicings.all(to => reachable.all(from => {
+    harmony.has_wide_leap(limits, from, to)
+      or harmony.has_awkward_leap(limits, from, to)
+      or harmony.has_parallel_fifths(from, to)
   })) {
     detail = "{stuck}, since each one within their reach makes parallel fifths."
     return Fault { rule: :fifths, detail }

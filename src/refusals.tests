@@ -1,5 +1,5 @@
 import ../share/notation { all_three, piece_of }
-import ../share/pieces { Piece, Range, Stricter }
+import ../share/pieces { Leap, Piece, Range, Stricter }
 import ../share/scores { score_of }
 
 // Judges the last entry, with the chords C, F and G, and leaps of up to a fourth.
@@ -194,4 +194,78 @@ test "of several rules that stop a beat, the first is named, and written faults 
   )
   piece = piece_of(melody, "C Dm G7", stricter: all_three)
   expect verdict_on(piece, entries.split('|').list()).contains(": {rule}. ")
+}
+
+// ## Awkward leaps
+
+test "a tritone is refused, up or down, unless it's too large a leap already" {
+  piece = piece_of("D5 D5", "G G7")
+  expect verdict_on(piece, ["F4 B4"])
+    == "Measure 1, beat 2: awkward leap. The altos leap from F4 to B4, which is a tritone."
+  expect verdict_on(piece, ["B4 F4"])
+    == "Measure 1, beat 2: awkward leap. The altos leap from B4 to F4, which is a tritone."
+  expect verdict_on(piece, ["F4 G4"]) == "accepted"
+  expect verdict_on(piece_of("D5 D5", "G G7", :fourth), ["F4 B4"])
+    == "Measure 1, beat 2: too large a leap. The altos leap from F4 to B4, which is more than a fourth."
+}
+
+test "a minor seventh is refused, and a sixth and an octave aren't" {
+  piece = piece_of("E5 D5 D5 D5", "C G Am", :full_octave)
+  upper = ["C5 B4 B4 B4", "E4 G4 G4 G4"]
+  expect verdict_on(piece, upper + ["A2 G3 G3 G3"])
+    == "Measure 1, beat 2: awkward leap. The basses leap from A2 to G3, which is a seventh."
+  expect verdict_on(piece, upper + ["A2 B2 G3 G2"]) == "accepted"
+}
+
+test "a major seventh is refused" {
+  piece = piece_of("E5 D5 D5 D5", "C G", :full_octave)
+  upper = ["G4 G4 G4 G4", "C4 B3 B3 B3"]
+  expect verdict_on(piece, upper + ["C3 B3 G3 G2"])
+    == "Measure 1, beat 2: awkward leap. The basses leap from C3 to B3, which is a seventh."
+  expect verdict_on(piece, upper + ["C3 D3 B2 G2"]) == "accepted"
+}
+
+test "an awkward leap is judged across a bar line too" {
+  expect verdict_on(piece_of("C5 | D5", "F G"), ["A4", "F4", "A2", "G4", "B3"])
+    == "Measure 2, beat 1: awkward leap. The tenors leap from F4 to B3, which is a tritone."
+}
+
+test "an awkward leap is judged by sound, however it's spelled" {
+  piece = piece_of("C5 B4", "F E", :full_octave)
+
+  // a diminished seventh, which sounds as a sixth
+  expect verdict_on(piece, ["F4 G#3"]) == "accepted"
+  expect verdict_on(piece_of("Eb5 C#5", "Eb A", :full_octave), ["Eb4 C#5"])
+    == "Measure 1, beat 2: awkward leap. The altos leap from E♭4 to C♯5, which is a seventh."
+}
+
+test "no section can leave the basses only a tritone to a later set bass note" {
+  piece = piece_of("C5 | D5[G/B]", "C F G")
+  refusal = "Measure 2, beat 1: awkward leap. The altos, tenors and basses would have no way to complete the set chord G/B there without leaping a tritone or a seventh."
+  expect verdict_on(piece, ["A4", "C4"]) == refusal
+  expect verdict_on(piece, ["A4", "F4"]) == "accepted"
+  expect verdict_on(piece, ["A4", "F4", "F3"]) == refusal
+  expect verdict_on(piece, ["A4", "F4", "A2"]) == "accepted"
+}
+
+test "the melody may leap a tritone, and an awkward leap is named before parallel fifths" {
+  piece = piece_of("C5 F#5", "F B")
+  expect verdict_on(piece, []) == "accepted"
+  expect verdict_on(piece, ["F4 B4"])
+    == "Measure 1, beat 2: awkward leap. The altos leap from F4 to B4, which is a tritone."
+}
+
+test "a forced awkward leap is named after a forced large one, and before forced fifths" {
+  // The basses have to go from F to B, and the melody goes with them, a fifth above.
+  (leap, rule) = each((Leap.fourth, "too large a leap"), (Leap.fifth, "awkward leap"))
+  var piece = piece_of("C5[F/F] F#5[B/B]", "F B", leap)
+  piece.limits.ranges.bass = Range { low: 53, high: 59 }
+  expect verdict_on(piece, []).starts_with("Measure 1, beat 2: {rule}. ")
+}
+
+test "where the only ways without an awkward leap make parallel fifths, those are named" {
+  // From F3 the basses can only leap to B3, or else follow the melody to G3.
+  var piece = piece_of("C5[F/F] D5", "F G")
+  piece.limits.ranges.bass = Range { low: 53, high: 59 }
+  expect verdict_on(piece, []).starts_with("Measure 1, beat 2: parallel fifths. ")
 }

@@ -19,10 +19,10 @@ test "everyone sees the four parts, and each new measure as it's written"
     expect tab.is_visible("Measure 2 of 2 · Tenors' turn")
     expect drawn_line(tab, "soprano") == "C5 C5 D5 E5 D5 C5"
     expect drawn_line(tab, "alto") == "G4 A4 G4 G4 G4 E4"
-    expect drawn_line(tab, "tenor") == "E4 F4 B3" and drawn_line(tab, "bass") == "C3 C3 G2"
+    expect drawn_line(tab, "tenor") == "E4 C4 B3" and drawn_line(tab, "bass") == "C3 F3 D3"
 
     relay.take_turn(4)
-    expect becomes_true(15s, () => drawn_line(tab, "tenor") == "E4 F4 B3 C4 B3 G3")
+    expect becomes_true(15s, () => drawn_line(tab, "tenor") == "E4 C4 B3 C4 B3 G3")
     expect tab.texts(css(".chord")).join("") == "CFG"
   })
 }
@@ -32,14 +32,14 @@ test "a line's height follows its pitch, and it joins up across a bar line"
   play(() => {
     relay = rehearsal(turns_taken: 6)
     tab = relay.ann.open_tab("/relays/{relay.id}")
-    (g2, c3) =
+    (d3, c3) =
       (`[aria-label^="Measure 1, beat 3"] .bass`, `[aria-label^="Measure 2, beat 1"] .bass`)
 
-    // The top edge is two semitones over E5, so G2 is 35 below it and C3 is 30, at 7 pixels each.
-    expect tab.attribute(css("{g2} text"), "y") == "245"
+    // The top edge is two semitones over E5, so D3 is 28 below it and C3 is 30, at 7 pixels each.
+    expect tab.attribute(css("{d3} text"), "y") == "196"
       and tab.attribute(css("{c3} text"), "y") == "210"
-    expect tab.attribute(css("{g2} line[x2='100%']"), "y2") == "227.5"
-    expect tab.attribute(css("{c3} line[x2='0%']"), "y2") == "227.5"
+    expect tab.attribute(css("{d3} line[x2='100%']"), "y2") == "203"
+    expect tab.attribute(css("{c3} line[x2='0%']"), "y2") == "203"
   })
 }
 
@@ -100,17 +100,17 @@ test "each section's points are shown, with who earned them, and then the winner
   play(() => {
     relay = rehearsal(turns_taken: 4)
     tab = relay.ann.open_tab("/relays/{relay.id}")
-    expect tab.texts(css(".scoreboard dd")) == ["14 of 15", "3 of 6", "4 of 6"]
+    expect tab.texts(css(".scoreboard dd")) == ["14 of 15", "5 of 6", "3 of 6"]
     expect tab.texts(css(".turn-log td:nth-child(1)"))
       == ["2 · Altos", "1 · Basses", "1 · Tenors", "1 · Altos"]
     expect tab.texts(css(".turn-log td:nth-child(2)")) == ["ann", "ben", "tom", "ann"]
     expect tab.texts(css(".turn-log td:nth-child(3)"))
-      == ["G4 G4 E4", "C3 C3 G2", "E4 F4 B3", "G4 A4 G4"]
-    expect tab.texts(css(".turn-log td:nth-child(5)")) == ["8", "4", "3", "6"]
+      == ["G4 G4 E4", "C3 F3 D3", "E4 C4 B3", "G4 A4 G4"]
+    expect tab.texts(css(".turn-log td:nth-child(5)")) == ["8", "3", "5", "6"]
 
     for number in 4..6 { relay.take_turn(number) }
     expect becomes_true(15s, () => tab.is_visible("The altos win"))
-    expect tab.texts(css(".scoreboard dd")) == ["14 of 15", "11 of 15", "7 of 15"]
+    expect tab.texts(css(".scoreboard dd")) == ["14 of 15", "13 of 15", "8 of 15"]
     expect not tab.is_visible("Send measure")
   })
 }
@@ -153,9 +153,9 @@ test "the list begins with the relays that are waiting for you" with scenarios, 
     expect tom.texts(css("h3")) == ["Cadence", "Newer"]
       and tom.texts(css(".mine h3")) == ["Cadence"]
     expect ann.texts(css("h3")) == ["Newer", "Cadence"] and ann.texts(css(".mine h3")) == ["Newer"]
-    expect tom.texts(css(".mine .totals span")) == ["Altos 14", "Tenors 3", "Basses 4"]
+    expect tom.texts(css(".mine .totals span")) == ["Altos 14", "Tenors 5", "Basses 3"]
     expect tom.texts(css(".mine small")) == ["Started 2 hours ago"]
-    expect tom.attribute(css(".mine polyline.tenor"), "points") == "0,12 1,11 2,17"
+    expect tom.attribute(css(".mine polyline.tenor"), "points") == "0,12 1,16 2,17"
 
     for number in 4..6 { relay.take_turn(number) }
     expect becomes_true(15s, () => tom.texts(css("[aria-label=Finished] p")) == ["The altos win"])

@@ -102,6 +102,11 @@ pub spec fn leaps_too_far(widest: Leap, from: Int, to: Int) -> Bool {
   to > from + semitones or to < from - semitones
 }
 
+// A tritone or a seventh, down or up, in a relay that started under this rule.
+pub spec fn leaps_awkwardly(limits: Limits, from: Int, to: Int) -> Bool {
+  limits.no_awkward_leaps and to - from is -11 | -10 | -6 | 6 | 10 | 11
+}
+
 // A perfect fifth, with as many octaves added as fit between C2 and C6.
 spec fn is_fifth(semitones: Int) -> Bool { semitones is 7 | 19 | 31 | 43 }
 
@@ -130,6 +135,12 @@ pub spec fn has_leap(limits: Limits, from: Voicing, to: Voicing) -> Bool {
     or leaps_too_far(limits.widest_leap, from.bass, to.bass)
 }
 
+pub spec fn has_awkward_leap(limits: Limits, from: Voicing, to: Voicing) -> Bool {
+  leaps_awkwardly(limits, from.alto, to.alto)
+    or leaps_awkwardly(limits, from.tenor, to.tenor)
+    or leaps_awkwardly(limits, from.bass, to.bass)
+}
+
 pub spec fn has_fifths(from: Voicing, to: Voicing) -> Bool {
   was = [from.soprano, from.alto, from.tenor, from.bass]
   now = [to.soprano, to.alto, to.tenor, to.bass]
@@ -148,16 +159,31 @@ pub spec fn has_octaves(limits: Limits, from: Voicing, to: Voicing) -> Bool {
 
 pub spec fn allows_move(limits: Limits, from: Voicing, to: Voicing) -> Bool {
   opaque
-  not has_leap(limits, from, to) and not has_fifths(from, to) and not has_octaves(limits, from, to)
+  not has_leap(limits, from, to)
+    and not has_awkward_leap(limits, from, to)
+    and not has_fifths(from, to)
+    and not has_octaves(limits, from, to)
 }
 
-// With no set chord and no stricter rule, a relay has just the rules that there were before those.
+// With no set chord and no stricter rule, a relay has just the rules that there were before those,
+// and the one on awkward leaps if it started under that.
 pub proof fn plain_relay_has_no_new_rule(limits: Limits, from: Voicing, to: Voicing) {
   require limits.stricter
     == Stricter { no_parallel_octaves: false, close_spacing: false, no_six_fours: false }
   claim allows_beat(limits, none, to) == allows_chord(limits, to)
   claim allows_move(limits, from, to)
-    == (not has_leap(limits, from, to) and not has_fifths(from, to))
+    == (not has_leap(limits, from, to)
+      and not has_awkward_leap(limits, from, to)
+      and not has_fifths(from, to))
+}
+
+// A relay that started before the rule on awkward leaps allows just the moves that it did then.
+pub proof fn earlier_relay_keeps_its_moves(limits: Limits, from: Voicing, to: Voicing) {
+  require not limits.no_awkward_leaps
+  claim allows_move(limits, from, to)
+    == (not has_leap(limits, from, to)
+      and not has_fifths(from, to)
+      and not has_octaves(limits, from, to))
 }
 
 // ## A whole score

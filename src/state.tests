@@ -3,6 +3,7 @@
 import bytes
 import codec
 import ../share/notation { piece_of }
+import ../share/pieces { Limits, Stricter }
 import ../share/pitches
 
 // Ann and Amy are altos, and Tom is a tenor. Dee directs, and Nell is waiting for a section.
@@ -86,11 +87,12 @@ test "a relay's melody and limits never change" {
     == "a relay's melody and limits never change"
 
   var changed = relay_on("C5 D5")
-  match each("range", "chords", "set chord", "switch", "leap") {
+  match each("range", "chords", "set chord", "switch", "awkward leaps", "leap") {
     "range" => changed.piece.limits.ranges.bass.low += 1
     "chords" => changed.piece.limits.chords = notation.read_chords("C F G")
     "set chord" => changed = relay_on("C5 D5[G]")
     "switch" => changed.piece.limits.stricter.close_spacing = true
+    "awkward leaps" => changed.piece.limits.no_awkward_leaps = false
     else => changed.piece.limits.widest_leap = :sixth
   }
 
@@ -143,6 +145,11 @@ test "every entry has one note for each beat" {
   expect stays_whole(none, db.relays.get("new")) == is_whole
 }
 
+// The piece as it was saved before there was a rule on awkward leaps.
+fn earlier_piece(piece: Piece) -> Piece {
+  Piece { ..piece, limits: Limits { ..piece.limits, no_awkward_leaps: false } }
+}
+
 // This row was written by the last build before set chords and stricter rules. Its melody is C5 G4,
 // its chords are C and G, and the altos have written E4 D4 and the tenors G3 B3.
 const earlier_row = "8440066c2d8c77abed82415fabc9838b17146806bfc08d7f84a91acf1f8036a6e482d025208418"
@@ -152,11 +159,38 @@ const earlier_row = "8440066c2d8c77abed82415fabc9838b17146806bfc08d7f84a91acf1f8
 test "a relay that was saved before there were stricter rules still accepts parallel octaves" {
   relay =
     bytes.read_row<Relay>(codec.from_hex(earlier_row) else never) else panic("it doesn't open")
-  expect relay.piece == piece_of("C5 G4", "C G")
+  expect relay.piece == earlier_piece(piece_of("C5 G4", "C G"))
   expect relay.score().entries == [pitches.notes("E4 D4"), pitches.notes("G3 B3")]
 
   var db = State {}
   db.relays.put("earlier", relay)
   entry = Entry { notes: pitches.notes("C3 G2"), author_id: "ben", written_at: Moment.epoch() }
   expect db.take_turn(Viewer { section: :bass }, "earlier", scores.nth_turn(2), entry) is none
+}
+
+// This row was written by the last build before the rule on awkward leaps. The altos have written
+// F4 B4 A4, which has a tritone, and the tenors B3 G3 C4, which leaves the basses no way but one.
+const row_with_tritones = "8440066c2d8c77abed83415f117eabc9848b1714682a9c06bfc08d7f84a91acf1f8036"
+  + "a6e482d0252084183c184f82d02520841830184382d02520841837184a82d025208418"
+  + "28183c834c74eb74f39f000100a402b82ef3ca00c0dc8120c0dc8101c0dc8101c05ed7"
+  + "6282602497c501008254a4a6e482b82ef3ca01c0dc810562434a4a48414a44416d656e"
+  + "00a203f15cdabe4bdd43616e6e004341474543746f6d00433b373c"
+
+test "a relay that was saved before the rule on awkward leaps is finished without it" {
+  relay = bytes.read_row<Relay>(codec.from_hex(row_with_tritones) else never)
+    else panic("it doesn't open")
+  piece =
+    piece_of("D5 D5 C5 | D5[G/B]", "C F G G7", stricter: Stricter { no_parallel_octaves: true })
+  expect relay.piece == earlier_piece(piece)
+  expect refusals.judge(Score { ..relay.score(), piece })?.fault.rule == :awkward_leap
+
+  var db = State {}
+  db.relays.put("earlier", relay)
+  for i, notes in ["G2 B2 F3", "G4", "B3", "B2"] {
+    turn = scores.nth_turn(2 + i)
+    entry = Entry { notes: pitches.notes(notes), author_id: "dee", written_at: Moment.epoch() }
+    expect db.take_turn(Viewer { section: turn.voice }, "earlier", turn, entry) is none
+  }
+
+  expect db.relays.get("earlier")?.score().turn() is none
 }

@@ -13,7 +13,7 @@ import ./people { invited }
 import ./relays { drawn_line }
 
 // One way to harmonize `cadence`, a turn at a time.
-pub const answers: [Str] = ["G4 A4 G4", "E4 F4 B3", "C3 C3 G2", "G4 G4 E4", "C4 B3 G3", "C3 G2 C3"]
+pub const answers: [Str] = ["G4 A4 G4", "E4 C4 B3", "C3 F3 D3", "G4 G4 E4", "C4 B3 G3", "C3 G2 C3"]
 
 // A relay on `cadence`, with an alto, a tenor and a bass.
 pub data Rehearsal {
@@ -216,13 +216,13 @@ test "a singer is shown the beat and the rule, mends the note, and is accepted"
       == "Measure 1, beat 3: D5, G4, B3, G3"
     expect tab.attribute(css(".beat-keys.refused"), "aria-label") == "Beat 3"
 
-    choose(tab, "C3 C3 G2")
+    choose(tab, "C3 F3 D3")
     expect tab.count(css(".refused")) == 0
-    expect tab.texts(css(".earned")).join("") == "+3+1" and tab.is_visible("4 points")
+    expect tab.texts(css(".earned")).join("") == "+1+2" and tab.is_visible("3 points")
     tab.click("Send measure")
-    expect tab.is_visible("Measure 1 is accepted, for 4 points.")
+    expect tab.is_visible("Measure 1 is accepted, for 3 points.")
       and tab.is_visible("Over to the altos")
-    expect relay.entries()[2] == "C3 C3 G2" and not tab.is_visible("Send measure")
+    expect relay.entries()[2] == "C3 F3 D3" and not tab.is_visible("Send measure")
   })
 }
 
