@@ -92,6 +92,12 @@ test "a setup that has no way but an awkward leap isn't started" with scenarios 
   })
 }
 
+test "an earlier relay that's played again gets the rule on awkward leaps" {
+  var earlier = read_piece(cadence)
+  earlier.limits.no_awkward_leaps = false
+  expect read_piece(Setup.of_piece("Again", earlier)).limits.no_awkward_leaps
+}
+
 test "each sample tune can be finished" {
   for sample in setups.samples {
     expect refusals.judge(Score { piece: read_piece(sample) }) is none
@@ -238,6 +244,15 @@ test "set chords and switches outlast a sample and a reload, and are offered aga
     tab.click("Start the relay")
     [again, earlier] = admin.send(Server.relays.overview(none)).under_way else never
     expect again.score == earlier.score
+  })
+}
+
+test "the setup mentions awkward leaps beside the widest leap, and has no switch for them"
+    with scenarios, test_tabs {
+  play(() => {
+    tab = signed_in("admin").open_tab("/relays/new")
+    expect tab.texts(css("select + small")) == ["Never a leap of a tritone or a seventh."]
+    expect tab.count(css("[role=switch]")) == switches.size
   })
 }
 

@@ -84,6 +84,8 @@ fn number_at(tab: BrowserTab, selector: Str, attribute: Str) -> F64 {
   tab.attribute(css(selector), attribute)?.to_float() else panic("that isn't a number")
 }
 
+pub const awkward_leap_line = "No awkward leaps: never leap a tritone or a seventh, up or down."
+
 test "the director's limits are shown with the relay" with scenarios, test_tabs {
   play(() => {
     relay = rehearsal()
@@ -92,6 +94,10 @@ test "the director's limits are shown with the relay" with scenarios, test_tabs 
     expect tab.texts(css(".ranges li"))
       == ["Soprano C4 to G5", "Alto G3 to D5", "Tenor C3 to G4", "Bass E2 to C4"]
     expect tab.is_visible("Leap no more than a fifth.")
+
+    lines = tab.texts(css(".card > p"))
+    widest = lines.find("Leap no more than a fifth.") else never
+    expect lines[widest + 1] == awkward_leap_line
   })
 }
 

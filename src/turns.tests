@@ -305,6 +305,43 @@ test "Check and Send both refuse notes that cut off a later set bass note"
   })
 }
 
+test "Check and Send both refuse a tritone, and name its section and notes"
+    with scenarios, test_tabs {
+  play(() => {
+    relay = rehearsal_of(Setup("Tritone", "D5 D5", "G G7"), [])
+    tab = relay.ann.open_tab("/relays/{relay.id}")
+    choose(tab, "F4 B4")
+    tab.click(each("Check", "Send measure"))
+    expect tab.texts(css(".composer .alert"))
+      == ["Measure 1, beat 2: awkward leap. The altos leap from F4 to B4, which is a tritone."]
+    expect relay.entries().is_empty()
+
+    choose(tab, "F4 G4")
+    tab.click("Send measure")
+    expect relay.entries() == ["F4 G4"]
+  })
+}
+
+test "a note that fits the chord is tinted, even if it's an awkward leap or forces one"
+    with scenarios, test_tabs {
+  play(() => {
+    relay = rehearsal_of(Setup("Tritone", "C5 | D5[G/B]", "C F G"), ["A4", "F4"])
+    tab = relay.ben.open_tab("/relays/{relay.id}")
+    expect tinted(tab, 1) == "C4 A3 F3 C3 A2 F2"
+    choose(tab, "F3")
+    tab.click("Send measure")
+    expect tab.is_visible("Measure 2, beat 1: awkward leap.")
+
+    choose(tab, "A2")
+    tab.click("Send measure")
+    expect relay.entries() == ["A4", "F4", "A2"]
+
+    // B3 is a tritone below the tenors' F4.
+    expect relay.ann.send(relay.writing(3, "G4")) is :accepted
+    expect tinted(relay.tom.open_tab("/relays/{relay.id}"), 1) == "G4 D4 B3 G3 D3"
+  })
+}
+
 test "a singer who is beaten to it is told by whom, and their sketch goes"
     with scenarios, test_tabs {
   play(() => {

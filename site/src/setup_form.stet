@@ -62,9 +62,10 @@ pub view SetupForm(first: Setup) {
         <RangeField voice={:bass} range={edit @setup.ranges.bass}/>
         <label>
           "Widest leap"
-          <select value={edit @setup.widest_leap}>
+          <select aria-label="Widest leap" value={edit @setup.widest_leap}>
             for leap in Leap.all { <option value={leap.name}>"Up to {leap.phrase}"</option> }
           </select>
+          <small>"Never a leap of a tritone or a seventh."</small>
         </label>
       </section>
       <section class="card stack stricter">
