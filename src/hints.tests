@@ -5,11 +5,11 @@ import ../share/notation { all_three, piece_of }
 import ../share/pieces { Leap, Piece }
 import ../share/pitches
 import ../share/scores { nth_turn, score_of }
-import ../share/setups
+import ../share/setups { Setup }
 import ./lookahead { make_stricter }
 import ./main { play }
-import ./relays { drawn_line }
-import ./turns { rehearsal }
+import ./relays { awkward_leap_line, drawn_line }
+import ./turns { rehearsal, rehearsal_of }
 
 fn measure_from_hints(score: Score, turn: Turn) -> Measure {
   var chosen = List<Pitch?>()
@@ -144,11 +144,47 @@ test "a gap that's too wide to cross is blamed on a leap, and on the section tha
     == "Measure 1, beat 3: too large a leap. The altos, tenors and basses would have no way to complete a chord there without leaping more than a fourth."
 }
 
+test "a hint passes over a note that would leave a later section only a tritone" {
+  // C4 and A3 are nearer the middle of this range, but beneath them the basses could only sing F.
+  var score = score_of(piece_of("C5 | D5[G/B]", "C F G"), ["A4"])
+  score.piece.limits.ranges.tenor = Range { low: 53, high: 67 }
+  expect hint_for(score, nth_turn(1), []) == :suggested(0, pitches.note("F4"))
+
+  // A relay that started before the rule keeps the hints that it had.
+  score.piece.limits.no_awkward_leaps = false
+  expect hint_for(score, nth_turn(1), []) == :suggested(0, pitches.note("C4"))
+}
+
 test "only the section whose turn it is gets a hint" with scenarios {
   play(() => {
     relay = rehearsal()
     expect relay.tom.send(Server.hints.ask(relay.id, nth_turn(0), [])) fails e
       and e.kind is :forbidden
+  })
+}
+
+test "hints finish Old Hundredth and Greensleeves with no awkward leap, under all three switches"
+    with scenarios, test_tabs {
+  set_time_limit(3m)
+  play(() => {
+    title = each("Old Hundredth", "Greensleeves")
+    sample = setups.samples.first_where(it => it.title == title) else never
+    relay = rehearsal_of(Setup { ..sample, stricter: all_three }, [])
+    expect relay.director.open_tab("/relays/{relay.id}").is_visible(awkward_leap_line)
+
+    opening = Server.relays.one(relay.id)
+    while relay.director.send(opening).score.turn() is some(turn) {
+      writer = relay.writer(Int(turn.voice) - 1)
+      var chosen = List<Pitch?>()
+      while writer.send(Server.hints.ask(relay.id, turn, chosen)) is :suggested(_, note) {
+        chosen.push(note)
+      }
+
+      expect writer.send(Server.turns.write(relay.id, turn, chosen.filter_map(it => it)))
+        is :accepted
+    }
+
+    expect_as_directed(relay.director.send(opening).score)
   })
 }
 

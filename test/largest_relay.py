@@ -4,7 +4,8 @@
 It has the most beats and chords and the widest ranges, and every chord has the melody's note, so
 each beat has hundreds of voicings. Its leaps are the narrowest, so few of those can follow each other.
 It's played again with set chords and all three stricter rules, and with just the rule on parallel
-octaves, which is the slowest to search since it rules out moves and no voicings.
+octaves, which is the slowest to search since it rules out moves and no voicings. Last, it's
+played with leaps of up to an octave, where the rule on awkward leaps rules out the most.
 """
 import json
 import os
@@ -34,6 +35,7 @@ STRICT = {
     "stricter": {"no_parallel_octaves": True, "close_spacing": True, "no_six_fours": True},
 }
 NO_OCTAVES = {**SETUP, "stricter": {"no_parallel_octaves": True}}
+WIDEST = {**NO_OCTAVES, "widest_leap": "full_octave"}
 
 cookie = ""
 slowest = {}
@@ -93,7 +95,7 @@ def finish(setup, director):
 def play():
     call("account/sign_in", email=EMAIL, password=PASSWORD)
     director = call("choir/newcomers")[0]["id"]
-    relays = [finish(setup, director) for setup in [SETUP, STRICT, NO_OCTAVES]]
+    relays = [finish(setup, director) for setup in [SETUP, STRICT, NO_OCTAVES, WIDEST]]
     assert [listed["id"] for listed in call("relays/overview")["finished"]] == relays[::-1]
     for export, seconds in slowest.items():
         print(f"The slowest {export} took {seconds * 1000:.0f} ms.")
