@@ -1,6 +1,6 @@
 # Four Voices in Turn
 
-A harmony relay for one choir. A director enters a melody, each voice's range and the allowed chords. They can also set the chord and bass note of any beat, as in `E5[C/G]`, and choose stricter rules: no parallel octaves, close spacing and no six-four chords. Altos, tenors and basses then take turns adding a measure beneath it, and score for moving smoothly. Everyone watches the four lines grow, and can play them aloud. A measure is accepted only if the rest of the piece can still be written, and a refusal names the beat and the rule. NOTES.md has all the rules.
+A harmony relay for one choir. A director enters a melody, each voice's range and the allowed chords. They can also set the chord and bass note of any beat, as in `E5[C/G]`, and choose stricter rules: no parallel octaves, close spacing and no six-four chords. Altos, tenors and basses then take turns adding a measure beneath it, and score for moving smoothly. None of them may leap a tritone or a seventh. Everyone watches the four lines grow, and can play them aloud. A measure is accepted only if the rest of the piece can still be written, and a refusal names the beat and the rule. NOTES.md has all the rules.
 
 ## Starting it
 
@@ -22,17 +22,18 @@ Singers join with a code that's mailed to them, which `stet run` prints. A direc
 - A finished relay sings every chord and bass note that's set on its beats, and breaks none of its own rules.
 - Every entry has one note for each beat of its measure. The proofs below rest on this one.
 
-A new release checks the last of those on the relays that are already saved, and won't start if it's false. It doesn't judge their harmony again, so a stricter rule may only apply to relays that start later. Each relay records its own set chords and stricter rules, and one that was saved before those existed opens with none, which is only tested. Any later rule needs a field of its own that's off by default. Once this release has saved a relay, an earlier one may refuse the data, so going back takes a backup.
+A new release checks the last of those on the relays that are already saved, and won't start if it's false. It doesn't judge their harmony again, so a stricter rule may only apply to relays that start later. Each relay records its own set chords and stricter rules, and whether it forbids awkward leaps. One that was saved before a rule existed opens without it, which is only tested. Any later rule needs a field of its own that's off by default. Once this release has saved a relay, an earlier one may refuse the data, so going back takes a backup.
 
 Three more rules are checked on every change, but not proved: only a director sets someone else's name, nobody asks for a section in another's name, and a disabled account isn't given a section.
 
 ### Playing
-src/rulebook.stet states the rules of harmony in terms of the entries themselves, and calls none of the code that it checks. It has the ranges, the order of the voices, each chord's notes, the five widest leaps, fifths with any octaves added, set chords and their bass notes, and the three stricter rules. A relay with no set chord and no stricter rule is held to just the others. By that rulebook, these are proved:
+src/rulebook.stet states the rules of harmony in terms of the entries themselves, and calls none of the code that it checks. It has the ranges, the order of the voices, each chord's notes, the five widest leaps, awkward leaps, fifths with any octaves added, set chords and their bass notes, and the three stricter rules. A relay with no set chord and no stricter rule is held to just the others, and one that started before the rule on awkward leaps allows just the moves that it did then. By that rulebook, these are proved:
 
 - **Sending.** A whole measure that's sent in turn is accepted exactly when the rest of the piece can still be written. Every saved note counts, in its own voice and on its own beat. A refused measure changes nothing, and an accepted one is saved as it was given.
 - **Starting.** A setup that can be read is started exactly when it can be finished. Reading its note names, brackets, chords, ranges and switches is only tested, and so is the message that a director gets.
+- **Awkward leaps.** Every relay that's started has the rule, whatever its setup says. No way of finishing such a relay has an alto, tenor or bass leap 6, 10 or 11 semitones, within a measure or across a bar line. So no hint or accepted measure makes such a leap, or leaves no way but one. The rule refuses no other distance.
 - **Deleting.** A relay is deleted only if it has as many entries as the director saw. Starting, sending and deleting each leave every other relay as it was.
-- **Refusals.** A singer is told the first beat that can't be completed, and the rule that stops it. That's the first, in the order of NOTES.md, that the written notes break, or if they break none, the first that leaves the notes still to come no way. src/blame.stet defines that for each rule. The rules' titles, and the sentence that names voices, notes and set chords, are only tested.
+- **Refusals.** A singer is told the first beat that can't be completed, and the rule that stops it. That's the first, in the order of NOTES.md, that the written notes break, or if they break none, the first that leaves the notes still to come no way. src/blame.stet defines that for each rule. The rules' titles, and the sentence that names voices, notes, intervals and set chords, are only tested.
 - **Hints.** Only the section whose turn it is gets one. It's for their first empty beat, and leaves a way forward. They're told that they're stuck exactly when they are.
 - **Checking.** A measure passes Check exactly when Send would accept it at that moment. If Send would refuse it for its notes, Check does so in the same words.
 - **Points.** A turn earns what NOTES.md says, a section's total is the sum of its turns' points, and the winners are the sections with the most once the relay is finished. The "of 15" beside a total, and the points that are shown for a sketch, are only tested.

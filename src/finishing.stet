@@ -64,6 +64,12 @@ pub proof fn is_its_own_finish(score: Score) {
   }
 }
 
+// This covers the way forward that a hint or an accepted measure leaves, and a finished relay.
+pub proof fn has_no_awkward_leap(piece: Piece, entries: [Measure]) {
+  require piece.limits.no_awkward_leaps, harmonize(piece, entries)
+  claim rulebook.are_easy_to_pitch(entries)
+}
+
 pub proof fn is_next_entry(score: Score, notes: Measure, next: Score) {
   require next.piece == score.piece, next.entries == score.entries + [notes]
   claim accepts(score, notes) == can_be_finished(next)

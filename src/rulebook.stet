@@ -240,6 +240,17 @@ pub spec fn sing_all_that_is_set(piece: Piece, entries: [Measure]) -> Bool {
   }
 }
 
+// What a singer meets, reading along their own part: no tritone or seventh in any of its measures,
+// or between one of them and the next, which is three entries later.
+pub spec fn are_easy_to_pitch(entries: [Measure]) -> Bool {
+  every number, notes in entries {
+    every beat in 1..notes.size { (notes[beat] - notes[beat - 1]).abs() is not 6 | 10 | 11 }
+      and if entries.get(number + 3) is some(next) {
+        (next[0] - notes[notes.size - 1]).abs() is not 6 | 10 | 11
+      }
+  }
+}
+
 // `entries` finish the score within the rules, and the next of them has each note that's `chosen`.
 pub spec fn finish(score: Score, chosen: [Pitch?], entries: [Measure]) -> Bool {
   harmonize(score.piece, entries)

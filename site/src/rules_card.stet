@@ -26,7 +26,9 @@ pub view RulesCard(limits: Limits, has_set_chords: Bool) {
       }
     </ul>
     <p>"Leap no more than " <b>{limits.widest_leap.phrase}</b> "."</p>
-    if limits.no_awkward_leaps { <p>"No awkward leaps: never leap a tritone or a seventh, up or down."</p> }
+    if limits.no_awkward_leaps {
+      <p>"No awkward leaps: never leap a tritone or a seventh, up or down."</p>
+    }
     <p>
       "No parallel fifths: two voices a fifth apart can't move up or down together to another fifth."
     </p>
