@@ -22,31 +22,33 @@ Singers join with a code that's mailed to them, which `stet run` prints. A direc
 - A finished relay sings every chord and bass note that's set on its beats, and breaks none of its own rules.
 - Every entry has one note for each beat of its measure. The proofs below rest on this one.
 
-A new release checks the last of those on the relays that are already saved, and won't start if it's false. It doesn't judge their harmony again, so a stricter rule may only apply to relays that start later. Each relay records its own set chords and stricter rules, and whether it forbids awkward leaps. One that was saved before a rule existed opens without it, which is only tested. Any later rule needs a field of its own that's off by default. Once this release has saved a relay, an earlier one may refuse the data, so going back takes a backup.
-
 Three more rules are checked on every change, but not proved: only a director sets someone else's name, nobody asks for a section in another's name, and a disabled account isn't given a section.
 
+A new release won't start unless every saved entry has one note for each beat. It doesn't judge saved relays' harmony again, so each relay records the rules that it started under, and any later rule needs a field of its own that's off by default. That an earlier relay opens without a later rule is only tested. Once this release has saved a relay, an earlier release may refuse the data, so going back takes a backup.
+
 ### Playing
-src/rulebook.stet states the rules of harmony in terms of the entries themselves, and calls none of the code that it checks. It has the ranges, the order of the voices, each chord's notes, the five widest leaps, awkward leaps, fifths with any octaves added, set chords and their bass notes, and the three stricter rules. A relay with no set chord and no stricter rule is held to just the others, and one that started before the rule on awkward leaps allows just the moves that it did then. By that rulebook, these are proved:
+src/rulebook.stet states NOTES.md's rules of harmony a second time, and calls none of the code that it checks. Each relay is held to just the rules that it started under. By that rulebook, these are proved:
 
 - **Sending.** A whole measure that's sent in turn is accepted exactly when the rest of the piece can still be written. Every saved note counts, in its own voice and on its own beat. A refused measure changes nothing, and an accepted one is saved as it was given.
-- **Starting.** A setup that can be read is started exactly when it can be finished. Reading its note names, brackets, chords, ranges and switches is only tested, and so is the message that a director gets.
-- **Awkward leaps.** Every relay that's started has the rule, whatever its setup says. No way of finishing such a relay has an alto, tenor or bass leap 6, 10 or 11 semitones, within a measure or across a bar line. So no hint or accepted measure makes such a leap, or leaves no way but one. The rule refuses no other distance.
-- **Deleting.** A relay is deleted only if it has as many entries as the director saw. Starting, sending and deleting each leave every other relay as it was.
-- **Refusals.** A singer is told the first beat that can't be completed, and the rule that stops it. That's the first, in the order of NOTES.md, that the written notes break, or if they break none, the first that leaves the notes still to come no way. src/blame.stet defines that for each rule. The rules' titles, and the sentence that names voices, notes, intervals and set chords, are only tested.
-- **Hints.** Only the section whose turn it is gets one. It's for their first empty beat, and leaves a way forward. They're told that they're stuck exactly when they are.
+- **Starting.** A setup that can be read is started exactly when it can be finished. That its notes, set chords, allowed chords, ranges, widest leap and switches are read as the director meant is only tested, and so is the message that a director gets.
+- **Awkward leaps.** In every new relay, whatever its setup, no hint or accepted measure has an alto, tenor or bass leap 6, 10 or 11 semitones, even across a bar line, or leaves such a leap as the only way forward. The rule refuses no other distance. A relay that started before this rule still accepts those leaps, and its hints may give them.
+- **Deleting.** A relay is deleted only if it still has as many entries as the director's page said that it had. Starting, sending and deleting each leave every other relay as it was.
+- **Refusals.** A singer is told the first beat that can't be completed, and the rule that stops it there. If several do, it's the one that NOTES.md puts first, as src/blame.stet defines. The words are only tested: the rule's title, and which sections, notes, intervals and set chords are named.
+- **Hints.** Only the section whose turn it is gets one. It's for their first empty beat, and leaves a way forward. They're told that they're stuck exactly when the notes that they've chosen leave none.
 - **Checking.** A measure passes Check exactly when Send would accept it at that moment. If Send would refuse it for its notes, Check does so in the same words.
 - **Points.** A turn earns what NOTES.md says, a section's total is the sum of its turns' points, and the winners are the sections with the most once the relay is finished. The "of 15" beside a total, and the points that are shown for a sketch, are only tested.
 - Judging a score and finding a hint always end, and never panic. How long they take is only measured, by test/largest_relay.py.
 
 ### The drawing
-It's proved that each note on a beat, sent or not, is given a head to hold its name, and that those heads are placed apart, in the order of their pitches. That they stay near their lines is only tested. So is that each name fits its head and has nothing painted over it, which is measured in Chromium at a phone's width and a wide one. Set chords' boxes are measured in the same way. That they're under the right beats, and which notes are tinted, are only tested.
+Each note's name is drawn in an oval, its head. It's proved that every note on a beat, sent or not, is given a head, and that one beat's heads are given places apart, in the order of their pitches.
+
+What's then painted is only tested: that heads stay near their lines, that each name can be read in full, that set chords can be read and are under the right beats, and which notes are tinted. Names and set chords are measured in Chromium, at a phone's width and a wide one.
 
 ### Changing a name
-It's proved that changing my name saves the name that I asked for, whoever else has it, and changes no other name, section, request or relay. A refused change saves nothing. That my role stays, that a bad name or a visitor is refused, and that the new name shows on each screen are only tested.
+It's proved that changing my name saves the name that I asked for, even if someone else has it, unless I've changed mine elsewhere meanwhile. It changes no other name, section, request or relay, and a refused change saves nothing. That my role stays, that a bad name or a visitor is refused, and that the new name shows on each screen are only tested.
 
 ### Who sees what
-It's proved that a singer with no section gets the same reply or refusal whatever the relays hold and whoever else has joined. That covers the seven calls that are listed in src/privacy.stet, and says nothing of timing.
+It's proved that a singer with no section learns nothing about the relays or the other people from the seven calls that src/privacy.stet lists: the reply or refusal is the same whatever is saved about them. The proof leaves out timing, and the notices that tell an open page to refresh.
 
 The rest is only tested, by trying every route: that visitors see nothing, and that only directors see email addresses and who is waiting.
 
