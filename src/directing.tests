@@ -88,7 +88,7 @@ test "a setup that has no way but an awkward leap isn't started" with scenarios 
   play(() => {
     starting = Server.directing.start(Setup("Amen", "C5[F/F] D5[G/B]", "C F G"))
     expect signed_in("admin").send(starting) fails e
-      and e.message.starts_with("Measure 1, beat 2: awkward leap.")
+      and e.message.starts_with("Measure 1, beat 2: awkward leap. The basses would have no way")
   })
 }
 

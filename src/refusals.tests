@@ -269,3 +269,33 @@ test "where the only ways without an awkward leap make parallel fifths, those ar
   piece.limits.ranges.bass = Range { low: 53, high: 59 }
   expect verdict_on(piece, []).starts_with("Measure 1, beat 2: parallel fifths. ")
 }
+
+// ## Who is named for a forced leap
+
+test "a forced leap names only the basses, if the others have a way" {
+  (leap, rule, excess) = each(
+    (Leap.fifth, "awkward leap", "a tritone or a seventh"),
+    (Leap.fourth, "too large a leap", "more than a fourth"),
+  )
+  refusal = "{rule}. The basses would have no way to complete the set chord G/B there without leaping {excess}."
+  piece = piece_of("C5 | D5[G/B]", "C F G", leap)
+  expect verdict_on(piece, ["A4", "C4"]) == "Measure 2, beat 1: {refusal}"
+  expect verdict_on(piece, ["A4", "F4", "F3"]) == "Measure 2, beat 1: {refusal}"
+  expect verdict_on(piece_of("C5[F/F] D5[G/B]", "C F G", leap), [])
+    == "Measure 1, beat 2: {refusal}"
+}
+
+test "altos who would have to fall too far are named alone" {
+  piece = piece_of("C5 | E4", "C F G")
+  expect verdict_on(piece, ["C5"])
+    == "Measure 2, beat 1: too large a leap. The altos would have no way to complete a chord there without leaping more than a fifth."
+  expect verdict_on(piece, ["G4"]) == "accepted"
+}
+
+test "if one of two sections would have to leap, they're named with “or”" {
+  // Someone has to sing the B. The tenors can't reach one, and it's a tritone for the others.
+  piece = piece_of("A4 | D5", "C F G")
+  expect verdict_on(piece, ["F4", "C3", "F2"])
+    == "Measure 2, beat 1: awkward leap. The altos or the basses would have no way to complete a chord there without leaping a tritone or a seventh."
+  expect verdict_on(piece, ["F4", "C3", "A2"]) == "accepted"
+}

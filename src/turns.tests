@@ -322,6 +322,18 @@ test "Check and Send both refuse a tritone, and name its section and notes"
   })
 }
 
+test "Check and Send both tell a singer whom they'd be forcing to leap" with scenarios, test_tabs {
+  play(() => {
+    relay = rehearsal_of(Setup("Tritone", "C5 | D5[G/B]", "C F G"), ["A4"])
+    tab = relay.tom.open_tab("/relays/{relay.id}")
+    choose(tab, "C4")
+    tab.click(each("Check", "Send measure"))
+    expect tab.texts(css(".composer .alert")) == [
+      "Measure 2, beat 1: awkward leap. The basses would have no way to complete the set chord G/B there without leaping a tritone or a seventh.",
+    ]
+  })
+}
+
 test "a note that fits the chord is tinted, even if it's an awkward leap or forces one"
     with scenarios, test_tabs {
   play(() => {
