@@ -135,6 +135,70 @@ fn objection_to(score: Score, chosen: [Pitch?]) -> Text {
   "{it.place.name()}: {it.rule}. {it.detail}"
 }
 
+// A slow model of NOTES.md's rule. For each way into the first beat that can't be completed, it
+// lists the sections that make the leap.
+fn leapers_in_each_way(limits: Limits, beats: [Beat], is_awkward: Bool) -> List<List<Text>> {
+  dead_end = lookahead.find_dead_end(limits, beats) else never
+  var ways = List<List<Text>>()
+  for to in lookahead.voicings(limits, beats[dead_end.at]) {
+    for from in dead_end.reachable {
+      var too_wide = List<Text>(), awkward = List<Text>()
+      for i, section in ["altos", "tenors", "basses"] {
+        distance = (to.notes()[i + 1] - from.notes()[i + 1]).abs()
+        if distance > limits.widest_leap.semitones { too_wide.push(section) }
+        if distance is 6 | 10 | 11 { awkward.push(section) }
+      }
+
+      if not is_awkward { ways.push(too_wide) } else if too_wide.is_empty() { ways.push(awkward) }
+    }
+  }
+
+  ways
+}
+
+fn words_for(ways: [List<Text>]) -> Text {
+  sections: List<Text> = ["altos", "tenors", "basses"]
+  always = sections.filter(section => ways.all(way => way.has(section)))
+  sometimes = sections.filter(section => ways.any(way => way.has(section)))
+  match (always, sometimes) {
+    ([one], _) => "The {one}"
+    ([one, two], _) => "The {one} and {two}"
+    ([one, two, three], _) => "The {one}, {two} and {three}"
+    ([], [one, two]) => "The {one} or the {two}"
+    ([], [one, two, three]) => "The {one}, the {two} or the {three}"
+    else => panic("some way has no leap")
+  }
+}
+
+test "on random tunes, a forced leap names just the sections that would have to make it" {
+  set_time_limit(2m)
+  var rng = random.new(1), kinds = Set<(Text, Bool, Int)>()
+  for round in 0..1500 {
+    var score = Score { piece: random_piece(edit rng) }
+    if round % 2 == 0 { make_stricter(edit rng, edit score.piece) }
+    for _ in 0..12 {
+      turn = score.turn() else break
+      chosen = random_sketch(edit rng, score.piece, turn)
+      match hint_for(score, turn, chosen) {
+        :ready => score = score.with_entry(chosen.filter_map(it => it))
+        :stuck(objection) if objection.detail.contains("without leaping") => {
+          is_awkward = objection.rule == "awkward leap"
+          ways = leapers_in_each_way(score.piece.limits, score.beats_with(chosen), is_awkward)
+          (named, _) = objection.detail.cut_text(" would have no way")
+          expect named == words_for(ways)
+          count = ["altos", "tenors", "basses"].count(section => named.contains(section))
+          kinds.add((objection.rule, named.contains(" or "), count))
+        }
+        else => continue
+      }
+    }
+  }
+
+  // Too large a leap named one, two and three sections, and two and three with "or". An awkward
+  // leap named one, and two with "or".
+  expect kinds.size == 7
+}
+
 test "a gap that's too wide to cross is blamed on a leap, and on the section that left it" {
   piece = piece_of("C5 C5 C5", "C", :fourth)
   basses_turn = score_of(piece, ["G4 G4 G4", "E4 E4 E4"])
