@@ -37,6 +37,7 @@ One server is one choir.
 - A finished relay sings every chord and bass note that was set, and breaks no rule that was chosen.
 - A relay never gets stuck. It's started, and a measure is accepted, exactly when the rest can still be written within its own set chords and rules, to the end of the melody. So a refusal can name a beat in a later measure.
 - A measure that's refused for its notes is told the rule, and the first beat that can't be completed. Nothing is saved, and it costs no points.
+- A refusal never says that a section would have to leap when it wouldn't.
 - In a relay that forbids awkward leaps, a hint never leads a section into one, or leaves a later section no way but one.
 - A measure passes Check exactly when Send would accept it.
 
@@ -71,4 +72,5 @@ One server is one choir.
 - A hint is free. It gives a note that leaves a way forward, nearest the middle of the range, so it isn't always the smoothest. Checking a whole measure before sending it is free too. Only the section whose turn it is can do either. If the notes chosen so far leave no way forward, a hint names the beat and the rule instead.
 - If a beat breaks several rules, a refusal names one. It also says which voices, notes or set chord are at fault. The order is: out of range, crossed voices, no allowed chord, not the set chord, fifth in the bass, voices too far apart, too large a leap, awkward leap, parallel fifths, parallel octaves. Faults in the written notes come first, in that order. If there are none, it names the first rule, from "no allowed chord" on, that together with those before it leaves no way to complete the beat.
 - In the written notes, "no allowed chord" means that no allowed chord has them all. "Not the set chord" means a note outside the set chord, a wrong bass note under a set one, or four notes that make another allowed chord. Four notes that only leave out a note of their chord are "no allowed chord" too, but any other fault in them is named first.
-- A written awkward leap is named with its section, both notes, and whether it's a tritone or a seventh. That goes by sound, so F3 to G♯2, which is 9 semitones, is allowed. A forced one names every section whose move to that beat isn't written yet, as too large a leap does.
+- A written awkward leap is named with its section, both notes, and whether it's a tritone or a seventh. That goes by sound, so F3 to G♯2, which is 9 semitones, is allowed.
+- A forced leap, whether too large or awkward, is judged over every way of reaching and completing its beat that keeps the rules before it in the order. Each way keeps all the rules on the earlier beats. The refusal names just the sections that make such a leap in all of those ways. If there's none, it names each that makes one in some way, as in "the altos or the basses".

@@ -33,7 +33,7 @@ src/rulebook.stet states NOTES.md's rules of harmony a second time, and calls no
 - **Starting.** A setup that can be read is started exactly when it can be finished. That its notes, set chords, allowed chords, ranges, widest leap and switches are read as the director meant is only tested, and so is the message that a director gets.
 - **Awkward leaps.** In every new relay, whatever its setup, no hint or accepted measure has an alto, tenor or bass leap 6, 10 or 11 semitones, even across a bar line, or leaves such a leap as the only way forward. The rule refuses no other distance. A relay that started before this rule still accepts those leaps, and its hints may give them.
 - **Deleting.** A relay is deleted only if it still has as many entries as the director's page said that it had. Starting, sending and deleting each leave every other relay as it was.
-- **Refusals.** A singer is told the first beat that can't be completed, and the rule that stops it there. If several do, it's the one that NOTES.md puts first, as src/blame.stet defines. The words are only tested: the rule's title, and which sections, notes, intervals and set chords are named.
+- **Refusals.** A singer is told the first beat that can't be completed, and the rule that stops it there. If several do, it's the one that NOTES.md puts first, as src/blame.stet defines. For a forced leap, the function that picks the sections gives just those that leap in every way, or else those that do in some way. The words are only tested: the rule's title, that those sections are the ones written, with "and" or "or", and which other sections, notes, intervals and set chords are named.
 - **Hints.** Only the section whose turn it is gets one. It's for their first empty beat, and leaves a way forward. They're told that they're stuck exactly when the notes that they've chosen leave none.
 - **Checking.** A measure passes Check exactly when Send would accept it at that moment. If Send would refuse it for its notes, Check does so in the same words.
 - **Points.** A turn earns what NOTES.md says, a section's total is the sum of its turns' points, and the winners are the sections with the most once the relay is finished. The "of 15" beside a total, and the points that are shown for a sketch, are only tested.

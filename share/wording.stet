@@ -1,7 +1,7 @@
 // Joins words as a sentence would, as in "altos, tenors and basses".
-pub fn listed(words: [Text]) -> Text {
+pub fn listed(words: [Text], between: Str = ", ", before_last: Str = " and ") -> Text {
   if words.size <= 1 { return words.join("") }
-  "{words[..words.size - 1].join(", ")} and {words[words.size - 1]}"
+  "{words[..words.size - 1].join(between)}{before_last}{words[words.size - 1]}"
 }
 
 expect listed(["altos"]) == "altos"

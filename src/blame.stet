@@ -1,11 +1,12 @@
-// What it means for a refusal to name the right beat and the right rule. None of this runs.
+// What it means for a refusal to name the right beat, rule and sections. None of this runs.
 import ../share/chords { Chord }
 import ../share/pieces { Limits }
 import ../share/pitches { Pitch }
 import ../share/scores { Beat, Place }
+import ../share/voices { Voice }
 import ./harmony { Voicing, can_fill }
 import ./lookahead { can_end_on }
-import ./refusals { Rule }
+import ./refusals { BadLeap, Rule, Stuck }
 import ./rulebook {
   has_fifth_in_bass, has_octaves, move_in_octaves, above_root, has_fifths, has_leap, is_set_bass,
   has_awkward_leap, leaps_awkwardly, is_within, leaps_too_far, move_in_fifths, shape, sings,
@@ -237,5 +238,76 @@ pub spec fn forces_octaves(limits: Limits, beats: [Beat], at: Int) -> Bool {
           or has_octaves(limits, from, to)
       }
     }
+  }
+}
+
+// ## Who would have to leap
+
+// Just the sections that make the leap in every way in are named together. If there are none, each
+// that makes it in some way is named as one who might. `reachable` is for the beat before.
+pub spec fn names_leapers(
+  stuck: Stuck,
+  kind: BadLeap,
+  limits: Limits,
+  reachable: [Voicing],
+  beat: Beat,
+) -> Bool {
+  match stuck {
+    :each_of(named) => not named.is_empty() and every voice: Voice {
+      named.has(voice) == (voice != :soprano and always_leaps(voice, kind, limits, reachable, beat))
+    }
+    :one_of(named) => every voice: Voice {
+      (voice == :soprano or not always_leaps(voice, kind, limits, reachable, beat))
+        and named.has(voice)
+          == (voice != :soprano and ever_leaps(voice, kind, limits, reachable, beat))
+    }
+  }
+}
+
+spec fn always_leaps(
+  voice: Voice,
+  kind: BadLeap,
+  limits: Limits,
+  reachable: [Voicing],
+  beat: Beat,
+) -> Bool {
+  every to: Voicing {
+    if to.completes(limits, beat) {
+      every from in reachable {
+        if keeps_earlier_rules(kind, limits, from, to) { leaps(voice, kind, limits, from, to) }
+      }
+    }
+  }
+}
+
+spec fn ever_leaps(
+  voice: Voice,
+  kind: BadLeap,
+  limits: Limits,
+  reachable: [Voicing],
+  beat: Beat,
+) -> Bool {
+  any to: Voicing {
+    to.completes(limits, beat) and any from in reachable {
+      keeps_earlier_rules(kind, limits, from, to) and leaps(voice, kind, limits, from, to)
+    }
+  }
+}
+
+pub spec fn keeps_earlier_rules(kind: BadLeap, limits: Limits, from: Voicing, to: Voicing) -> Bool {
+  not (kind == :awkward and has_leap(limits, from, to))
+}
+
+pub spec fn leaps(voice: Voice, kind: BadLeap, limits: Limits, from: Voicing, to: Voicing) -> Bool {
+  (was, now) = match voice {
+    :soprano => (from.soprano, to.soprano)
+    :alto => (from.alto, to.alto)
+    :tenor => (from.tenor, to.tenor)
+    :bass => (from.bass, to.bass)
+  }
+
+  match kind {
+    :too_wide => leaps_too_far(limits.widest_leap, was, now)
+    :awkward => leaps_awkwardly(limits, was, now)
   }
 }

@@ -205,7 +205,7 @@ test "a gap that's too wide to cross is blamed on a leap, and on the section tha
   expect objection_to(basses_turn, [pitches.note("E2"), none, pitches.note("C4")])
     == "Measure 1, beat 3: too large a leap. The basses would have no way to complete a chord there without leaping more than a fourth."
   expect objection_to(Score { piece }, [pitches.note("G3"), none, pitches.note("C5")])
-    == "Measure 1, beat 3: too large a leap. The altos, tenors and basses would have no way to complete a chord there without leaping more than a fourth."
+    == "Measure 1, beat 3: too large a leap. The altos would have no way to complete a chord there without leaping more than a fourth."
 }
 
 test "a hint passes over a note that would leave a later section only a tritone" {

@@ -26,6 +26,11 @@ pub table Rule | title: Str {
 pub data Fault { rule: Rule, detail: Text }
 pub data Refusal { place: Place, fault: Fault }
 
+pub type BadLeap = too_wide | awkward
+
+// The sections that would have no way forward.
+pub type Stuck = each_of(List<Voice>) | one_of(List<Voice>)
+
 pub fn Refusal.message(self) -> Text { "{@place.name()}: {@fault.rule.title}. {@fault.detail}" }
 
 // Returns none if the score can be finished. The search alone decides that, and the rest of this
@@ -345,11 +350,9 @@ fn no_way_to_reach(limits: Limits, reachable: [Voicing], before: Beat, beat: Bea
     }
 
   voicings = lookahead.voicings(limits, beat)
-
-  // A sketch can have a gap, so a voice with a note on this beat may still have no way to reach it.
-  moving = writers.filter(voice => written_move(voice, before, beat) is none)
-  stuck = no_way_for(moving, goal_of(limits, beat))
+  goal = goal_of(limits, beat)
   if voicings.all(to => reachable.all(from => harmony.has_wide_leap(limits, from, to))) {
+    stuck = no_way_for(who_would_leap(:too_wide, limits, reachable, beat), goal)
     return Fault {
       rule: :leap,
       detail: "{stuck} without leaping more than {limits.widest_leap.phrase}.",
@@ -359,9 +362,13 @@ fn no_way_to_reach(limits: Limits, reachable: [Voicing], before: Beat, beat: Bea
   if voicings.all(to => reachable.all(from => {
     harmony.has_wide_leap(limits, from, to) or harmony.has_awkward_leap(limits, from, to)
   })) {
+    stuck = no_way_for(who_would_leap(:awkward, limits, reachable, beat), goal)
     return Fault { rule: :awkward_leap, detail: "{stuck} without leaping a tritone or a seventh." }
   }
 
+  // A sketch can have a gap, so a voice with a note on this beat may still have no way to reach it.
+  moving = writers.filter(voice => written_move(voice, before, beat) is none)
+  stuck = no_way_for(:each_of(moving), goal)
   if voicings.all(to => reachable.all(from => {
     harmony.has_wide_leap(limits, from, to)
       or harmony.has_awkward_leap(limits, from, to)
@@ -377,6 +384,36 @@ fn no_way_to_reach(limits: Limits, reachable: [Voicing], before: Beat, beat: Bea
   }
 }
 
+fn who_would_leap(kind: BadLeap, limits: Limits, reachable: [Voicing], beat: Beat) -> Stuck {
+  claim blame.names_leapers(result, kind, limits, reachable, beat)
+
+  voicings = lookahead.voicings(limits, beat)
+  in_every_way = writers.filter(voice => voicings.all(to => reachable.all(from => {
+    not kind.is_judged(limits, from, to) or kind.is_made_by(voice, limits, from, to)
+  })))
+
+  if not in_every_way.is_empty() { return :each_of(in_every_way) }
+
+  :one_of(writers.filter(voice => voicings.any(to => reachable.any(from => {
+    kind.is_judged(limits, from, to) and kind.is_made_by(voice, limits, from, to)
+  }))))
+}
+
+// Too large a leap comes first in the order, so a way that has one says nothing about awkward ones.
+fn BadLeap.is_judged(self, limits: Limits, from: Voicing, to: Voicing) -> Bool {
+  self is :too_wide or not harmony.has_wide_leap(limits, from, to)
+}
+
+fn BadLeap.is_made_by(self, voice: Voice, limits: Limits, from: Voicing, to: Voicing) -> Bool {
+  claim result == blame.leaps(voice, self, limits, from, to)
+
+  move = Move { from: from.notes()[Int(voice)], to: to.notes()[Int(voice)] }
+  match self {
+    :too_wide => move.is_too_wide(limits)
+    :awkward => move.is_awkward(limits)
+  }
+}
+
 fn why_no_chord(limits: Limits, beat: Beat) -> Text {
   if harmony.written_voicing(beat) is none { return "{no_way_beneath(limits, beat, "a chord")}." }
   "{spell_notes(limits, beat)} leave out a note of the chord."
@@ -388,11 +425,17 @@ fn goal_of(limits: Limits, beat: Beat) -> Text {
 
 fn no_way_beneath(limits: Limits, beat: Beat, goal: Str) -> Text {
   waiting = writers.filter(voice => beat.note(voice) is none)
-  "{no_way_for(waiting, goal)} in their range, beneath {spell_notes(limits, beat)}"
+  "{no_way_for(:each_of(waiting), goal)} in their range, beneath {spell_notes(limits, beat)}"
 }
 
-fn no_way_for(stuck: [Voice], goal: Str) -> Text {
-  "The {listed(stuck.map(voice => Text(voice.singers)))} would have no way to complete {goal} there"
+fn no_way_for(stuck: Stuck, goal: Str) -> Text {
+  sections = match stuck {
+    :each_of(voices) => listed(voices.map(voice => Text(voice.singers)))
+    :one_of(voices) =>
+      listed(voices.map(voice => Text(voice.singers)), between: ", the ", before_last: " or the ")
+  }
+
+  "The {sections} would have no way to complete {goal} there"
 }
 
 fn spell_move(limits: Limits, move: Move) -> Text {

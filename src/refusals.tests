@@ -76,7 +76,7 @@ test "the altos can't force the lower voices into parallel fifths" {
 
 test "the basses can't force a leap in the next measure" {
   expect verdict("G4 | C4", ["E4", "C4", "C4"])
-    == "Measure 2, beat 1: too large a leap. The altos, tenors and basses would have no way to complete a chord there without leaping more than a fourth."
+    == "Measure 2, beat 1: too large a leap. The basses would have no way to complete a chord there without leaping more than a fourth."
 }
 
 test "any score at all can be judged" (score: Score) { _ = judge(score) }
@@ -111,7 +111,7 @@ test "a set chord with no bass note may have any of its notes in the bass" {
 test "the tenors can't leave the basses too far from a later set bass note" {
   piece = piece_of("A4 | B4[G/G]", "C F G Am", :third)
   expect verdict_on(piece, ["F4", "A3"])
-    == "Measure 2, beat 1: too large a leap. The altos, tenors and basses would have no way to complete the set chord G/G there without leaping more than a major third."
+    == "Measure 2, beat 1: too large a leap. The basses would have no way to complete the set chord G/G there without leaping more than a major third."
   expect verdict_on(piece, ["F4", "C4"]) == "accepted"
   expect verdict_on(piece_of("A4 | B4", "C F G Am", :third), ["F4", "A3"]) == "accepted"
 }
@@ -241,7 +241,7 @@ test "an awkward leap is judged by sound, however it's spelled" {
 
 test "no section can leave the basses only a tritone to a later set bass note" {
   piece = piece_of("C5 | D5[G/B]", "C F G")
-  refusal = "Measure 2, beat 1: awkward leap. The altos, tenors and basses would have no way to complete the set chord G/B there without leaping a tritone or a seventh."
+  refusal = "Measure 2, beat 1: awkward leap. The basses would have no way to complete the set chord G/B there without leaping a tritone or a seventh."
   expect verdict_on(piece, ["A4", "C4"]) == refusal
   expect verdict_on(piece, ["A4", "F4"]) == "accepted"
   expect verdict_on(piece, ["A4", "F4", "F3"]) == refusal
