@@ -69,6 +69,7 @@ One server is one choir.
 - The section with the most points wins a finished relay. Sections that tie share the win.
 - The notes that a singer has chosen but not sent are kept in their browser, and come back until that turn is over or they sign out.
 - A director's setup is kept in their browser until they start it or cancel, even through a sign-out. A sample replaces a melody that they've typed only if they agree.
+- The setup form has its full width whatever is typed in it. The melody's box grows downward with its lines.
 - A hint is free. It gives a note that leaves a way forward, nearest the middle of the range, so it isn't always the smoothest. Checking a whole measure before sending it is free too. Only the section whose turn it is can do either. If the notes chosen so far leave no way forward, a hint names the beat and the rule instead.
 - If a beat breaks several rules, a refusal names one. It also says which voices, notes or set chord are at fault. The order is: out of range, crossed voices, no allowed chord, not the set chord, fifth in the bass, voices too far apart, too large a leap, awkward leap, parallel fifths, parallel octaves. Faults in the written notes come first, in that order. If there are none, it names the first rule, from "no allowed chord" on, that together with those before it leaves no way to complete the beat.
 - In the written notes, "no allowed chord" means that no allowed chord has them all. "Not the set chord" means a note outside the set chord, a wrong bass note under a set one, or four notes that make another allowed chord. Four notes that only leave out a note of their chord are "no allowed chord" too, but any other fault in them is named first.

@@ -35,3 +35,6 @@ fieldset[name=code] { display: contents }
 
 /* A name can be one word of 100 letters. Stet's own messages may quote one. */
 h1, [role=alert] { overflow-wrap: anywhere }
+
+/* The setup's preview comes and goes as a melody is typed, and a scroll bar mustn't do so with it. */
+html:has(form.setup) { overflow-y: scroll }

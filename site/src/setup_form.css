@@ -1,3 +1,6 @@
+/* The look would keep the form narrow, except while the preview is in it. */
+form { max-width: none }
+
 .panels { display: grid; gap: 1.25rem; grid-template-columns: minmax(0, 1fr) }
 .panels > section { align-content: start }
 .stricter { grid-column: 1 / -1 }

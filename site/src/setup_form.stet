@@ -40,6 +40,7 @@ pub view SetupForm(first: Setup) {
     <SampleMenu on.pick={await use_sample(value)}/>
   </header>
   <form
+    class="setup"
     edits={edit @setup}
     key={1}
     on.submit={
