@@ -1,9 +1,10 @@
 // The notes that a singer has chosen, but not sent.
+import random
 import test_tabs { BrowserTab, css }
 import server/scenarios
 import ./main { play }
 import ./relays { drawn_line }
-import ./turns { choose, leave_and_return, rehearsal }
+import ./turns { answers, choose, leave_and_return, rehearsal }
 
 test "a singer who is refused clears a note and gets a hint, by mouse, touch or keyboard"
     with scenarios, test_tabs {
@@ -46,5 +47,64 @@ test "cleared notes stay cleared after any way of leaving" with scenarios, test_
     expect drawn_line(tab, "alto") == "" and tab.count(css(".key :checked")) == 0
     tab.click("Hint")
     expect drawn_line(tab, "alto") == "E4" and tab.is_checked("E4 on beat 1")
+  })
+}
+
+// ## Against a plain list, which has a name for each beat that has a note
+
+fn expect_chosen(tab: BrowserTab, chosen: [Text?]) {
+  for i, note in chosen {
+    expect tab.texts(css("[aria-label='Beat {i + 1}'] .key:has(:checked)"))
+      == [note].filter_map(it => it)
+  }
+
+  expect tab.texts(css(".draft text")) == chosen.filter_map(it => it)
+  expect tab.is_disabled("Send measure") == chosen.has(none)
+}
+
+fn take_random_step(edit rng: random.Rng, tab: BrowserTab, edit chosen: List<Text?>) {
+  beat = rng.below(chosen.size)
+  match rng.below(8) {
+    0 | 1 => if chosen[beat] is not none {
+      tab.click("Clear beat {beat + 1}")
+      chosen[beat] = none
+      expect tab.count(css(".composer .alert")) == 0
+    }
+    2 => if not chosen.has(none) { tab.click("Check") }
+    3 => if rng.below(2) == 0 {
+      tab.reload()
+    } else {
+      tab.click("Choir")
+      tab.back()
+    }
+    else => {
+      offered = tab.texts(css("[aria-label='Beat {beat + 1}'] .key"))
+      note = offered[rng.below(offered.size)]
+      tab.click("{note} on beat {beat + 1}")
+      chosen[beat] = note
+    }
+  }
+}
+
+test "whatever a singer has chosen, clearing leads back to a hint that gives a note"
+    with scenarios, test_tabs {
+  set_time_limit(3m)
+  play(() => {
+    number = each(0, 2, 4)
+    relay = rehearsal(turns_taken: number)
+    tab = relay.writer(number).open_tab("/relays/{relay.id}")
+    var rng = random.new(number), chosen: List<Text?> = [none, none, none]
+    for _ in 0..30 {
+      take_random_step(edit rng, tab, edit chosen)
+      expect_chosen(tab, chosen)
+    }
+
+    for i, note in chosen {
+      if note is not none { tab.click("Clear beat {i + 1}") }
+    }
+
+    tab.click("Hint")
+    expect tab.count(css("[aria-label='Beat 1'] :checked")) == 1
+    expect relay.entries().join(", ") == answers[..number].join(", ")
   })
 }
