@@ -40,6 +40,7 @@ One server is one choir.
 - A refusal never says that a section would have to leap when it wouldn't.
 - In a relay that forbids awkward leaps, a hint never leads a section into one, or leaves a later section no way but one.
 - A measure passes Check exactly when Send would accept it.
+- Whatever a singer has chosen, they can get back to a hint that gives a note.
 
 ### The drawing
 - The name of every note can be read in full, whether it has been sent or not.
@@ -68,6 +69,7 @@ One server is one choir.
 - Each move from one note to the next scores for its section: 3 points for staying or a step, 2 for a third, 1 for a fourth, and none for more. A move across a bar line counts for the later measure.
 - The section with the most points wins a finished relay. Sections that tie share the win.
 - The notes that a singer has chosen but not sent are kept in their browser, and come back until that turn is over or they sign out.
+- Each beat has a Clear button, which leaves it as if no note had been chosen there, and takes away any refusal. Clearing is free, and never touches an accepted entry.
 - A director's setup is kept in their browser until they start it or cancel, even through a sign-out. A sample replaces a melody that they've typed only if they agree.
 - The setup form has its full width whatever is typed in it. The melody's box grows downward with its lines.
 - A hint is free. It gives a note that leaves a way forward, nearest the middle of the range, so it isn't always the smoothest. Checking a whole measure before sending it is free too. Only the section whose turn it is can do either. If the notes chosen so far leave no way forward, a hint names the beat and the rule instead.

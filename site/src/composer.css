@@ -21,4 +21,6 @@ output { margin-inline-end: auto; font-weight: 600; color: var(--voice) }
 .key:has(:checked) { background: var(--voice); color: var(--card); font-weight: 600 }
 .key:has(:focus-visible) { outline: 2px solid var(--ring); outline-offset: 1px }
 
+.clear { min-width: 0; margin-top: 2px; padding-inline: 0; font-size: .75rem }
+
 @media (pointer: coarse) { .key { line-height: 2.1rem } }

@@ -18,7 +18,7 @@ pub view Composer(relay_id: Text, score: Score, turn: Turn, edit sketch: Sketch)
   live worth = @earned.sum(it => it else 0).with_noun("point", "points")
 
   fn choose(beat: Size, note: Pitch) {
-    @sketch.choose(beat, note)
+    @sketch.set(beat, note)
     for heard in @beats[beat].notes() + [note] { synth.sound(heard, 600ms) }
   }
 
@@ -64,6 +64,7 @@ pub view Composer(relay_id: Text, score: Score, turn: Turn, edit sketch: Sketch)
           earned={@earned[i]}
           class.refused={@sketch.objection?.place == beat.place}
           on.choose={choose(i, value)}
+          on.clear={@sketch.set(i, none)}
         />
       }
     </div>
@@ -93,6 +94,7 @@ view BeatKeys(
   chosen: Pitch?,
   earned: Int?,
   on.choose: Pitch,
+  on.clear,
   ...div,
 ) {
   live number = beat.place.beat + 1
@@ -118,6 +120,17 @@ view BeatKeys(
         {limits.spell(note)}
       </label>
     }
+
+    // It's never `disabled`, since pressing it would then lose the keyboard's place.
+    <button
+      type="button"
+      class="small clear"
+      aria-label="Clear beat {@number}"
+      aria-disabled={chosen is none}
+      on.click={if chosen is not none { on.clear() }}
+    >
+      "Clear"
+    </button>
     <small class="earned">
       if earned is some(count) { "+{count}" }
     </small>

@@ -47,7 +47,7 @@ view Workspace(relay: RelayView, edit sounding: Size?) {
   task keep_sketch {
     restart on @sketch.notes
 
-    if @sketch.notes.any(note => note is not none) {
+    if @sketch.notes != Sketch(relay, @kept.value).notes {
       @kept.set(KeptSketch { entry_count: relay.score.entries.size, notes: @sketch.notes })
     }
   }

@@ -23,7 +23,8 @@ pub fn Sketch.new(relay: RelayView, kept: KeptSketch) -> Sketch {
   Sketch { notes: if is_current { kept.notes } else { tune.map(_ => none) } }
 }
 
-pub fn Sketch.choose(edit self, beat: Size, note: Pitch) {
+// With none, this clears the beat.
+pub fn Sketch.set(edit self, beat: Size, note: Pitch?) {
   @notes[beat] = note
   @objection = none
 }
