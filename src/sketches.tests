@@ -1,7 +1,7 @@
 // The notes that a singer has chosen, but not sent.
 import random
 import test_tabs { BrowserTab, css }
-import server/scenarios
+import server/scenarios { becomes_true, wait }
 import ./main { play }
 import ./relays { drawn_line }
 import ./turns { answers, choose, leave_and_return, rehearsal }
@@ -47,6 +47,69 @@ test "cleared notes stay cleared after any way of leaving" with scenarios, test_
     expect drawn_line(tab, "alto") == "" and tab.count(css(".key :checked")) == 0
     tab.click("Hint")
     expect drawn_line(tab, "alto") == "E4" and tab.is_checked("E4 on beat 1")
+  })
+}
+
+// ## In several tabs
+
+fn all_show(tabs: [BrowserTab], notes: Str) -> Bool {
+  becomes_true(2s, () => tabs.all(tab => drawn_line(tab, "alto") == notes))
+}
+
+test "a singer's tabs show the same notes, and each changes only its own beat"
+    with scenarios, test_tabs {
+  play(() => {
+    relay = rehearsal()
+    address = "/relays/{relay.id}"
+    (first, second) = (relay.ann.open_tab(address), relay.ann.open_tab(address))
+    choose(first, "E4 E4")
+    second.click("G4 on beat 3")
+    expect all_show([first, second], "E4 E4 G4")
+
+    second.click("Clear beat 2")
+    expect all_show([first, second], "E4 G4") and not first.is_checked("E4 on beat 2")
+    first.click("E4 on beat 2")
+    first.reload()
+    first.click("Send measure")
+    expect relay.entries() == ["E4 E4 G4"]
+  })
+}
+
+test "a refusal goes when its note is cleared in another tab, even if it's still on its way"
+    with scenarios, test_tabs {
+  play(() => {
+    relay = rehearsal()
+    address = "/relays/{relay.id}"
+    (first, second) = (relay.ann.open_tab(address), relay.ann.open_tab(address))
+    choose(first, "G4 A4 A4")
+    is_late = each(false, true)
+    if is_late { first.set_network(:late_request(2s)) }
+    first.click("Send measure")
+    expect first.is_visible("Measure 1, beat 3: no allowed chord.") != is_late
+
+    second.click("Clear beat 3")
+    wait(10s)
+    expect all_show([first, second], "G4 A4") and first.count(css(".composer .alert")) == 0
+  })
+}
+
+test "a tab that's still at an earlier turn leaves a later turn's notes alone"
+    with scenarios, test_tabs {
+  play(() => {
+    relay = rehearsal()
+    behind = relay.ann.open_tab("/relays/{relay.id}")
+    behind.hide()  // A hidden tab doesn't follow the relay.
+    for number in 0..3 { relay.take_turn(number) }
+    current = relay.ann.open_tab("/relays/{relay.id}")
+    choose(current, "G4 G4")
+
+    behind.set_network(:offline)
+    behind.show()
+    expect behind.has_text(css(".composer"), "each beat of measure 1.")
+    behind.click("E4 on beat 1")
+    behind.set_network(:ok)
+    current.reload()
+    expect current.texts(css(".draft text")) == ["G4", "G4"]
   })
 }
 
