@@ -171,3 +171,23 @@ test "whatever a singer has chosen, clearing leads back to a hint that gives a n
     expect relay.entries().join(", ") == answers[..number].join(", ")
   })
 }
+
+test "whatever a singer does in any of her tabs, they all show the same notes"
+    with scenarios, test_tabs {
+  set_time_limit(3m)
+  play(() => {
+    relay = rehearsal()
+    tabs = List.filled_by(3, _ => relay.ann.open_tab("/relays/{relay.id}"))
+    var rng = random.new(1), chosen: List<Text?> = [none, none, none]
+    for _ in 0..40 {
+      // The others stay where they are, or one is on another screen and then comes Back.
+      (acting, away) = (rng.below(3), rng.below(6))
+      leaves = away < 3 and away != acting
+      if leaves { tabs[away].click("Choir") }
+      take_random_step(edit rng, tabs[acting], edit chosen)
+      if leaves { tabs[away].back() }
+      wait(1s)
+      for tab in tabs { expect_chosen(tab, chosen) }
+    }
+  })
+}
