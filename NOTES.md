@@ -68,7 +68,7 @@ One server is one choir.
 - Where notes are too close for their names, the names move apart, in the order of their pitches and in their voices' colors. The lines stay at their pitches.
 - Each move from one note to the next scores for its section: 3 points for staying or a step, 2 for a third, 1 for a fourth, and none for more. A move across a bar line counts for the later measure.
 - The section with the most points wins a finished relay. Sections that tie share the win.
-- The notes that a singer has chosen but not sent are kept in their browser, and come back until that turn is over or they sign out.
+- The notes that a singer has chosen but not sent are kept in their browser, and come back until that turn is over or they sign out. All of their tabs in that browser show the same notes, and choosing or clearing in one changes only that beat. A refusal shows only in the tab that asked, until the notes change in any.
 - Each beat has a Clear button, which leaves it as if no note had been chosen there, and takes away any refusal. Clearing is free, and never touches an accepted entry.
 - A director's setup is kept in their browser until they start it or cancel, even through a sign-out. A sample replaces a melody that they've typed only if they agree.
 - The setup form has its full width whatever is typed in it. The melody's box grows downward with its lines.

@@ -44,6 +44,9 @@ Each note's name is drawn in an oval, its head. It's proved that every note on a
 
 What's then painted is only tested: that heads stay near their lines, that each name can be read in full, that set chords can be read and are under the right beats, and which notes are tinted. Names and set chords are measured in Chromium, at a phone's width and a wide one.
 
+### A singer's unsent notes
+It's proved that keeping a chosen or cleared note changes no other beat of that turn's kept notes, and nothing of a later turn's. That each tab then shows them, and that clearing brings Hint back, are only tested. A browser has no lock on its storage, so of two changes that are made in two tabs within a few milliseconds, one may be lost.
+
 ### Changing a name
 It's proved that changing my name saves the name that I asked for, even if someone else has it, unless I've changed mine elsewhere meanwhile. It changes no other name, section, request or relay, and a refused change saves nothing. That my role stays, that a bad name or a visitor is refused, and that the new name shows on each screen are only tested.
 
@@ -53,7 +56,7 @@ It's proved that a singer with no section learns nothing about the relays or the
 The rest is only tested, by trying every route: that visitors see nothing, and that only directors see email addresses and who is waiting.
 
 ### Where the proofs stop
-The proofs trust Stet's libraries to say who is calling, and to store the rows. Joining, signing in and roles, the queries that list and show relays, and the rest of the page, with the sketches and setups that it keeps, are only tested. No test listens to the sound.
+The proofs trust Stet's libraries to say who is calling, and to store the rows. Joining, signing in and roles, the queries that list and show relays, and the rest of the page, with the setups that it keeps, are only tested. No test listens to the sound.
 
 `stet test --scripts` runs the tests. They need Chromium, and one script needs Python 3.
 

@@ -75,6 +75,22 @@ test "a singer's tabs show the same notes, and each changes only its own beat"
   })
 }
 
+test "a tab that comes back doesn't undo what another has done meanwhile"
+    with scenarios, test_tabs {
+  play(() => {
+    relay = rehearsal()
+    address = "/relays/{relay.id}"
+    (first, second) = (relay.ann.open_tab(address), relay.ann.open_tab(address))
+    choose(first, "E4 E4 G4")
+    first.click("Relays")
+    second.click("G4 on beat 1")
+    second.click("Clear beat 2")
+    if each(true, false) { first.back() } else { first.click("Cadence") }
+    wait(1s)
+    for tab in [first, second] { expect_chosen(tab, ["G4", none, "G4"]) }
+  })
+}
+
 test "a refusal goes when its note is cleared in another tab, even if it's still on its way"
     with scenarios, test_tabs {
   play(() => {
@@ -110,6 +126,26 @@ test "a tab that's still at an earlier turn leaves a later turn's notes alone"
     behind.set_network(:ok)
     current.reload()
     expect current.texts(css(".draft text")) == ["G4", "G4"]
+  })
+}
+
+test "a singer can choose, clear and send, even if her browser can't keep the notes"
+    with scenarios, test_tabs {
+  play(() => {
+    relay = rehearsal()
+    tab = relay.ann.open_tab("/relays/{relay.id}")
+    if each(true, false) {
+      tab.set_storage_full(true)
+    } else {
+      // The server has gone back to a backup, so what's kept is for a turn that hasn't come.
+      tab.store(:local, "sketch {relay.id}", `{"entry_count":3,"notes":[67,null,null]}`)
+    }
+
+    choose(tab, "G4 A4 A4")
+    tab.click("Clear beat 3")
+    tab.click("Hint")
+    tab.click("Send measure")
+    expect relay.entries() == ["G4 A4 G4"]
   })
 }
 

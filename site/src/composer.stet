@@ -11,14 +11,20 @@ import ./set_chord_label { SetChordLabel }
 import ./sketches { Sketch }
 import ./synth
 
-pub view Composer(relay_id: Text, score: Score, turn: Turn, edit sketch: Sketch) {
+pub view Composer(
+  relay_id: Text,
+  score: Score,
+  turn: Turn,
+  edit sketch: Sketch,
+  on.set_note: (Size, Pitch?),
+) {
   live limits = score.piece.limits
   live beats = score.beats().filter(beat => beat.place.measure == turn.measure)
   live earned = points.for_each_beat(score.beats_with(@sketch.notes), turn)
   live worth = @earned.sum(it => it else 0).with_noun("point", "points")
 
   fn choose(beat: Size, note: Pitch) {
-    @sketch.set(beat, note)
+    on.set_note((beat, note))
     for heard in @beats[beat].notes() + [note] { synth.sound(heard, 600ms) }
   }
 
@@ -40,7 +46,8 @@ pub view Composer(relay_id: Text, score: Score, turn: Turn, edit sketch: Sketch)
     good_news = "Measure {turn.measure + 1} is accepted, for {@worth}."
     match await Server.turns.write(relay_id, turn, notes) {
       :accepted => toasts.show(good_news, kind: :success)
-      :refused(objection) => @sketch.objection = objection
+      // Another tab may have changed the notes meanwhile.
+      :refused(objection) => if @sketch.measure() == notes { @sketch.objection = objection }
     }
   }
 
@@ -64,7 +71,7 @@ pub view Composer(relay_id: Text, score: Score, turn: Turn, edit sketch: Sketch)
           earned={@earned[i]}
           class.refused={@sketch.objection?.place == beat.place}
           on.choose={choose(i, value)}
-          on.clear={@sketch.set(i, none)}
+          on.clear={on.set_note((i, none))}
         />
       }
     </div>

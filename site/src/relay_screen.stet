@@ -1,5 +1,6 @@
 // One relay: its four parts, whose turn it is, and how the sections are doing.
 import storage
+import ../../share/pitches { Pitch }
 import ../../share/scores { Turn }
 import ../../src/choir
 import ../../src/relays { RelayView }
@@ -44,12 +45,17 @@ view Workspace(relay: RelayView, edit sounding: Size?) {
   live turn = relay.score.turn()
   live beats = relay.score.beats_with(@sketch.notes)
 
-  task keep_sketch {
-    restart on @sketch.notes
+  fn set_note(beat: Size, note: Pitch?) {
+    @sketch.set(beat, note)
+    (entry_count, beat_count) = (relay.score.entries.size, @sketch.notes.size)
+    @kept.change(it => it.set(entry_count, beat_count, beat, note))
+  }
 
-    if @sketch.notes != Sketch(relay, @kept.value).notes {
-      @kept.set(KeptSketch { entry_count: relay.score.entries.size, notes: @sketch.notes })
-    }
+  task follow_other_tabs {
+    restart on @kept.value
+
+    shared = Sketch(relay, @kept.value)
+    if shared.notes != @sketch.notes { @sketch = shared }
   }
 
   <div class="workspace">
@@ -72,7 +78,13 @@ view Workspace(relay: RelayView, edit sounding: Size?) {
       if @turn is some(turn) {
         <div class="turn">
           if relay.is_my_turn {
-            <Composer relay_id={relay.id} score={relay.score} turn={turn} sketch={edit @sketch}/>
+            <Composer
+              relay_id={relay.id}
+              score={relay.score}
+              turn={turn}
+              sketch={edit @sketch}
+              on.set_note={set_note(value.0, value.1)}
+            />
           } else {
             <Waiting turn={turn}/>
           }

@@ -13,6 +13,28 @@ pub data KeptSketch { entry_count: Int = 0, notes: List<Pitch?> = [] }
 
 pub KeptSketch is Json
 
+// All of a singer's tabs share what's kept, so this changes one beat and leaves the rest.
+pub fn KeptSketch.set(edit self, entry_count: Int, beat_count: Size, beat: Size, note: Pitch?) {
+  require beat < beat_count
+  claim if old @entry_count > entry_count {
+    identical(self, old self)
+  } else {
+    @entry_count == entry_count and @notes.size == beat_count and @notes[beat] == note
+  }
+
+  claim if old @entry_count == entry_count and old @notes.size == beat_count {
+    every other in 0..beat_count { other == beat or @notes[other] == (old @notes)[other] }
+  }
+
+  // A tab that hasn't heard that its turn is over mustn't replace a later turn's notes.
+  if @entry_count > entry_count { return }
+  if @entry_count < entry_count or @notes.size != beat_count {
+    self = KeptSketch { entry_count, notes: List.filled(beat_count, none) }
+  }
+
+  @notes[beat] = note
+}
+
 // Goes on from the notes that were kept, if they're for the turn that this singer now has.
 pub fn Sketch.new(relay: RelayView, kept: KeptSketch) -> Sketch {
   turn = relay.score.turn() else return Sketch { notes: [] }
