@@ -1,0 +1,97 @@
+// A setup that's copied from a relay, when that relay is deleted.
+import calls { Seen }
+import test_tabs { BrowserTab, css }
+import server/scenarios { TestClient, becomes_true, wait }
+import ../share/pieces { Stricter }
+import ../share/setups { Setup }
+import ./account { signed_in }
+import ./directing { Progress }
+import ./main { play }
+import ./people { invited }
+import ./relays
+
+const amen = Setup {
+  ..Setup("Amen", "C5 C5 D5 | E5 D5 C5", "C F G"),
+  stricter: Stricter { close_spacing: true },
+}
+
+const no_such_relay = "There's no such relay. It may have been deleted."
+const way_back = "Continue your setup from “Amen”"
+
+fn delete(director: TestClient, id: Str) {
+  director.send(Server.directing.delete(Seen.of(Progress { id, entry_count: 0 })))
+}
+
+fn change_copy(tab: BrowserTab) {
+  tab.type("Melody", "C5 C5 D5 | E5 D5 C5 | F5 E5 C5")
+  tab.type("Lowest tenor note", "50")
+  tab.type("Widest leap", "Up to a fourth")
+}
+
+fn expect_changed_copy(tab: BrowserTab) {
+  expect tab.value("Title") == "Amen" and tab.value("Allowed chords") == "C F G"
+  expect tab.value("Melody") == "C5 C5 D5 | E5 D5 C5 | F5 E5 C5"
+  expect tab.texts(css(".panels output")) == ["C4 to G5", "G3 to D5", "D3 to G4", "E2 to C4"]
+  expect tab.value("Widest leap") == "fourth"
+  expect tab.is_checked("Close spacing") and tab.count(css("[role=switch]:checked")) == 1
+}
+
+test "a director deletes the relay that they copied, and the list leads back to their setup"
+    with scenarios, test_tabs {
+  set_time_limit(3m)
+  play(() => {
+    admin = signed_in("admin")
+    id = admin.send(Server.directing.start(amen))
+    first = admin.open_tab("/relays/new")
+    first.type("Melody", "E4 F4")
+    first.click("Relays")
+    first.click("Amen")
+    first.click("More")
+    first.click("Start a new relay from this")
+    change_copy(first)
+    first.back()
+    first.click("More")
+    first.click("Delete this relay")
+    first.click("Delete")
+    first.close()
+
+    tab = admin.open_tab("/")
+    tab.click(way_back)
+    expect_changed_copy(tab)
+    tab.click("Start the relay")
+    var meant = Setup { ..amen, melody: "C5 C5 D5 | E5 D5 C5 | F5 E5 C5", widest_leap: :fourth }
+    meant.ranges.tenor.low = 50
+    [started] = admin.send(Server.relays.overview(none)).under_way else never
+    expect Setup.of_piece(started.title, started.score.piece) == meant
+
+    tab.click("Relays")
+    expect tab.is_visible("Amen") and not tab.is_visible(way_back)
+    tab.click("Start a relay")
+    expect tab.value("Melody") == "E4 F4"
+    tab.visit("/relays/{id}/again")
+    expect tab.is_visible(no_such_relay)
+  })
+}
+
+test "an open setup stays when another director deletes its relay, until it's canceled"
+    with scenarios, test_tabs {
+  set_time_limit(3m)
+  play(() => {
+    (admin, (dee, _)) = (signed_in("admin"), invited("dee", :director))
+    id = admin.send(Server.directing.start(amen))
+    tab = admin.open_tab("/relays/{id}/again")
+    change_copy(tab)
+    tab.focus("Melody")
+    delete(dee, id)
+    wait(15s)
+    expect_changed_copy(tab)
+    expect tab.is_focused("Melody")
+    tab.reload()
+    expect_changed_copy(tab)
+
+    tab.click("Cancel")
+    expect tab.is_visible("Start a relay") and not tab.is_visible(way_back)
+    tab.visit("/relays/{id}/again")
+    expect tab.is_visible(no_such_relay) and not tab.is_visible("Melody")
+  })
+}
