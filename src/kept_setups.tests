@@ -1,5 +1,6 @@
 // A setup that's copied from a relay, when that relay is deleted.
 import calls { Seen }
+import random
 import test_tabs { BrowserTab, css }
 import server/scenarios { TestClient, becomes_true, wait }
 import ../share/pieces { Stricter }
@@ -83,7 +84,7 @@ test "an open setup stays when another director deletes its relay, until it's ca
     change_copy(tab)
     tab.focus("Melody")
     delete(dee, id)
-    wait(15s)
+    wait(2s)
     expect_changed_copy(tab)
     expect tab.is_focused("Melody")
     tab.reload()
@@ -93,5 +94,90 @@ test "an open setup stays when another director deletes its relay, until it's ca
     expect tab.is_visible("Start a relay") and not tab.is_visible(way_back)
     tab.visit("/relays/{id}/again")
     expect tab.is_visible(no_such_relay) and not tab.is_visible("Melody")
+  })
+}
+
+// Changes one part of the form, and the same part of `meant`.
+fn change_part(part: Int, tab: BrowserTab, edit meant: Setup) {
+  match part {
+    0 => {
+      meant.title += " again"
+      tab.type("Title", meant.title)
+    }
+    1 => {
+      meant.melody += " | C5[C/C]"
+      tab.type("Melody", meant.melody)
+    }
+    2 => {
+      meant.chords += " Am"
+      tab.type("Allowed chords", meant.chords)
+    }
+    3 => {
+      meant.ranges.bass.high -= 1
+      tab.press_in("Highest bass note", "left")
+    }
+    4 => {
+      meant.widest_leap = :full_octave
+      tab.type("Widest leap", "Up to an octave")
+    }
+    else => {
+      meant.stricter.close_spacing = false
+      tab.click("Close spacing")
+    }
+  }
+}
+
+test "no deletion costs any changed setup, whatever was changed and however it was left"
+    with scenarios, test_tabs {
+  set_time_limit(5m)
+  play(() => {
+    admin = signed_in("admin")
+    var rng = random.new(each(1, 2)), tab = admin.open_tab("/"), kept = List<(Text, Setup)>()
+    for part in 0..6 {
+      var setup = Setup { ..amen, title: "Amen {part}", widest_leap: :sixth }
+      setup.ranges.alto.low = 53
+      id = admin.send(Server.directing.start(setup))
+      tab.visit("/relays/{id}/again")
+      link = "Continue your setup from “{setup.title}”"
+
+      // The relay goes before the change, after it, or once the form has been left.
+      moment = rng.below(3)
+      if moment == 0 {
+        delete(admin, id)
+        wait(2s)
+      }
+
+      change_part(part, tab, edit setup)
+      if moment == 1 {
+        delete(admin, id)
+        wait(2s)
+      }
+
+      match rng.below(4) {
+        0 => tab.click("Relays")
+        1 => tab.visit("/choir")
+        2 => {
+          tab.click("Relays")
+          tab = admin.open_tab("/")
+        }
+        else => {
+          tab.close()
+          tab = admin.open_tab("/")
+        }
+      }
+
+      if moment == 2 { delete(admin, id) }
+      kept.push((link, setup))
+    }
+
+    for done, (link, meant) in kept {
+      tab.click("Relays")
+      expect Set.of(tab.texts(css(".kept-setup"))) == Set.of(kept[done..].map(it => it.0))
+      wait(1s)
+      tab.click(link)
+      tab.click("Start the relay")
+      started = admin.send(Server.relays.overview(none)).under_way[0]
+      expect Setup.of_piece(started.title, started.score.piece) == meant
+    }
   })
 }
