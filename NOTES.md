@@ -14,6 +14,7 @@ One server is one choir.
 - Only a director decides who is in which section, so a singer can't change sections to take another's turn. Nobody is in two.
 - Only a director starts or deletes a relay, and sees email addresses and who is waiting. An admin is a director who can also give out roles.
 - Changing my name changes my own name and nothing else.
+- No relay's deletion ever costs a director a setup that they've changed.
 
 ### Taking turns
 - Each measure is written by the altos, then the tenors, then the basses.
@@ -71,6 +72,8 @@ One server is one choir.
 - The notes that a singer has chosen but not sent are kept in their browser, and come back until that turn is over or they sign out. All of their tabs in that browser show the same notes, and choosing or clearing in one changes only that beat. A refusal shows only in the tab that asked, until the notes change in any.
 - Each beat has a Clear button, which leaves it as if no note had been chosen there, and takes away any refusal. Clearing is free, and never touches an accepted entry.
 - A director's setup is kept in their browser until they start it or cancel, even through a sign-out. A sample replaces a melody that they've typed only if they agree.
+- A setup that's copied from a relay is kept whole once it's changed, and the list of relays links to it by that relay's title. Its form stays open if the relay is deleted, even before any change. With nothing kept, a deleted relay's addresses say that there's no such relay.
+- A setup that another tab has, or that an earlier release kept from a relay that has since gone, waits on its form for "Continue here".
 - The setup form has its full width whatever is typed in it. The melody's box grows downward with its lines.
 - A hint is free. It gives a note that leaves a way forward, nearest the middle of the range, so it isn't always the smoothest. Checking a whole measure before sending it is free too. Only the section whose turn it is can do either. If the notes chosen so far leave no way forward, a hint names the beat and the rule instead.
 - If a beat breaks several rules, a refusal names one. It also says which voices, notes or set chord are at fault. The order is: out of range, crossed voices, no allowed chord, not the set chord, fifth in the bass, voices too far apart, too large a leap, awkward leap, parallel fifths, parallel octaves. Faults in the written notes come first, in that order. If there are none, it names the first rule, from "no allowed chord" on, that together with those before it leaves no way to complete the beat.

@@ -56,7 +56,7 @@ It's proved that a singer with no section learns nothing about the relays or the
 The rest is only tested, by trying every route: that visitors see nothing, and that only directors see email addresses and who is waiting.
 
 ### Where the proofs stop
-The proofs trust Stet's libraries to say who is calling, and to store the rows. Joining, signing in and roles, the queries that list and show relays, and the rest of the page, with the setups that it keeps, are only tested. No test listens to the sound.
+The proofs trust Stet's libraries to say who is calling, and to store the rows. Joining, signing in and roles, the queries that list and show relays, and the rest of the page, with the setups that it keeps, are only tested. That includes a copied setup outlasting its relay, and the form keeping its width. No test listens to the sound.
 
 `stet test --scripts` runs the tests. They need Chromium, and one script needs Python 3.
 

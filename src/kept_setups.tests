@@ -2,10 +2,11 @@
 import calls { Seen }
 import random
 import test_tabs { BrowserTab, css }
-import server/scenarios { TestClient, becomes_true, wait }
+import server/scenarios { TestClient, wait }
 import ../share/pieces { Stricter }
 import ../share/setups { Setup }
-import ./account { signed_in }
+import ./account { sign_in_by_form, signed_in }
+import ./choir { singer }
 import ./directing { Progress }
 import ./main { play }
 import ./people { invited }
@@ -92,8 +93,105 @@ test "an open setup stays when another director deletes its relay, until it's ca
 
     tab.click("Cancel")
     expect tab.is_visible("Start a relay") and not tab.is_visible(way_back)
-    tab.visit("/relays/{id}/again")
+    if each(true, false) { tab.back() } else { tab.visit("/relays/{id}/again") }
     expect tab.is_visible(no_such_relay) and not tab.is_visible("Melody")
+  })
+}
+
+test "a setup whose relay has gone outlasts a sign-out" with scenarios, test_tabs {
+  play(() => {
+    admin = signed_in("admin")
+    id = admin.send(Server.directing.start(amen))
+    tab = admin.open_tab("/relays/{id}/again")
+    change_copy(tab)
+    delete(admin, id)
+    tab.click("Sign out")
+    sign_in_by_form(tab, "admin", "a-password")
+    tab.click(way_back)
+    expect_changed_copy(tab)
+  })
+}
+
+test "a copy that wasn't changed isn't kept" with scenarios, test_tabs {
+  play(() => {
+    admin = signed_in("admin")
+    id = admin.send(Server.directing.start(amen))
+    tab = admin.open_tab("/relays/{id}/again")
+    tab.click("Relays")
+    expect tab.is_visible("Amen") and not tab.is_visible(way_back)
+
+    delete(admin, id)
+    tab.back()
+    wait(2s)
+    expect tab.is_visible(no_such_relay)
+    for address in ["/relays/{id}", "/relays/{id}/again"] {
+      tab.visit(address)
+      expect tab.is_visible(no_such_relay) and tab.is_visible("Go to the relays")
+    }
+
+    expect singer("ann", :alto).open_tab("/relays/{id}/again").is_visible(no_such_relay)
+  })
+}
+
+test "a form whose relay has gone stays open when its change is undone" with scenarios, test_tabs {
+  play(() => {
+    admin = signed_in("admin")
+    id = admin.send(Server.directing.start(amen))
+    tab = admin.open_tab("/relays/{id}/again")
+    tab.click("No six-four chords")
+    delete(admin, id)
+    tab.reload()
+    tab.click("No six-four chords")
+    wait(2s)
+    change_copy(tab)
+    tab.reload()
+    expect_changed_copy(tab)
+  })
+}
+
+test "canceling one tab's copy of a deleted relay leaves another tab's" with scenarios, test_tabs {
+  play(() => {
+    admin = signed_in("admin")
+    id = admin.send(Server.directing.start(amen))
+    (first, second) = (admin.open_tab("/relays/{id}/again"), admin.open_tab("/relays/{id}/again"))
+    change_copy(first)
+    second.type("Title", "Another")
+    delete(admin, id)
+    second.click("Cancel")
+    second.click(way_back)
+    second.click("Continue here")
+    expect_changed_copy(second)
+  })
+}
+
+test "a setup that was kept without its original, as by an earlier release, is still whole"
+    with scenarios, test_tabs {
+  play(() => {
+    admin = signed_in("admin")
+    id = admin.send(Server.directing.start(amen))
+    tab = admin.open_tab("/relays/{id}/again")
+    change_copy(tab)
+    tab.click("Relays")
+    tab.store(:unsent, "original setups", none)
+    delete(admin, id)
+    tab.reload()
+    tab.click("Continue your setup from an earlier relay")
+    tab.click("Continue here")
+    expect_changed_copy(tab)
+    tab.click("Start the relay")
+    expect tab.is_visible("Measure 1 of 3 · Altos' turn")
+  })
+}
+
+test "the way back to a setup fits a phone, whatever its title" with scenarios, test_tabs {
+  play(() => {
+    admin = signed_in("admin")
+    id = admin.send(Server.directing.start(Setup { ..amen, title: "W".repeat(80) }))
+    tab = admin.open_tab("/relays/{id}/again")
+    change_copy(tab)
+    tab.click("Relays")
+    tab.resize(390, 800)
+    expect tab.is_visible(css(".kept-setup")) and not tab.overflows_horizontally(css("html"))
   })
 }
 

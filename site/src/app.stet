@@ -2,7 +2,7 @@
 // import that file here.
 import calls { CallError }
 import site
-import ./layout { Layout, Lobby }
+import ./layout { ErrorCard, Layout, Lobby }
 import ./account_screen
 import ./choir_screen
 import ./home_screen
@@ -22,9 +22,6 @@ view ErrorPage(error: CallError) at else in Layout {
   if error.kind is :signed_out and not Server.session_ended {
     <Lobby><SignInForm/></Lobby>
   } else {
-    <div class="card stack notice-card">
-      <h1>{error.message}</h1>
-      <a class="button" href="/">"Go to the relays"</a>
-    </div>
+    <ErrorCard error={error}/>
   }
 }

@@ -2,6 +2,7 @@
 import ../../src/choir { Me }
 import ../../src/relays { ListedRelay, Overview }
 import ./director_notice { DirectorNotice }
+import ./kept_setups { KeptSetups }
 import ./layout { Shell }
 import ./relay_card { RelayCard }
 import ./waiting_room { WaitingRoom }
@@ -34,7 +35,7 @@ view Relays(me: Me, before: Text?) {
       <a class="button primary" href="/relays/new">"Start a relay"</a>
     }
   </header>
-  if me.is_director { <DirectorNotice/> }
+  if me.is_director { <DirectorNotice/> <KeptSetups/> }
   if @overview is some(overview) { <Lists overview={overview}/> }
 }
 

@@ -1,5 +1,6 @@
 // What the screens share.
 import avatar { Avatar }
+import calls { CallError }
 import drafts
 import icons { Icon }
 import router
@@ -77,6 +78,14 @@ view Logo() {
     <polyline class="tenor" points="2,20 11,21 21,18 30,20"/>
     <polyline class="bass" points="2,26 11,29 21,25 30,29"/>
   </svg>
+}
+
+// Stands in for a screen that can't be shown.
+pub view ErrorCard(error: CallError) {
+  <div class="card stack notice-card">
+    <h1>{error.message}</h1>
+    <a class="button" href="/">"Go to the relays"</a>
+  </div>
 }
 
 // An input and its label. If what's typed is refused, Stet puts the reason after the label, inside
