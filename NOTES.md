@@ -1,7 +1,7 @@
 # Notes
 
 ## Open questions
-- Should a relay that started before the rule on awkward leaps get any of it? The ticket says "from now on", but a relay keeps the rules that it started under, and one that already has a tritone, or has no way but one, would be stuck. So it accepts awkward leaps to its end, and its hints may still give them. "Start a new relay from this" plays the same tune under the new rule.
+None.
 
 ## Rules that always hold
 
@@ -26,7 +26,7 @@ One server is one choir.
 ### Harmony
 - Every note is in its voice's range, and no higher than the voice above it. Neighbors may share a note.
 - No alto, tenor or bass leaps farther than the director allows, even across a bar line.
-- No alto, tenor or bass makes an awkward leap: a tritone (6 semitones) or a seventh (10 or 11), up or down, even across a bar line. Every relay that's started now has this rule, whatever its widest leap, and no setup can turn it off. A relay that started before the rule doesn't have it.
+- No alto, tenor or bass makes an awkward leap: a tritone (6 semitones) or a seventh (10 or 11), up or down, even across a bar line. Every relay that's started now has this rule, whatever its widest leap, and no setup can turn it off. A relay that started before the rule gets none of it, even in its hints.
 - The widest leap, and every smaller one that isn't awkward, is allowed.
 - No two voices, the melody included, move in the same direction from one perfect fifth to another. A fifth plus octaves counts as a fifth.
 - On every beat the four voices sing one allowed chord: all of its notes and no others, with any of them in the bass, unless a rule below says otherwise.
