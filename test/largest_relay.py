@@ -6,6 +6,7 @@ each beat has hundreds of voicings. Its leaps are the narrowest, so few of those
 It's played again with set chords and all three stricter rules, and with just the rule on parallel
 octaves, which is the slowest to search since it rules out moves and no voicings. Last, it's
 played with leaps of up to an octave, where the rule on awkward leaps rules out the most.
+Two of them also get a hint across too wide a gap, whose refusal has to find who would leap.
 """
 import json
 import os
@@ -77,6 +78,11 @@ def notes_from_hints(relay, turn):
 
 def finish(setup, director):
     relay = call("directing/start", setup=setup)
+
+    if setup in [SETUP, NO_OCTAVES]:
+        call("choir/seat", id=director, section="alto")
+        gap = call("hints/ask", id=relay, turn={"measure": 0, "voice": "alto"}, chosen=[72, None, 84])
+        assert gap["stuck"]["detail"].startswith("The altos would have no way"), gap
 
     # The melody never moves, so each voice can repeat its first measure.
     lines = {}
