@@ -14,7 +14,6 @@ One server is one choir.
 - Only a director decides who is in which section, so a singer can't change sections to take another's turn. Nobody is in two.
 - Only a director starts or deletes a relay, and sees email addresses and who is waiting. An admin is a director who can also give out roles.
 - Changing my name changes my own name and nothing else.
-- No relay's deletion ever costs a director a setup that they've changed.
 
 ### Taking turns
 - Each measure is written by the altos, then the tenors, then the basses.
@@ -42,6 +41,9 @@ One server is one choir.
 - In a relay that forbids awkward leaps, a hint never leads a section into one, or leaves a later section no way but one.
 - A measure passes Check exactly when Send would accept it.
 - Whatever a singer has chosen, they can get back to a hint that gives a note.
+
+### Setups
+- No relay's deletion ever costs a director a setup that they've changed.
 
 ### The drawing
 - The name of every note can be read in full, whether it has been sent or not.
