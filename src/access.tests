@@ -1,4 +1,3 @@
-import calls { Seen }
 import server/access_test { Customer }
 import server/scenarios { anonymous }
 import server/two_worlds
@@ -6,11 +5,12 @@ import ../share/pitches { notes }
 import ../share/scores { nth_turn }
 import ./account { joined, signed_in }
 import ./choir { singer }
-import ./directing { Progress, cadence }
+import ./directing
+import ./hints
 import ./main { play }
 import ./people { invited }
-import ./turns { answers, rehearsal }
-import ./hints
+import ./rehearsals { answers, cadence, deleting, rehearsal }
+import ./turns
 
 // This finds each export by itself, and fails if one lets a singer see or change what's another's,
 // or use what's only for directors. What the whole choir shares is listed here.
@@ -51,17 +51,16 @@ test "only the choir can tell that there's a relay" with scenarios {
   two_worlds.run(play, worlds => {
     // Both worlds start one, or the id that it draws would shift the random session tokens in one.
     relay = rehearsal()
-    deleting = Server.directing.delete(Seen.of(Progress { id: relay.id, entry_count: 0 }))
     outsiders = [joined("mal"), anonymous()]
     _ = worlds.secretly(
       owner: relay.director,
       outsiders: outsiders,
-      () => relay.director.post_call(deleting),
+      () => relay.director.post_call(deleting(relay.id)),
     )
     for outsider in outsiders {
       _ = outsider.post_call(relay.writing(0, answers[0]))
       _ = outsider.post_call(Server.hints.ask(relay.id, nth_turn(0), []))
-      _ = outsider.post_call(deleting)
+      _ = outsider.post_call(deleting(relay.id))
     }
   })
 }

@@ -11,7 +11,7 @@ import ../share/voices { Voice }
 import ./choir { Me, singer }
 import ./main { play }
 import ./people { invited }
-import ./turns { rehearsal, rehearsal_of }
+import ./rehearsals { rehearsal, rehearsal_of }
 import ./relays
 
 // `Server.FILE.NAME(…)` makes the call that the page would. A client's `send` sends it and returns

@@ -4,11 +4,10 @@ import ../share/pieces { Range, Stricter }
 import ./account { joined, signed_in }
 import ./choir { singer }
 import ./main { play }
+import ./page_steps { drawn_line, leave_and_return }
 import ./people { invited }
-import ./relays { drawn_line }
-import ./turns { leave_and_return, rehearsal }
-
-pub const cadence: Setup = Setup("Cadence", "C5 C5 D5 | E5 D5 C5", "C F G")
+import ./rehearsals { cadence, deleting, rehearsal }
+import ./relays
 
 test "a director starts a relay, which only the choir can see" with scenarios {
   play(() => {
@@ -27,9 +26,8 @@ test "a singer can't start or delete a relay" with scenarios {
     expect ann.send(Server.directing.start(cadence)) fails e and e.kind is :forbidden
 
     id = admin.send(Server.directing.start(cadence))
-    deleting = Server.directing.delete(Seen.of(Progress { id, entry_count: 0 }))
-    expect ann.send(deleting) fails e and e.kind is :forbidden
-    admin.send(deleting)
+    expect ann.send(deleting(id)) fails e and e.kind is :forbidden
+    admin.send(deleting(id))
     expect ann.send(Server.relays.one(id)) fails e and e.kind is :not_found
   })
 }

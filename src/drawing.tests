@@ -5,8 +5,9 @@ import ../share/pieces { Range, Ranges }
 import ../share/setups { Setup }
 import ./account { signed_in }
 import ./main { play }
-import ./turns { choose, rehearsal_of }
-import ./relays { drawn_line }
+import ./page_steps { choose, drawn_line }
+import ./rehearsals { rehearsal_of }
+import ./relays
 
 // A selector for one beat of the first measure.
 fn on_beat(number: Int) -> Text { "[aria-label^='Measure 1, beat {number}']" }

@@ -2,14 +2,14 @@ import random
 import test_tabs { css }
 import server/scenarios
 import ../share/notation { all_three, piece_of }
-import ../share/pieces { Leap, Piece }
 import ../share/pitches
 import ../share/scores { nth_turn, score_of }
 import ../share/setups { Setup }
-import ./lookahead { make_stricter }
 import ./main { play }
-import ./relays { awkward_leap_line, drawn_line }
-import ./turns { rehearsal, rehearsal_of }
+import ./page_steps { awkward_leap_line, drawn_line }
+import ./random_pieces { make_stricter, random_piece, random_sketch }
+import ./rehearsals { rehearsal, rehearsal_of }
+import ./relays
 
 fn measure_from_hints(score: Score, turn: Turn) -> Measure {
   var chosen = List<Pitch?>()
@@ -22,7 +22,7 @@ fn measure_from_hints(score: Score, turn: Turn) -> Measure {
 }
 
 // The director's wishes, checked on a finished score's own notes. It calls none of the rules' code.
-pub fn expect_as_directed(score: Score) {
+fn expect_as_directed(score: Score) {
   (beats, stricter) = (score.beats(), score.piece.limits.stricter)
   for at, beat in beats {
     now = beat.notes()
@@ -76,23 +76,6 @@ test "hints finish the sample with set chords, under all three stricter rules" {
 
   expect score.piece.set_chords.size == 5
   expect_as_directed(score)
-}
-
-// Its ranges are narrow and its measures differ in length, so that dead ends are common.
-fn random_piece(edit rng: random.Rng) -> Piece {
-  var piece = piece_of("C4", "C Dm F G7 Am Bdim Gsus4", Leap.all[rng.below(5)])
-  scale = pitches.notes("E4 F4 G4 A4 B4 C5 D5")
-  piece.melody = List.filled_by(3, _ => List.filled_by(1 + rng.below(4), _ => scale[rng.below(7)]))
-  piece.limits.ranges.tenor.low = 48 + rng.below(8)
-  piece.limits.ranges.bass.high = 48 + rng.below(13)
-  piece
-}
-
-// About half of its beats are gaps.
-fn random_sketch(edit rng: random.Rng, piece: Piece, turn: Turn) -> List<Pitch?> {
-  offered =
-    piece.limits.ranges.get(turn.voice).notes().filter(it => piece.limits.fits_a_chord([it]))
-  List.filled_by(piece.melody[turn.measure].size, _ => offered.get(rng.below(2 * offered.size)))
 }
 
 test "on random tunes, hints fill the gaps of any sketch that isn't stuck, up to the last measure" {

@@ -1,15 +1,15 @@
 // A setup that's copied from a relay, when that relay is deleted.
-import calls { Seen }
 import random
 import test_tabs { BrowserTab, css }
-import server/scenarios { TestClient, wait }
+import server/scenarios { wait }
 import ../share/pieces { Stricter }
 import ../share/setups { Setup }
 import ./account { sign_in_by_form, signed_in }
 import ./choir { singer }
-import ./directing { Progress }
+import ./directing
 import ./main { play }
 import ./people { invited }
+import ./rehearsals { deleting }
 import ./relays
 
 const amen = Setup {
@@ -19,10 +19,6 @@ const amen = Setup {
 
 const no_such_relay = "There's no such relay. It may have been deleted."
 const way_back = "Continue your setup from “Amen”"
-
-fn delete(director: TestClient, id: Str) {
-  director.send(Server.directing.delete(Seen.of(Progress { id, entry_count: 0 })))
-}
 
 fn change_copy(tab: BrowserTab) {
   tab.type("Melody", "C5 C5 D5 | E5 D5 C5 | F5 E5 C5")
@@ -84,7 +80,7 @@ test "an open setup stays when another director deletes its relay, until it's ca
     tab = admin.open_tab("/relays/{id}/again")
     change_copy(tab)
     tab.focus("Melody")
-    delete(dee, id)
+    dee.send(deleting(id))
     wait(2s)
     expect_changed_copy(tab)
     expect tab.is_focused("Melody")
@@ -104,7 +100,7 @@ test "a setup whose relay has gone outlasts a sign-out" with scenarios, test_tab
     id = admin.send(Server.directing.start(amen))
     tab = admin.open_tab("/relays/{id}/again")
     change_copy(tab)
-    delete(admin, id)
+    admin.send(deleting(id))
     tab.click("Sign out")
     sign_in_by_form(tab, "admin", "a-password")
     tab.click(way_back)
@@ -120,7 +116,7 @@ test "a copy that wasn't changed isn't kept" with scenarios, test_tabs {
     tab.click("Relays")
     expect tab.is_visible("Amen") and not tab.is_visible(way_back)
 
-    delete(admin, id)
+    admin.send(deleting(id))
     tab.back()
     wait(2s)
     expect tab.is_visible(no_such_relay)
@@ -139,7 +135,7 @@ test "a form whose relay has gone stays open when its change is undone" with sce
     id = admin.send(Server.directing.start(amen))
     tab = admin.open_tab("/relays/{id}/again")
     tab.click("No six-four chords")
-    delete(admin, id)
+    admin.send(deleting(id))
     tab.reload()
     tab.click("No six-four chords")
     wait(2s)
@@ -156,7 +152,7 @@ test "canceling one tab's copy of a deleted relay leaves another tab's" with sce
     (first, second) = (admin.open_tab("/relays/{id}/again"), admin.open_tab("/relays/{id}/again"))
     change_copy(first)
     second.type("Title", "Another")
-    delete(admin, id)
+    admin.send(deleting(id))
     second.click("Cancel")
     second.click(way_back)
     second.click("Continue here")
@@ -173,7 +169,7 @@ test "a setup that was kept without its original, as by an earlier release, is s
     change_copy(tab)
     tab.click("Relays")
     tab.store(:unsent, "original setups", none)
-    delete(admin, id)
+    admin.send(deleting(id))
     tab.reload()
     tab.click("Continue your setup from an earlier relay")
     tab.click("Continue here")
@@ -241,13 +237,13 @@ test "no deletion costs any changed setup, whatever was changed and however it w
       // The relay goes before the change, after it, or once the form has been left.
       moment = rng.below(3)
       if moment == 0 {
-        delete(admin, id)
+        admin.send(deleting(id))
         wait(2s)
       }
 
       change_part(part, tab, edit setup)
       if moment == 1 {
-        delete(admin, id)
+        admin.send(deleting(id))
         wait(2s)
       }
 
@@ -264,7 +260,7 @@ test "no deletion costs any changed setup, whatever was changed and however it w
         }
       }
 
-      if moment == 2 { delete(admin, id) }
+      if moment == 2 { admin.send(deleting(id)) }
       kept.push((link, setup))
     }
 

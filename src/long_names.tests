@@ -4,7 +4,8 @@ import server/scenarios { becomes_true }
 import ./account { UserName, joined, renaming }
 import ./choir { singer }
 import ./main { play }
-import ./turns { choose, rehearsal }
+import ./page_steps { choose }
+import ./rehearsals { rehearsal }
 
 const longest: UserName = "W".repeat(100)
 

@@ -1,9 +1,9 @@
 import random
-import ../share/chords { SetChord }
 import ../share/notation { piece_of }
-import ../share/pieces { Leap, Measure, Piece, Stricter }
+import ../share/pieces { Leap, Measure }
 import ../share/pitches { notes }
-import ../share/scores { Place, Score, score_of }
+import ../share/scores { Score, score_of }
+import ./random_pieces { make_stricter }
 
 test "a beat's voicings are all those that make a whole chord, in range and in order" {
   score = score_of(piece_of("E4", "C Am"), ["C4"])
@@ -40,26 +40,6 @@ fn random_measure(edit rng: random.Rng, scale: [Pitch]) -> Measure {
 fn narrow_range(edit rng: random.Rng, lowest: Pitch) -> Range {
   low = lowest + rng.below(6)
   Range { low, high: low + 4 + rng.below(6) }
-}
-
-// Chooses the stricter rules, and sets a chord on about a third of the beats.
-pub fn make_stricter(edit rng: random.Rng, edit piece: Piece) {
-  piece.limits.stricter = Stricter {
-    no_parallel_octaves: rng.below(2) == 0,
-    close_spacing: rng.below(2) == 0,
-    no_six_fours: rng.below(2) == 0,
-  }
-
-  for measure, tune in piece.melody {
-    for beat, soprano in tune {
-      fitting = piece.limits.chords.filter(chord => chord.has(soprano))
-      chord = fitting.get(rng.below(3 * fitting.size)) else continue
-      piece.set_chords[Place { measure, beat }] = SetChord {
-        chord,
-        bass: chord.tones().get(rng.below(6)),
-      }
-    }
-  }
 }
 
 test "the first dead end is where a search of every note finds it" {

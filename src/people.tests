@@ -1,15 +1,13 @@
-import calls { Seen }
 import test_tabs { open_tab }
 import server/scenarios { TestClient, anonymous, checkpoint }
 import ./account { mailed_code, signed_in }
-import ./directing { Progress }
+import ./choir
 import ./main { play }
 import ./people
+import ./rehearsals { deleting, rehearsal }
+import ./relays
 import ./reset
 import ./roles { Role }
-import ./turns { rehearsal }
-import ./relays
-import ./choir
 
 // Returns someone whom the admin has invited, and their account's id.
 pub fn invited(name: Str, role: Role = :singer) -> (TestClient, Text) {
@@ -52,9 +50,8 @@ test "a director who is demoted or disabled can't use the ids that they knew" wi
     (change, status) =
       each((Server.people.set_role(id, :singer), 403), (Server.people.set_disabled(id, true), 401))
     relay.director.send(change)
-    seen = Seen.of(Progress { id: relay.id, entry_count: 0 })
     expect dee.post_call(Server.relays.one(relay.id)).status() == status
-    expect dee.post_call(Server.directing.delete(seen)).status() == status
+    expect dee.post_call(deleting(relay.id)).status() == status
     expect dee.post_call(Server.choir.seat(id, :alto)).status() == status
   })
 }

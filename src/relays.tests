@@ -2,14 +2,10 @@ import test_tabs { BrowserTab, css }
 import server/scenarios { becomes_true, wait }
 import ../share/setups { Setup }
 import ./choir { singer }
-import ./directing { cadence }
+import ./directing
 import ./main { play }
-import ./turns { Rehearsal, rehearsal }
-
-// The names on one voice's line, from left to right. A shared note's name is the lowest voice's.
-pub fn drawn_line(tab: BrowserTab, voice: Str) -> Text {
-  tab.texts(css(".part.{voice} text")).join(" ")
-}
+import ./page_steps { awkward_leap_line, drawn_line }
+import ./rehearsals { Rehearsal, cadence, rehearsal, rehearsal_of }
 
 test "everyone sees the four parts, and each new measure as it's written"
     with scenarios, test_tabs {
@@ -56,12 +52,9 @@ test "the melody still shows where the altos sing it too" with scenarios, test_t
 
 test "no part hides another, whichever voices share their notes" with scenarios, test_tabs {
   play(() => {
-    var relay = rehearsal()
-    relay.id = relay.director.send(Server.directing.start(Setup("Amen", "G4 G4", "C")))
-    for number, note in each("G4 E4 C4", "E4 E4 C4", "E4 C4 C4").words().list() {
-      writer = [relay.ann, relay.tom, relay.ben][number]
-      expect writer.send(relay.writing(number, "{note} {note}")) is :accepted
-    }
+    entries =
+      each(["G4 G4", "E4 E4", "C4 C4"], ["E4 E4", "E4 E4", "C4 C4"], ["E4 E4", "C4 C4", "C4 C4"])
+    relay = rehearsal_of(Setup("Amen", "G4 G4", "C"), entries)
 
     // Lower voices are painted later, so each mark has to be above the next voice's, or larger.
     (tab, list) = (relay.ann.open_tab("/relays/{relay.id}"), relay.tom.open_tab("/"))
@@ -83,8 +76,6 @@ test "no part hides another, whichever voices share their notes" with scenarios,
 fn number_at(tab: BrowserTab, selector: Str, attribute: Str) -> F64 {
   tab.attribute(css(selector), attribute)?.to_float() else panic("that isn't a number")
 }
-
-pub const awkward_leap_line = "No awkward leaps: never leap a tritone or a seventh, up or down."
 
 test "the director's limits are shown with the relay" with scenarios, test_tabs {
   play(() => {
@@ -136,12 +127,7 @@ test "each turn is shown with the time that it was taken" with scenarios, test_t
 
 test "sections that tie are both shown as winners" with scenarios, test_tabs {
   play(() => {
-    var relay = rehearsal()
-    relay.id = relay.director.send(Server.directing.start(Setup("Amen", "C5 C5", "C F")))
-    expect relay.ann.send(relay.writing(0, "A4 G4")) is :accepted
-    expect relay.tom.send(relay.writing(1, "F4 E4")) is :accepted
-    expect relay.ben.send(relay.writing(2, "F3 C3")) is :accepted
-
+    relay = rehearsal_of(Setup("Amen", "C5 C5", "C F"), ["A4 G4", "F4 E4", "F3 C3"])
     tab = relay.ben.open_tab("/relays/{relay.id}")
     expect tab.is_visible("The altos and tenors share the win")
     expect tab.texts(css(".lit dt")) == ["Altos", "Tenors"]

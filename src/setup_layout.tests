@@ -3,8 +3,9 @@ import random
 import test_tabs { BoundingBox, BrowserTab, css }
 import server/scenarios
 import ./account { signed_in }
-import ./directing { cadence }
+import ./directing
 import ./main { play }
+import ./rehearsals { cadence }
 
 fn field_boxes(tab: BrowserTab) -> List<BoundingBox> {
   tab.bounding_boxes(css(".panels :is(input, textarea, select)"))

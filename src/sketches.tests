@@ -3,8 +3,8 @@ import random
 import test_tabs { BrowserTab, css }
 import server/scenarios { becomes_true, wait }
 import ./main { play }
-import ./relays { drawn_line }
-import ./turns { answers, choose, leave_and_return, rehearsal }
+import ./page_steps { choose, drawn_line, leave_and_return }
+import ./rehearsals { answers, rehearsal }
 
 test "a singer who is refused clears a note and gets a hint, by mouse, touch or keyboard"
     with scenarios, test_tabs {

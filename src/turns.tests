@@ -1,69 +1,15 @@
-import calls { ExportCall, Seen }
 import tasks
 import test_tabs { BrowserTab, css }
-import server/scenarios { TestClient, anonymous, becomes_true, kill, start, wait }
-import ../share/pitches
-import ../share/scores { nth_turn }
+import server/scenarios { anonymous, becomes_true, kill, start, wait }
 import ../share/setups { Setup }
-import ./account { joined, signed_in }
+import ./account { joined }
 import ./choir { singer }
-import ./directing { Progress, cadence }
+import ./directing
 import ./main { play }
+import ./page_steps { choose, drawn_line, leave_and_return }
 import ./people { invited }
-import ./relays { drawn_line }
-
-// One way to harmonize `cadence`, a turn at a time.
-pub const answers: [Str] = ["G4 A4 G4", "E4 C4 B3", "C3 F3 D3", "G4 G4 E4", "C4 B3 G3", "C3 G2 C3"]
-
-// A relay on `cadence`, with an alto, a tenor and a bass.
-pub data Rehearsal {
-  id: Text,
-  director: TestClient,
-  ann: TestClient,
-  tom: TestClient,
-  ben: TestClient,
-}
-
-pub fn rehearsal(turns_taken: Int = 0) -> Rehearsal {
-  director = signed_in("admin")
-  id = director.send(Server.directing.start(cadence))
-  it = Rehearsal {
-    id,
-    director,
-    ann: singer("ann", :alto),
-    tom: singer("tom", :tenor),
-    ben: singer("ben", :bass),
-  }
-
-  for number in 0..turns_taken { it.take_turn(number) }
-  it
-}
-
-// The same singers, with a relay on another setup, in which they've written these entries.
-pub fn rehearsal_of(setup: Setup, entries: [Str]) -> Rehearsal {
-  var it = rehearsal()
-  it.id = it.director.send(Server.directing.start(setup))
-  for number, entry in entries {
-    expect it.writer(number).send(it.writing(number, entry)) is :accepted
-  }
-
-  it
-}
-
-pub fn Rehearsal.writer(self, number: Int) -> TestClient { [@ann, @tom, @ben][number % 3] }
-
-pub fn Rehearsal.writing(self, number: Int, notes: Str) -> ExportCall<Verdict> {
-  Server.turns.write(@id, nth_turn(number), pitches.notes(notes))
-}
-
-pub fn Rehearsal.take_turn(self, number: Int) {
-  expect @writer(number).send(@writing(number, answers[number])) is :accepted
-}
-
-pub fn Rehearsal.entries(self) -> List<Text> {
-  score = @director.send(Server.relays.one(@id)).score
-  score.entries.map(entry => entry.map(note => pitches.name(note)).join(" "))
-}
+import ./rehearsals { answers, cadence, deleting, rehearsal, rehearsal_of }
+import ./relays
 
 test "the sections finish a relay in turn, and then nobody can add to it" with scenarios {
   play(() => {
@@ -158,21 +104,19 @@ test "an entry is saved once, even if the server crashes or its disk fails" with
 test "a director can't delete work that they haven't seen" with scenarios {
   play(() => {
     relay = rehearsal(turns_taken: 1)
-    deleting = Server.directing.delete(Seen.of(Progress { id: relay.id, entry_count: 0 }))
-    expect relay.director.send(deleting) fails e and e.code == "changed_elsewhere"
+    expect relay.director.send(deleting(relay.id)) fails e and e.code == "changed_elsewhere"
   })
 }
 
 test "if a measure is sent as its relay is deleted, just one of the two happens" with scenarios {
   play(() => {
     relay = rehearsal()
-    deleting = Server.directing.delete(Seen.of(Progress { id: relay.id, entry_count: 0 }))
     simulate(only: [], () => {
       replies = tasks.map_index(2, i => {
         if i == 0 {
           relay.ann.post_call(relay.writing(0, answers[0]))
         } else {
-          relay.director.post_call(deleting)
+          relay.director.post_call(deleting(relay.id))
         }
       })
 
@@ -196,10 +140,6 @@ test "a disabled singer's entries stay, under their name" with scenarios {
 }
 
 // ## Through the page
-
-pub fn choose(tab: BrowserTab, notes: Str) {
-  for i, note in notes.words().list() { tab.click("{note} on beat {i + 1}") }
-}
 
 test "a singer is shown the beat and the rule, mends the note, and is accepted"
     with scenarios, test_tabs {
@@ -377,28 +317,6 @@ test "a sketch is still there after a reload" with scenarios, test_tabs {
     tab.reload()
     expect drawn_line(tab, "alto") == "G4 A4"
   })
-}
-
-// Tries each way to leave a screen and open it again, and returns the tab that then shows it.
-pub fn leave_and_return(person: TestClient, tab: BrowserTab) -> BrowserTab {
-  address = tab.address()
-  match each("reload", "back", "address", "new tab") {
-    "reload" => tab.reload()
-    "back" => {
-      tab.click("Choir")
-      tab.back()
-    }
-    "address" => {
-      tab.click("Choir")
-      tab.visit(address)
-    }
-    else => {
-      tab.close()
-      return person.open_tab(address)
-    }
-  }
-
-  tab
 }
 
 test "a sketch outlasts any way of leaving, with its gaps and hints, and can then be sent"
