@@ -1,12 +1,13 @@
+import tasks
 import test_tabs { css }
 import server/scenarios { anonymous, becomes_true }
 import ../share/pieces { Range, Stricter }
 import ./account { joined, signed_in }
 import ./choir { singer }
 import ./main { play }
-import ./page_steps { drawn_line, leave_and_return }
+import ./page_steps { drawn_line, switches }
 import ./people { invited }
-import ./rehearsals { cadence, deleting, rehearsal }
+import ./rehearsals { answers, cadence, deleting, rehearsal }
 import ./relays
 
 test "a director starts a relay, which only the choir can see" with scenarios {
@@ -29,6 +30,33 @@ test "a singer can't start or delete a relay" with scenarios {
     expect ann.send(deleting(id)) fails e and e.kind is :forbidden
     admin.send(deleting(id))
     expect ann.send(Server.relays.one(id)) fails e and e.kind is :not_found
+  })
+}
+
+test "a director can't delete work that they haven't seen" with scenarios {
+  play(() => {
+    relay = rehearsal(turns_taken: 1)
+    expect relay.director.send(deleting(relay.id)) fails e and e.code == "changed_elsewhere"
+  })
+}
+
+test "if a measure is sent as its relay is deleted, just one of the two happens" with scenarios {
+  play(() => {
+    relay = rehearsal()
+    simulate(only: [], () => {
+      replies = tasks.map_index(2, i => {
+        if i == 0 {
+          relay.ann.post_call(relay.writing(0, answers[0]))
+        } else {
+          relay.director.post_call(deleting(relay.id))
+        }
+      })
+
+      is_written = replies[0].status() == 200
+      expect is_written != (replies[1].status() == 200)
+      left = relay.director.send(Server.relays.overview(none)).under_way
+      expect left.map(it => it.score.entries.size) == if is_written { [1] } else { [] }
+    })
   })
 }
 
@@ -150,49 +178,6 @@ test "a director can start from a sample, and a singer isn't offered the form"
   })
 }
 
-test "a melody is still there after a reload, though a range has been moved"
-    with scenarios, test_tabs {
-  play(() => {
-    tab = signed_in("admin").open_tab("/relays/new")
-    tab.type("Melody", "Bb4 | A4")
-    tab.type("Lowest tenor note", "50")
-    tab.reload()
-    expect tab.value("Melody") == "Bb4 | A4" and tab.value("Lowest tenor note") == "50"
-  })
-}
-
-test "every part of a setup outlasts any way of leaving, until it's started"
-    with scenarios, test_tabs {
-  set_time_limit(3m)
-  play(() => {
-    admin = signed_in("admin")
-    earlier = admin.send(Server.directing.start(cadence))
-    (address, first_title) = each(("/relays/new", ""), ("/relays/{earlier}/again", "Cadence"))
-    first = admin.open_tab(address)
-    first.type("Lowest tenor note", "50")
-    first.type("Widest leap", "Up to a major sixth")
-    first.click("Use a sample tune")
-    first.click("A first cadence")
-    first.type("Allowed chords", "C F G")
-    first.press_in("Highest bass note", "left")
-
-    tab = leave_and_return(admin, first)
-    expect tab.value("Lowest tenor note") == "50" and tab.is_visible("E2 to B3")
-    tab.click("Start the relay")
-
-    var meant = Setup { ..setups.samples[0], chords: "C F G", widest_leap: :sixth }
-    meant.ranges.tenor.low = 50
-    meant.ranges.bass.high = 59
-    [started, _] = admin.send(Server.relays.overview(none)).under_way else never
-    expect started.title == meant.title and started.score.piece == read_piece(meant)
-
-    tab.visit(address)
-    expect tab.value("Title") == first_title and tab.value("Lowest tenor note") == "48"
-  })
-}
-
-const switches: [Str] = ["No parallel octaves", "Close spacing", "No six-four chords"]
-
 test "each switch is off at first, and gives the relay its own rule and no other"
     with scenarios, test_tabs {
   set_time_limit(3m)
@@ -219,48 +204,12 @@ test "each switch is off at first, and gives the relay its own rule and no other
   })
 }
 
-test "set chords and switches outlast a sample and a reload, and are offered again"
-    with scenarios, test_tabs {
-  set_time_limit(3m)
-  play(() => {
-    admin = signed_in("admin")
-    first = admin.open_tab("/relays/new")
-    for label in switches { first.click(label) }
-    first.click("Use a sample tune")
-    first.click("A cadence with set chords")
-
-    tab = leave_and_return(admin, first)
-    expect tab.value("Melody") == "C5[C/C] C5 D5 E5 | F5 E5[C/G] D5[G/G] - | C5[C/C] - - -[C/C]"
-    expect tab.value("Allowed chords") == "C F G Am" and switches.all(it => tab.is_checked(it))
-    tab.click("Start the relay")
-    expect tab.texts(css(".stricter b")).join(", ") == switches.join(", ")
-
-    tab.click("More")
-    tab.click("Start a new relay from this")
-    expect tab.value("Melody") == "C5[C/C] C5 D5 E5 | F5 E5[C/G] D5[G/G] D5 | C5[C/C] C5 C5 C5[C/C]"
-    expect switches.all(it => tab.is_checked(it))
-    tab.click("Start the relay")
-    [again, earlier] = admin.send(Server.relays.overview(none)).under_way else never
-    expect again.score == earlier.score
-  })
-}
-
 test "the setup mentions awkward leaps beside the widest leap, and has no switch for them"
     with scenarios, test_tabs {
   play(() => {
     tab = signed_in("admin").open_tab("/relays/new")
     expect tab.texts(css("select + small")) == ["Never a leap of a tritone or a seventh."]
     expect tab.count(css("[role=switch]")) == switches.size
-  })
-}
-
-test "a setup that's canceled doesn't come back" with scenarios, test_tabs {
-  play(() => {
-    tab = signed_in("admin").open_tab("/relays/new")
-    tab.type("Melody", "Bb4 | A4")
-    tab.click("Cancel")
-    tab.click("Start a relay")
-    expect tab.value("Melody") == ""
   })
 }
 

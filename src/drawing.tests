@@ -1,13 +1,86 @@
-// Whether the names in a relay's drawing can be read, as Chromium lays them out.
+// A relay's drawing: its lines, and whether its names can be read as Chromium lays them out.
 import test_tabs { BoundingBox, BrowserTab, css }
-import server/scenarios
+import server/scenarios { becomes_true }
 import ../share/pieces { Range, Ranges }
 import ../share/setups { Setup }
 import ./account { signed_in }
+import ./choir { singer }
 import ./main { play }
 import ./page_steps { choose, drawn_line }
-import ./rehearsals { rehearsal_of }
+import ./rehearsals { rehearsal, rehearsal_of }
 import ./relays
+
+test "everyone sees the four parts, and each new measure as it's written"
+    with scenarios, test_tabs {
+  play(() => {
+    relay = rehearsal(turns_taken: 4)
+    tab = singer("sue", :soprano).open_tab("/relays/{relay.id}")
+    expect tab.is_visible("Measure 2 of 2 · Tenors' turn")
+    expect drawn_line(tab, "soprano") == "C5 C5 D5 E5 D5 C5"
+    expect drawn_line(tab, "alto") == "G4 A4 G4 G4 G4 E4"
+    expect drawn_line(tab, "tenor") == "E4 C4 B3" and drawn_line(tab, "bass") == "C3 F3 D3"
+
+    relay.take_turn(4)
+    expect becomes_true(15s, () => drawn_line(tab, "tenor") == "E4 C4 B3 C4 B3 G3")
+    expect tab.texts(css(".chord")).join("") == "CFG"
+  })
+}
+
+test "a line's height follows its pitch, and it joins up across a bar line"
+    with scenarios, test_tabs {
+  play(() => {
+    relay = rehearsal(turns_taken: 6)
+    tab = relay.ann.open_tab("/relays/{relay.id}")
+    (d3, c3) =
+      (`[aria-label^="Measure 1, beat 3"] .bass`, `[aria-label^="Measure 2, beat 1"] .bass`)
+
+    // The top edge is two semitones over E5, so D3 is 28 below it and C3 is 30, at 7 pixels each.
+    expect tab.attribute(css("{d3} text"), "y") == "196"
+      and tab.attribute(css("{c3} text"), "y") == "210"
+    expect tab.attribute(css("{d3} line[x2='100%']"), "y2") == "203"
+    expect tab.attribute(css("{c3} line[x2='0%']"), "y2") == "203"
+  })
+}
+
+test "the melody still shows where the altos sing it too" with scenarios, test_tabs {
+  play(() => {
+    relay = rehearsal()
+    expect relay.ann.send(relay.writing(0, "C5 C5 D5")) is :accepted
+    tab = relay.tom.open_tab("/relays/{relay.id}")
+    beat = `[aria-label^="Measure 1, beat 1"]`
+    expect number_at(tab, "{beat} .soprano rect", "height")
+      > number_at(tab, "{beat} .alto rect", "height")
+  })
+}
+
+test "no part hides another, whichever voices share their notes" with scenarios, test_tabs {
+  play(() => {
+    entries =
+      each(["G4 G4", "E4 E4", "C4 C4"], ["E4 E4", "E4 E4", "C4 C4"], ["E4 E4", "C4 C4", "C4 C4"])
+    relay = rehearsal_of(Setup("Amen", "G4 G4", "C"), entries)
+
+    // Lower voices are painted later, so each mark has to be above the next voice's, or larger.
+    (tab, list) = (relay.ann.open_tab("/relays/{relay.id}"), relay.tom.open_tab("/"))
+    for (upper, lower) in [("soprano", "alto"), ("alto", "tenor"), ("tenor", "bass")] {
+      for beat in [`[aria-label*="beat 1"]`, `[aria-label*="beat 2"]`] {
+        for (mark, y, size) in [("rect", "y", "height"), ("line", "y1", "stroke-width")] {
+          (high, low) = ("{beat} .{upper} {mark}", "{beat} .{lower} {mark}")
+          expect number_at(tab, high, y) < number_at(tab, low, y)
+            or number_at(tab, high, size) > number_at(tab, low, size)
+        }
+      }
+
+      expect list.bounding_box(css("[aria-label=Finished] polyline.{upper}")).y
+        < list.bounding_box(css("[aria-label=Finished] polyline.{lower}")).y
+    }
+  })
+}
+
+fn number_at(tab: BrowserTab, selector: Str, attribute: Str) -> F64 {
+  tab.attribute(css(selector), attribute)?.to_float() else panic("that isn't a number")
+}
+
+// ## The notes' names
 
 // A selector for one beat of the first measure.
 fn on_beat(number: Int) -> Text { "[aria-label^='Measure 1, beat {number}']" }

@@ -1,16 +1,97 @@
-// A setup that's copied from a relay, when that relay is deleted.
+// The setups that a director's browser keeps until they're started or canceled.
 import random
 import test_tabs { BrowserTab, css }
 import server/scenarios { wait }
+import ../share/notation { piece_of }
 import ../share/pieces { Stricter }
 import ../share/setups { Setup }
 import ./account { sign_in_by_form, signed_in }
 import ./choir { singer }
 import ./directing
 import ./main { play }
+import ./page_steps { leave_and_return, switches }
 import ./people { invited }
-import ./rehearsals { deleting }
+import ./rehearsals { cadence, deleting }
 import ./relays
+
+test "a melody is still there after a reload, though a range has been moved"
+    with scenarios, test_tabs {
+  play(() => {
+    tab = signed_in("admin").open_tab("/relays/new")
+    tab.type("Melody", "Bb4 | A4")
+    tab.type("Lowest tenor note", "50")
+    tab.reload()
+    expect tab.value("Melody") == "Bb4 | A4" and tab.value("Lowest tenor note") == "50"
+  })
+}
+
+test "every part of a setup outlasts any way of leaving, until it's started"
+    with scenarios, test_tabs {
+  set_time_limit(3m)
+  play(() => {
+    admin = signed_in("admin")
+    earlier = admin.send(Server.directing.start(cadence))
+    (address, first_title) = each(("/relays/new", ""), ("/relays/{earlier}/again", "Cadence"))
+    first = admin.open_tab(address)
+    first.type("Lowest tenor note", "50")
+    first.type("Widest leap", "Up to a major sixth")
+    first.click("Use a sample tune")
+    first.click("A first cadence")
+    first.type("Allowed chords", "C F G")
+    first.press_in("Highest bass note", "left")
+
+    tab = leave_and_return(admin, first)
+    expect tab.value("Lowest tenor note") == "50" and tab.is_visible("E2 to B3")
+    tab.click("Start the relay")
+
+    var meant = piece_of(setups.samples[0].melody, "C F G", :sixth)
+    meant.limits.ranges.tenor.low = 50
+    meant.limits.ranges.bass.high = 59
+    [started, _] = admin.send(Server.relays.overview(none)).under_way else never
+    expect started.title == "A first cadence" and started.score.piece == meant
+
+    tab.visit(address)
+    expect tab.value("Title") == first_title and tab.value("Lowest tenor note") == "48"
+  })
+}
+
+test "set chords and switches outlast a sample and a reload, and are offered again"
+    with scenarios, test_tabs {
+  set_time_limit(3m)
+  play(() => {
+    admin = signed_in("admin")
+    first = admin.open_tab("/relays/new")
+    for label in switches { first.click(label) }
+    first.click("Use a sample tune")
+    first.click("A cadence with set chords")
+
+    tab = leave_and_return(admin, first)
+    expect tab.value("Melody") == "C5[C/C] C5 D5 E5 | F5 E5[C/G] D5[G/G] - | C5[C/C] - - -[C/C]"
+    expect tab.value("Allowed chords") == "C F G Am" and switches.all(it => tab.is_checked(it))
+    tab.click("Start the relay")
+    expect tab.texts(css(".stricter b")).join(", ") == switches.join(", ")
+
+    tab.click("More")
+    tab.click("Start a new relay from this")
+    expect tab.value("Melody") == "C5[C/C] C5 D5 E5 | F5 E5[C/G] D5[G/G] D5 | C5[C/C] C5 C5 C5[C/C]"
+    expect switches.all(it => tab.is_checked(it))
+    tab.click("Start the relay")
+    [again, earlier] = admin.send(Server.relays.overview(none)).under_way else never
+    expect again.score == earlier.score
+  })
+}
+
+test "a setup that's canceled doesn't come back" with scenarios, test_tabs {
+  play(() => {
+    tab = signed_in("admin").open_tab("/relays/new")
+    tab.type("Melody", "Bb4 | A4")
+    tab.click("Cancel")
+    tab.click("Start a relay")
+    expect tab.value("Melody") == ""
+  })
+}
+
+// ## A setup that's copied from a relay, when that relay is deleted
 
 const amen = Setup {
   ..Setup("Amen", "C5 C5 D5 | E5 D5 C5", "C F G"),

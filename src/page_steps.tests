@@ -5,6 +5,9 @@ import server/scenarios { TestClient }
 // How "The rules" gives the rule on awkward leaps.
 pub const awkward_leap_line = "No awkward leaps: never leap a tritone or a seventh, up or down."
 
+// The labels of the setup form's stricter rules.
+pub const switches: [Str] = ["No parallel octaves", "Close spacing", "No six-four chords"]
+
 // Picks these notes, from the first beat on.
 pub fn choose(tab: BrowserTab, notes: Str) {
   for i, note in notes.words().list() { tab.click("{note} on beat {i + 1}") }

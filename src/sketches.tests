@@ -2,9 +2,12 @@
 import random
 import test_tabs { BrowserTab, css }
 import server/scenarios { becomes_true, wait }
+import ./choir { singer }
+import ./directing
 import ./main { play }
 import ./page_steps { choose, drawn_line, leave_and_return }
-import ./rehearsals { answers, rehearsal }
+import ./people { invited }
+import ./rehearsals { answers, cadence, rehearsal }
 
 test "a singer who is refused clears a note and gets a hint, by mouse, touch or keyboard"
     with scenarios, test_tabs {
@@ -35,6 +38,25 @@ test "a singer who is refused clears a note and gets a hint, by mouse, touch or 
   })
 }
 
+// ## After leaving
+
+test "a sketch outlasts any way of leaving, with its gaps and hints, and can then be sent"
+    with scenarios, test_tabs {
+  set_time_limit(3m)
+  play(() => {
+    relay = rehearsal()
+    first = relay.ann.open_tab("/relays/{relay.id}")
+    first.click("G4 on beat 3")
+    first.click("Hint")
+
+    tab = leave_and_return(relay.ann, first)
+    expect drawn_line(tab, "alto") == "E4 G4" and tab.is_checked("G4 on beat 3")
+    tab.click("E4 on beat 2")
+    tab.click("Send measure")
+    expect relay.entries() == ["E4 E4 G4"]
+  })
+}
+
 test "cleared notes stay cleared after any way of leaving" with scenarios, test_tabs {
   set_time_limit(3m)
   play(() => {
@@ -47,6 +69,42 @@ test "cleared notes stay cleared after any way of leaving" with scenarios, test_
     expect drawn_line(tab, "alto") == "" and tab.count(css(".key :checked")) == 0
     tab.click("Hint")
     expect drawn_line(tab, "alto") == "E4" and tab.is_checked("E4 on beat 1")
+  })
+}
+
+test "a sketch doesn't turn up in another relay, at a later turn or for a singer who was moved"
+    with scenarios, test_tabs {
+  set_time_limit(3m)
+  play(() => {
+    (relay, (amy, amy_id)) = (rehearsal(), invited("amy"))
+    relay.director.send(Server.choir.seat(amy_id, :alto))
+    tab = amy.open_tab("/relays/{relay.id}")
+    choose(tab, "E4 E4")
+
+    var id = copy relay.id
+    match each("another relay", "a later turn", "moved") {
+      "another relay" => id = relay.director.send(Server.directing.start(cadence))
+      "a later turn" => for number in 0..3 { relay.take_turn(number) }
+      else => relay.director.send(Server.choir.seat(amy_id, :tenor))
+    }
+
+    tab.visit("/relays/{id}")
+    expect tab.has_text(css(".heading"), "Altos' turn") and tab.count(css(".draft")) == 0
+  })
+}
+
+test "a singer who is beaten to it is told by whom, and their sketch goes"
+    with scenarios, test_tabs {
+  play(() => {
+    relay = rehearsal()
+    tab = singer("amy", :alto).open_tab("/relays/{relay.id}")
+    choose(tab, "G4 G4 G4")
+    tab.set_network(:late_request(2s))
+    tab.click("Send measure")
+    relay.take_turn(0)
+    expect becomes_true(15s, () => tab.has_text(css("body"), "ann has already written measure 1"))
+    expect becomes_true(15s, () => drawn_line(tab, "alto") == answers[0])
+    expect drawn_line(tab, "tenor") == ""
   })
 }
 

@@ -4,11 +4,10 @@ import server/scenarios { anonymous, becomes_true, kill, start, wait }
 import ../share/setups { Setup }
 import ./account { joined }
 import ./choir { singer }
-import ./directing
 import ./main { play }
-import ./page_steps { choose, drawn_line, leave_and_return }
+import ./page_steps { choose, drawn_line }
 import ./people { invited }
-import ./rehearsals { answers, cadence, deleting, rehearsal, rehearsal_of }
+import ./rehearsals { answers, rehearsal, rehearsal_of }
 import ./relays
 
 test "the sections finish a relay in turn, and then nobody can add to it" with scenarios {
@@ -98,33 +97,6 @@ test "an entry is saved once, even if the server crashes or its disk fails" with
     _ = simulate(() => same_call.post_call(relay.writing(0, answers[0])))
     expect same_call.send(relay.writing(0, answers[0])) is :accepted
     expect relay.entries().size == 1
-  })
-}
-
-test "a director can't delete work that they haven't seen" with scenarios {
-  play(() => {
-    relay = rehearsal(turns_taken: 1)
-    expect relay.director.send(deleting(relay.id)) fails e and e.code == "changed_elsewhere"
-  })
-}
-
-test "if a measure is sent as its relay is deleted, just one of the two happens" with scenarios {
-  play(() => {
-    relay = rehearsal()
-    simulate(only: [], () => {
-      replies = tasks.map_index(2, i => {
-        if i == 0 {
-          relay.ann.post_call(relay.writing(0, answers[0]))
-        } else {
-          relay.director.post_call(deleting(relay.id))
-        }
-      })
-
-      is_written = replies[0].status() == 200
-      expect is_written != (replies[1].status() == 200)
-      left = relay.director.send(Server.relays.overview(none)).under_way
-      expect left.map(it => it.score.entries.size) == if is_written { [1] } else { [] }
-    })
   })
 }
 
@@ -291,69 +263,6 @@ test "a note that fits the chord is tinted, even if it's an awkward leap or forc
     // B3 is a tritone below the tenors' F4.
     expect relay.ann.send(relay.writing(3, "G4")) is :accepted
     expect tinted(relay.tom.open_tab("/relays/{relay.id}"), 1) == "G4 D4 B3 G3 D3"
-  })
-}
-
-test "a singer who is beaten to it is told by whom, and their sketch goes"
-    with scenarios, test_tabs {
-  play(() => {
-    relay = rehearsal()
-    tab = singer("amy", :alto).open_tab("/relays/{relay.id}")
-    choose(tab, "G4 G4 G4")
-    tab.set_network(:late_request(2s))
-    tab.click("Send measure")
-    relay.take_turn(0)
-    expect becomes_true(15s, () => tab.has_text(css("body"), "ann has already written measure 1"))
-    expect becomes_true(15s, () => drawn_line(tab, "alto") == answers[0])
-    expect drawn_line(tab, "tenor") == ""
-  })
-}
-
-test "a sketch is still there after a reload" with scenarios, test_tabs {
-  play(() => {
-    relay = rehearsal()
-    tab = relay.ann.open_tab("/relays/{relay.id}")
-    choose(tab, "G4 A4")
-    tab.reload()
-    expect drawn_line(tab, "alto") == "G4 A4"
-  })
-}
-
-test "a sketch outlasts any way of leaving, with its gaps and hints, and can then be sent"
-    with scenarios, test_tabs {
-  set_time_limit(3m)
-  play(() => {
-    relay = rehearsal()
-    first = relay.ann.open_tab("/relays/{relay.id}")
-    first.click("G4 on beat 3")
-    first.click("Hint")
-
-    tab = leave_and_return(relay.ann, first)
-    expect drawn_line(tab, "alto") == "E4 G4" and tab.is_checked("G4 on beat 3")
-    tab.click("E4 on beat 2")
-    tab.click("Send measure")
-    expect relay.entries() == ["E4 E4 G4"]
-  })
-}
-
-test "a sketch doesn't turn up in another relay, at a later turn or for a singer who was moved"
-    with scenarios, test_tabs {
-  set_time_limit(3m)
-  play(() => {
-    (relay, (amy, amy_id)) = (rehearsal(), invited("amy"))
-    relay.director.send(Server.choir.seat(amy_id, :alto))
-    tab = amy.open_tab("/relays/{relay.id}")
-    choose(tab, "E4 E4")
-
-    var id = copy relay.id
-    match each("another relay", "a later turn", "moved") {
-      "another relay" => id = relay.director.send(Server.directing.start(cadence))
-      "a later turn" => for number in 0..3 { relay.take_turn(number) }
-      else => relay.director.send(Server.choir.seat(amy_id, :tenor))
-    }
-
-    tab.visit("/relays/{id}")
-    expect tab.has_text(css(".heading"), "Altos' turn") and tab.count(css(".draft")) == 0
   })
 }
 
