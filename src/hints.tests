@@ -2,6 +2,7 @@ import random
 import test_tabs { css }
 import server/scenarios
 import ../share/notation { all_three, piece_of }
+import ../share/pieces { Piece }
 import ../share/pitches
 import ../share/scores { nth_turn, score_of }
 import ../share/setups { Setup }
@@ -11,14 +12,28 @@ import ./random_pieces { make_stricter, random_piece, random_sketch }
 import ./rehearsals { rehearsal, rehearsal_of }
 import ./relays
 
-fn measure_from_hints(score: Score, turn: Turn) -> Measure {
-  var chosen = List<Pitch?>()
-  while hint_for(score, turn, chosen) is :suggested(beat, note) {
-    expect beat == chosen.size
-    chosen.push(note)
+// Takes each hint, which has to be for the first empty beat, until the measure is ready.
+fn follow_hints(take chosen: List<Pitch?>, get_hint: fn([Pitch?]) -> Hint) -> Measure {
+  while get_hint(chosen) is :suggested(beat, note) {
+    expect beat == (chosen.find(none) else chosen.size)
+    if beat == chosen.size { chosen.push(note) } else { chosen[beat] = note }
   }
 
+  expect get_hint(chosen) is :ready and not chosen.has(none)
   chosen.filter_map(it => it)
+}
+
+// Fills the gaps in `sketch` from hints, and writes it as this turn's entry.
+fn write_from_hints(edit score: Score, turn: Turn, sketch: List<Pitch?> = []) {
+  notes = follow_hints(sketch, chosen => hint_for(score, turn, chosen))
+  score = score.with_entry(notes)
+  expect refusals.judge(score) is none
+}
+
+fn finish_from_hints(piece: Piece) -> Score {
+  var score = Score { piece }
+  while score.turn() is some(turn) { write_from_hints(edit score, turn) }
+  score
 }
 
 // The director's wishes, checked on a finished score's own notes. It calls none of the rules' code.
@@ -59,21 +74,12 @@ fn expect_as_directed(score: Score) {
 
 test "a choir that only follows hints finishes every sample tune" {
   sample = setups.samples[each(0..setups.samples.size)]
-  var score = Score { piece: piece_of(sample.melody, sample.chords, :fourth) }
-  while score.turn() is some(turn) {
-    score = score.with_entry(measure_from_hints(score, turn))
-    expect refusals.judge(score) is none
-  }
+  _ = finish_from_hints(piece_of(sample.melody, sample.chords, :fourth))
 }
 
 test "hints finish the sample with set chords, under all three stricter rules" {
   sample = setups.samples[1]
-  var score = Score { piece: piece_of(sample.melody, sample.chords, stricter: all_three) }
-  while score.turn() is some(turn) {
-    score = score.with_entry(measure_from_hints(score, turn))
-    expect refusals.judge(score) is none
-  }
-
+  score = finish_from_hints(piece_of(sample.melody, sample.chords, stricter: all_three))
   expect score.piece.set_chords.size == 5
   expect_as_directed(score)
 }
@@ -87,7 +93,7 @@ test "on random tunes, hints fill the gaps of any sketch that isn't stuck, up to
     if is_strict { make_stricter(edit rng, edit score.piece) }
     if refusals.judge(score) is not none { continue }
     while score.turn() is some(turn) {
-      var chosen = random_sketch(edit rng, score.piece, turn)
+      chosen = random_sketch(edit rng, score.piece, turn)
       if hint_for(score, turn, chosen) is :stuck(objection) {
         rules.add(objection.rule)
         expect objection.place.measure >= turn.measure
@@ -95,14 +101,7 @@ test "on random tunes, hints fill the gaps of any sketch that isn't stuck, up to
         continue
       }
 
-      while hint_for(score, turn, chosen) is :suggested(beat, note) {
-        expect chosen.find(none) == beat
-        chosen[beat] = note
-      }
-
-      expect hint_for(score, turn, chosen) is :ready and not chosen.has(none)
-      score = score.with_entry(chosen.filter_map(it => it))
-      expect refusals.judge(score) is none
+      write_from_hints(edit score, turn, chosen)
     }
 
     expect_as_directed(score)
@@ -116,70 +115,6 @@ test "on random tunes, hints fill the gaps of any sketch that isn't stuck, up to
 fn objection_to(score: Score, chosen: [Pitch?]) -> Text {
   :stuck(it) = hint_for(score, score.turn() else never, chosen) else return "none"
   "{it.place.name()}: {it.rule}. {it.detail}"
-}
-
-// A slow model of NOTES.md's rule. For each way into the first beat that can't be completed, it
-// lists the sections that make the leap.
-fn leapers_in_each_way(limits: Limits, beats: [Beat], is_awkward: Bool) -> List<List<Text>> {
-  dead_end = lookahead.find_dead_end(limits, beats) else never
-  var ways = List<List<Text>>()
-  for to in lookahead.voicings(limits, beats[dead_end.at]) {
-    for from in dead_end.reachable {
-      var too_wide = List<Text>(), awkward = List<Text>()
-      for i, section in ["altos", "tenors", "basses"] {
-        distance = (to.notes()[i + 1] - from.notes()[i + 1]).abs()
-        if distance > limits.widest_leap.semitones { too_wide.push(section) }
-        if distance is 6 | 10 | 11 { awkward.push(section) }
-      }
-
-      if not is_awkward { ways.push(too_wide) } else if too_wide.is_empty() { ways.push(awkward) }
-    }
-  }
-
-  ways
-}
-
-fn words_for(ways: [List<Text>]) -> Text {
-  sections: List<Text> = ["altos", "tenors", "basses"]
-  always = sections.filter(section => ways.all(way => way.has(section)))
-  sometimes = sections.filter(section => ways.any(way => way.has(section)))
-  match (always, sometimes) {
-    ([one], _) => "The {one}"
-    ([one, two], _) => "The {one} and {two}"
-    ([one, two, three], _) => "The {one}, {two} and {three}"
-    ([], [one, two]) => "The {one} or the {two}"
-    ([], [one, two, three]) => "The {one}, the {two} or the {three}"
-    else => panic("some way has no leap")
-  }
-}
-
-test "on random tunes, a forced leap names just the sections that would have to make it" {
-  set_time_limit(2m)
-  var rng = random.new(1), kinds = Set<(Text, Bool, Int)>()
-  for round in 0..1500 {
-    var score = Score { piece: random_piece(edit rng) }
-    if round % 2 == 0 { make_stricter(edit rng, edit score.piece) }
-    for _ in 0..12 {
-      turn = score.turn() else break
-      chosen = random_sketch(edit rng, score.piece, turn)
-      match hint_for(score, turn, chosen) {
-        :ready => score = score.with_entry(chosen.filter_map(it => it))
-        :stuck(objection) if objection.detail.contains("without leaping") => {
-          is_awkward = objection.rule == "awkward leap"
-          ways = leapers_in_each_way(score.piece.limits, score.beats_with(chosen), is_awkward)
-          (named, _) = objection.detail.cut_text(" would have no way")
-          expect named == words_for(ways)
-          count = ["altos", "tenors", "basses"].count(section => named.contains(section))
-          kinds.add((objection.rule, named.contains(" or "), count))
-        }
-        else => continue
-      }
-    }
-  }
-
-  // Too large a leap named one, two and three sections, and two and three with "or". An awkward
-  // leap named one, and two with "or".
-  expect kinds.size == 7
 }
 
 test "a gap that's too wide to cross is blamed on a leap, and on the section that left it" {
@@ -222,13 +157,8 @@ test "hints finish Old Hundredth and Greensleeves with no awkward leap, under al
     opening = Server.relays.one(relay.id)
     while relay.director.send(opening).score.turn() is some(turn) {
       writer = relay.writer(Int(turn.voice) - 1)
-      var chosen = List<Pitch?>()
-      while writer.send(Server.hints.ask(relay.id, turn, chosen)) is :suggested(_, note) {
-        chosen.push(note)
-      }
-
-      expect writer.send(Server.turns.write(relay.id, turn, chosen.filter_map(it => it)))
-        is :accepted
+      notes = follow_hints([], chosen => writer.send(Server.hints.ask(relay.id, turn, chosen)))
+      expect writer.send(Server.turns.write(relay.id, turn, notes)) is :accepted
     }
 
     expect_as_directed(relay.director.send(opening).score)

@@ -1,6 +1,8 @@
+import random
 import ../share/notation { all_three, piece_of }
 import ../share/pieces { Leap, Piece, Range, Stricter }
 import ../share/scores { score_of }
+import ./random_pieces { make_stricter, random_piece, random_sketch }
 
 // Judges the last entry, with the chords C, F and G, and leaps of up to a fourth.
 fn verdict(melody: Str, entries: [Str]) -> Text {
@@ -298,4 +300,68 @@ test "if one of two sections would have to leap, they're named with “or”" {
   expect verdict_on(piece, ["F4", "C3", "F2"])
     == "Measure 2, beat 1: awkward leap. The altos or the basses would have no way to complete a chord there without leaping a tritone or a seventh."
   expect verdict_on(piece, ["F4", "C3", "A2"]) == "accepted"
+}
+
+// A slow model of NOTES.md's rule. For each way into the first beat that can't be completed, it
+// lists the sections that make the leap.
+fn leapers_in_each_way(limits: Limits, beats: [Beat], is_awkward: Bool) -> List<List<Text>> {
+  dead_end = lookahead.find_dead_end(limits, beats) else never
+  var ways = List<List<Text>>()
+  for to in lookahead.voicings(limits, beats[dead_end.at]) {
+    for from in dead_end.reachable {
+      var too_wide = List<Text>(), awkward = List<Text>()
+      for i, section in ["altos", "tenors", "basses"] {
+        distance = (to.notes()[i + 1] - from.notes()[i + 1]).abs()
+        if distance > limits.widest_leap.semitones { too_wide.push(section) }
+        if distance is 6 | 10 | 11 { awkward.push(section) }
+      }
+
+      if not is_awkward { ways.push(too_wide) } else if too_wide.is_empty() { ways.push(awkward) }
+    }
+  }
+
+  ways
+}
+
+fn words_for(ways: [List<Text>]) -> Text {
+  sections: List<Text> = ["altos", "tenors", "basses"]
+  always = sections.filter(section => ways.all(way => way.has(section)))
+  sometimes = sections.filter(section => ways.any(way => way.has(section)))
+  match (always, sometimes) {
+    ([one], _) => "The {one}"
+    ([one, two], _) => "The {one} and {two}"
+    ([one, two, three], _) => "The {one}, {two} and {three}"
+    ([], [one, two]) => "The {one} or the {two}"
+    ([], [one, two, three]) => "The {one}, the {two} or the {three}"
+    else => panic("some way has no leap")
+  }
+}
+
+test "on random tunes, a forced leap names just the sections that would have to make it" {
+  set_time_limit(2m)
+  var rng = random.new(1), kinds = Set<(Rule, Bool, Int)>()
+  for round in 0..1500 {
+    var score = Score { piece: random_piece(edit rng) }
+    if round % 2 == 0 { make_stricter(edit rng, edit score.piece) }
+    for _ in 0..12 {
+      turn = score.turn() else break
+      chosen = random_sketch(edit rng, score.piece, turn)
+      (limits, beats) = (copy score.piece.limits, score.beats_with(chosen))
+      match judge_beats(limits, beats)?.fault {
+        none if not chosen.has(none) => score = score.with_entry(chosen.filter_map(it => it))
+        some(fault) if fault.detail.contains("without leaping") => {
+          ways = leapers_in_each_way(limits, beats, fault.rule == :awkward_leap)
+          (named, _) = fault.detail.cut_text(" would have no way")
+          expect named == words_for(ways)
+          count = ["altos", "tenors", "basses"].count(section => named.contains(section))
+          kinds.add((fault.rule, named.contains(" or "), count))
+        }
+        else => continue
+      }
+    }
+  }
+
+  // Too large a leap named one, two and three sections, and two and three with "or". An awkward
+  // leap named one, and two with "or".
+  expect kinds.size == 7
 }
