@@ -79,6 +79,35 @@ test "a range has to run upward, for two octaves at most" {
   expect read_piece(setup) fails e and e.message.starts_with("The basses' range has to run upward")
 }
 
+test "a title has up to 80 characters, once the spaces round it are dropped" with scenarios {
+  play(() => {
+    admin = signed_in("admin")
+    for (typed, saved) in [("W".repeat(80), "W".repeat(80)), ("  Amen ", "Amen")] {
+      id = admin.send(Server.directing.start(Setup(typed, "C5", "C F G")))
+      expect admin.send(Server.relays.one(id)).title == saved
+    }
+
+    for typed in ["W".repeat(81), "   "] {
+      expect admin.send(Server.directing.start(Setup(typed, "C5", "C F G"))) fails e
+        and e.message == "Enter a title of up to 80 characters."
+    }
+  })
+}
+
+test "a relay allows up to 16 chords, and one that's listed twice counts once" with scenarios {
+  play(() => {
+    admin = signed_in("admin")
+    sixteen = "C Dm Em F G Am Bdim G7 C7 D7 E7 A7 Cmaj7 Fmaj7 Am7 Dm7"
+    for allowed in [Text(sixteen), "{sixteen} C"] {
+      id = admin.send(Server.directing.start(Setup("Amen", "C5", allowed)))
+      expect admin.send(Server.relays.one(id)).score.piece.limits.chords.size == 16
+    }
+
+    expect admin.send(Server.directing.start(Setup("Amen", "C5", "{sixteen} Em7"))) fails e
+      and e.message == "Allow 1 to 16 chords."
+  })
+}
+
 test "a setup whose set chord can't be read, allowed or sung is refused at its beat"
     with scenarios, test_tabs {
   play(() => {
@@ -160,6 +189,24 @@ test "a director's mistakes are explained, and what they set is what's played"
     expect tab.texts(css(".ranges li"))
       == ["Soprano C4 to G5", "Alto G3 to D5", "Tenor D3 to G4", "Bass E2 to A3"]
     expect tab.is_visible("Leap no more than a fourth.")
+  })
+}
+
+test "a range of over two octaves is warned of and refused, until it's narrowed"
+    with scenarios, test_tabs {
+  play(() => {
+    admin = signed_in("admin")
+    id = admin.send(Server.directing.start(cadence))
+    tab = admin.open_tab("/relays/{id}/again")
+    tab.type("Highest bass note", "65")
+    expect tab.is_visible("E2 to F4") and tab.is_visible("That's over two octaves.")
+    tab.click("Start the relay")
+    expect tab.is_visible("The basses' range has to run upward, for two octaves at most.")
+
+    tab.type("Highest bass note", "64")
+    expect not tab.is_visible("That's over two octaves.")
+    tab.click("Start the relay")
+    expect tab.texts(css(".ranges .bass")) == ["Bass E2 to E4"]
   })
 }
 

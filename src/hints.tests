@@ -4,6 +4,7 @@ import server/scenarios
 import ../share/notation { all_three, piece_of }
 import ../share/pieces { Piece }
 import ../share/pitches
+import ../share/points
 import ../share/scores { nth_turn, score_of }
 import ../share/setups { Setup }
 import ./main { play }
@@ -75,6 +76,21 @@ fn expect_as_directed(score: Score) {
 test "a choir that only follows hints finishes every sample tune" {
   sample = setups.samples[each(0..setups.samples.size)]
   _ = finish_from_hints(piece_of(sample.melody, sample.chords, :fourth))
+}
+
+test "altos who only follow hints win Old Hundredth, with a perfect score" {
+  sample = setups.samples.first_where(it => it.title == "Old Hundredth") else never
+  score = finish_from_hints(piece_of(sample.melody, sample.chords))
+  for (voice, line, earned) in [
+    (Voice.alto, "E4 E4 F♯4 E4 D4 E4 F♯4 E4 E4 E4 E4 F♯4 E4 E4 E4 F♯4", 45),
+    (Voice.tenor, "B3 B3 A3 B3 A3 B3 A3 B3 B3 B3 B3 A3 B3 G3 B3 A3", 43),
+    (Voice.bass, "E3 B2 D3 G3 F♯3 B2 D3 G3 G3 G3 G3 D3 B2 C3 G3 D3", 26),
+  ] {
+    expect score.line(voice) == pitches.notes(line)
+    expect points.tally(score, voice) == points.Tally { points: earned, possible: 45 }
+  }
+
+  expect points.winners(score) == [Voice.alto]
 }
 
 test "hints finish the sample with set chords, under all three stricter rules" {

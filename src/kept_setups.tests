@@ -11,7 +11,7 @@ import ./directing
 import ./main { play }
 import ./page_steps { leave_and_return, switches }
 import ./people { invited }
-import ./rehearsals { cadence, deleting }
+import ./rehearsals { cadence, deleting, rehearsal }
 import ./relays
 
 test "a melody is still there after a reload, though a range has been moved"
@@ -88,6 +88,27 @@ test "a setup that's canceled doesn't come back" with scenarios, test_tabs {
     tab.click("Cancel")
     tab.click("Start a relay")
     expect tab.value("Melody") == ""
+  })
+}
+
+test "the list leads back to a changed copy, until it's discarded" with scenarios, test_tabs {
+  play(() => {
+    relay = rehearsal()
+    link = "Continue your setup from “Cadence”"
+    tab = relay.director.open_tab("/relays/{relay.id}")
+    tab.click("More")
+    tab.click("Start a new relay from this")
+    address = tab.address()
+    tab.type("Title", "Second try")
+    tab.click("Relays")
+    tab.click(link)
+    expect tab.value("Title") == "Second try"
+
+    tab.click("Discard")
+    expect tab.value("Title") == "Cadence"
+    tab.click("Relays")
+    expect tab.is_visible("Cadence") and not tab.is_visible(link)
+    expect relay.ann.open_tab(address).is_visible("Only a director can start a relay.")
   })
 }
 

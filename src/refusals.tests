@@ -302,6 +302,16 @@ test "if one of two sections would have to leap, they're named with “or”" {
   expect verdict_on(piece, ["F4", "C3", "A2"]) == "accepted"
 }
 
+test "two sections that would both leap too far are named with “and”, and any of three with “or”" {
+  refusal = "Measure 2, beat 1: too large a leap."
+  expect verdict("C4 | D4[G/D]", ["G3", "C3"])
+    == "{refusal} The tenors and basses would have no way to complete the set chord G/D there without leaping more than a fourth."
+  expect verdict("C4 | D4[G/D]", ["G3", "G3"]) == "accepted"
+  expect verdict("F4 | D4", ["F4", "C3"])
+    == "{refusal} The altos, the tenors or the basses would have no way to complete a chord there without leaping more than a fourth."
+  expect verdict("F4 | D4", ["F4", "A3"]) == "accepted"
+}
+
 // A slow model of NOTES.md's rule. For each way into the first beat that can't be completed, it
 // lists the sections that make the leap.
 fn leapers_in_each_way(limits: Limits, beats: [Beat], is_awkward: Bool) -> List<List<Text>> {

@@ -125,3 +125,20 @@ test "playing goes a beat at a time, carries on through a new entry, and ends"
     expect tab.count(css(".sounding")) == 0
   })
 }
+
+test "the tempo and the voices that are off carry over to another relay" with scenarios, test_tabs {
+  play(() => {
+    relay = rehearsal()
+    _ = relay.director.send(Server.directing.start(Setup { ..cadence, title: "Another" }))
+    tab = relay.ann.open_tab("/relays/{relay.id}")
+    expect tab.has_text(css(".tempo"), "84 bpm")
+    tab.type("Beats a minute", "120")
+    tab.click(css(".voice.soprano input"))
+
+    tab.click("Relays")
+    tab.click("Another")
+    expect tab.texts(css("h1")) == ["Another"] and tab.has_text(css(".tempo"), "120 bpm")
+    expect not tab.is_checked(css(".voice.soprano input"))
+    expect tab.is_checked(css(".voice.alto input"))
+  })
+}

@@ -2,6 +2,7 @@
 import random
 import test_tabs { BrowserTab, css }
 import server/scenarios { becomes_true, wait }
+import ./account { sign_in_by_form }
 import ./choir { singer }
 import ./directing
 import ./main { play }
@@ -72,6 +73,30 @@ test "cleared notes stay cleared after any way of leaving" with scenarios, test_
   })
 }
 
+test "a sketch doesn't outlast a sign-out" with scenarios, test_tabs {
+  play(() => {
+    relay = rehearsal()
+    tab = relay.ann.open_tab("/relays/{relay.id}")
+    choose(tab, "E4 E4")
+    tab.click("Sign out")
+    sign_in_by_form(tab, "ann", "a-password")
+    tab.click("Cadence")
+    expect_chosen(tab, [none, none, none])
+    tab.click("Hint")
+    expect_chosen(tab, ["E4", none, none])
+  })
+}
+
+test "a sketch that an earlier release kept still opens" with scenarios, test_tabs {
+  play(() => {
+    relay = rehearsal(turns_taken: 3)
+    tab = relay.ann.open_tab("/")
+    tab.store(:local, "sketch {relay.id}", `{"entry_count":3,"notes":[67,null,64]}`)
+    tab.visit("/relays/{relay.id}")
+    expect_chosen(tab, ["G4", none, "E4"])
+  })
+}
+
 test "a sketch doesn't turn up in another relay, at a later turn or for a singer who was moved"
     with scenarios, test_tabs {
   set_time_limit(3m)
@@ -105,6 +130,29 @@ test "a singer who is beaten to it is told by whom, and their sketch goes"
     expect becomes_true(15s, () => tab.has_text(css("body"), "ann has already written measure 1"))
     expect becomes_true(15s, () => drawn_line(tab, "alto") == answers[0])
     expect drawn_line(tab, "tenor") == ""
+  })
+}
+
+// ## Late answers
+
+test "a late hint is dropped if the singer has chosen a note, or left the screen"
+    with scenarios, test_tabs {
+  set_time_limit(3m)
+  play(() => {
+    relay = rehearsal()
+    tab = relay.ann.open_tab("/relays/{relay.id}")
+    tab.set_network(:late_request(5s), only: "hints/ask")
+    tab.click("Hint")
+
+    (leaves, chooses) = each((false, false), (false, true), (true, false), (true, true))
+    if leaves {
+      tab.click("Relays")
+      tab.click("Cadence")
+    }
+
+    if chooses { choose(tab, "G4") }
+    wait(10s)
+    expect drawn_line(tab, "alto") == if chooses { "G4" } else if leaves { "" } else { "E4" }
   })
 }
 
@@ -146,6 +194,22 @@ test "a tab that comes back doesn't undo what another has done meanwhile"
     if each(true, false) { first.back() } else { first.click("Cadence") }
     wait(1s)
     for tab in [first, second] { expect_chosen(tab, ["G4", none, "G4"]) }
+  })
+}
+
+test "a refusal shows only in the tab that asked, until a note is chosen in another"
+    with scenarios, test_tabs {
+  play(() => {
+    relay = rehearsal()
+    address = "/relays/{relay.id}"
+    (first, second) = (relay.ann.open_tab(address), relay.ann.open_tab(address))
+    choose(first, "G4 A4 A4")
+    first.click("Send measure")
+    expect all_show([first, second], "G4 A4 A4") and second.count(css(".composer .alert")) == 0
+    expect first.is_visible("Measure 1, beat 3: no allowed chord.")
+
+    choose(second, "E4")
+    expect all_show([first, second], "E4 A4 A4") and first.count(css(".composer .alert")) == 0
   })
 }
 
