@@ -8,7 +8,7 @@ import ./harmony { Voicing, can_fill }
 import ./lookahead { can_end_on }
 import ./refusals { BadLeap, Rule, Stuck }
 import ./rulebook {
-  has_fifth_in_bass, has_octaves, move_in_octaves, above_root, has_fifths, has_leap, is_set_bass,
+  has_fifth_in_bass, has_octaves, move_in_octaves, above_root, has_fifths, has_wide_leap, is_set_bass,
   has_awkward_leap, leaps_awkwardly, is_within, leaps_too_far, move_in_fifths, shape, sings,
   sings_as_set,
 }
@@ -42,9 +42,9 @@ spec fn first_broken(limits: Limits, beats: [Beat], at: Int) -> Rule? {
   if not (any chord in limits.chords { is_part_of(chord, beat) }) { return :chord }
   if strays_from_set_chord(limits, beat) { return :set_chord }
   if has_written_six_four(limits, beat) { return :six_four }
-  if has_written_gap(limits, beat) { return :spacing }
+  if has_written_wide_spacing(limits, beat) { return :spacing }
   if at == 0 { return none }
-  if has_written_leap(limits, beats[at - 1], beat) { return :leap }
+  if has_written_wide_leap(limits, beats[at - 1], beat) { return :leap }
   if has_written_awkward_leap(limits, beats[at - 1], beat) { return :awkward_leap }
   if has_written_fifths(beats[at - 1], beat) { return :fifths }
   if has_written_octaves(limits, beats[at - 1], beat) { return :octaves }
@@ -92,14 +92,14 @@ pub spec fn has_written_six_four(limits: Limits, beat: Beat) -> Bool {
   all_four(beat) is some(voicing) and has_fifth_in_bass(limits, beat.set_chord, voicing)
 }
 
-pub spec fn has_written_gap(limits: Limits, beat: Beat) -> Bool {
+pub spec fn has_written_wide_spacing(limits: Limits, beat: Beat) -> Bool {
   now = top_down(beat)
   limits.stricter.close_spacing and any i in 1..3 {
     now[i - 1] is some(upper) and now[i] is some(lower) and lower < upper - 12
   }
 }
 
-pub spec fn has_written_leap(limits: Limits, before: Beat, beat: Beat) -> Bool {
+pub spec fn has_written_wide_leap(limits: Limits, before: Beat, beat: Beat) -> Bool {
   (was, now) = (top_down(before), top_down(beat))
   any i in 1..4 {
     was[i] is some(from) and now[i] is some(to) and leaps_too_far(limits.widest_leap, from, to)
@@ -142,7 +142,7 @@ spec fn first_forced(limits: Limits, beats: [Beat], at: Int) -> Rule? {
 
   if first_to_rule_out(limits, beats[at]) is some(rule) { return rule }
   if at == 0 { return none }
-  if forces_leap(limits, beats, at) { return :leap }
+  if forces_wide_leap(limits, beats, at) { return :leap }
   if forces_awkward_leap(limits, beats, at) { return :awkward_leap }
   if forces_fifths(limits, beats, at) { return :fifths }
   if forces_octaves(limits, beats, at) { return :octaves }
@@ -189,12 +189,12 @@ pub spec fn is_way_in(limits: Limits, beats: [Beat], at: Int, from: Voicing, to:
 }
 
 // Every way in has too large a leap.
-pub spec fn forces_leap(limits: Limits, beats: [Beat], at: Int) -> Bool {
+pub spec fn forces_wide_leap(limits: Limits, beats: [Beat], at: Int) -> Bool {
   require 0 <= at < beats.size
 
   every from: Voicing {
     every to: Voicing {
-      if is_way_in(limits, beats, at, from, to) { has_leap(limits, from, to) }
+      if is_way_in(limits, beats, at, from, to) { has_wide_leap(limits, from, to) }
     }
   }
 }
@@ -206,7 +206,7 @@ pub spec fn forces_awkward_leap(limits: Limits, beats: [Beat], at: Int) -> Bool 
   every from: Voicing {
     every to: Voicing {
       if is_way_in(limits, beats, at, from, to) {
-        has_leap(limits, from, to) or has_awkward_leap(limits, from, to)
+        has_wide_leap(limits, from, to) or has_awkward_leap(limits, from, to)
       }
     }
   }
@@ -219,7 +219,7 @@ pub spec fn forces_fifths(limits: Limits, beats: [Beat], at: Int) -> Bool {
   every from: Voicing {
     every to: Voicing {
       if is_way_in(limits, beats, at, from, to) {
-        has_leap(limits, from, to) or has_awkward_leap(limits, from, to) or has_fifths(from, to)
+        has_wide_leap(limits, from, to) or has_awkward_leap(limits, from, to) or has_fifths(from, to)
       }
     }
   }
@@ -232,7 +232,7 @@ pub spec fn forces_octaves(limits: Limits, beats: [Beat], at: Int) -> Bool {
   every from: Voicing {
     every to: Voicing {
       if is_way_in(limits, beats, at, from, to) {
-        has_leap(limits, from, to)
+        has_wide_leap(limits, from, to)
           or has_awkward_leap(limits, from, to)
           or has_fifths(from, to)
           or has_octaves(limits, from, to)
@@ -295,7 +295,7 @@ spec fn ever_leaps(
 }
 
 pub spec fn keeps_earlier_rules(kind: BadLeap, limits: Limits, from: Voicing, to: Voicing) -> Bool {
-  not (kind == :awkward and has_leap(limits, from, to))
+  not (kind == :awkward and has_wide_leap(limits, from, to))
 }
 
 pub spec fn leaps(voice: Voice, kind: BadLeap, limits: Limits, from: Voicing, to: Voicing) -> Bool {

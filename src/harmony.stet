@@ -169,7 +169,7 @@ fn moves(from: Voicing, to: Voicing) -> (Move, Move, Move, Move) {
 
 // The melody is the director's, so it may leap as it likes.
 pub fn has_wide_leap(limits: Limits, from: Voicing, to: Voicing) -> Bool {
-  claim result == rulebook.has_leap(limits, from, to)
+  claim result == rulebook.has_wide_leap(limits, from, to)
 
   (_, alto, tenor, bass) = moves(from, to)
   alto.is_too_wide(limits) or tenor.is_too_wide(limits) or bass.is_too_wide(limits)

@@ -64,7 +64,8 @@ fn hint_for(score: Score, turn: Turn, chosen: [Pitch?]) -> Hint {
   :suggested(beats[at].place.beat, note)
 }
 
-// This keeps to the middle of the range. If it gave the smoothest note, hints would win the game.
+// Of the notes that leave a way forward, this gives the nearest to the middle of the range. It pays
+// no heed to points, though staying near the middle is often smooth enough to win.
 fn safe_note(limits: Limits, take beats: List<Beat>, at: Size, voice: Voice) -> Pitch {
   proved require at < beats.size and can_fill(limits, beats, beats.size)
   claim is_safe(limits, beats, at, voice, result)

@@ -192,7 +192,11 @@ fn fifth_in_the_bass(limits: Limits, beat: Beat) -> Fault? {
 }
 
 fn too_far_apart(limits: Limits, beat: Beat) -> Fault? {
-  claim if blame.has_written_gap(limits, beat) { result?.rule == :spacing } else { result is none }
+  claim if blame.has_written_wide_spacing(limits, beat) {
+    result?.rule == :spacing
+  } else {
+    result is none
+  }
 
   for (upper, lower) in [(Voice.soprano, Voice.alto), (Voice.alto, Voice.tenor)] {
     (some(high), some(low)) = (beat.note(upper), beat.note(lower)) else continue
@@ -209,7 +213,7 @@ fn written_move(voice: Voice, before: Beat, beat: Beat) -> Move? {
 }
 
 fn wide_leap(limits: Limits, before: Beat, beat: Beat) -> Fault? {
-  claim if blame.has_written_leap(limits, before, beat) {
+  claim if blame.has_written_wide_leap(limits, before, beat) {
     result?.rule == :leap
   } else {
     result is none
@@ -316,14 +320,14 @@ fn no_way_to_complete(limits: Limits, beat: Beat) -> Fault? {
 fn no_way_to_reach(limits: Limits, reachable: [Voicing], before: Beat, beat: Beat) -> Fault {
   spec must_leap = every to: Voicing {
     if to.completes(limits, beat) {
-      every from in reachable { rulebook.has_leap(limits, from, to) }
+      every from in reachable { rulebook.has_wide_leap(limits, from, to) }
     }
   }
 
   spec must_leap_badly = every to: Voicing {
     if to.completes(limits, beat) {
       every from in reachable {
-        rulebook.has_leap(limits, from, to) or rulebook.has_awkward_leap(limits, from, to)
+        rulebook.has_wide_leap(limits, from, to) or rulebook.has_awkward_leap(limits, from, to)
       }
     }
   }
@@ -331,7 +335,7 @@ fn no_way_to_reach(limits: Limits, reachable: [Voicing], before: Beat, beat: Bea
   spec must_leap_badly_or_make_fifths = every to: Voicing {
     if to.completes(limits, beat) {
       every from in reachable {
-        rulebook.has_leap(limits, from, to)
+        rulebook.has_wide_leap(limits, from, to)
           or rulebook.has_awkward_leap(limits, from, to)
           or rulebook.has_fifths(from, to)
       }

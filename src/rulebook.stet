@@ -129,7 +129,7 @@ pub spec fn move_in_octaves(upper_was: Int, upper: Int, lower_was: Int, lower: I
     and (upper > upper_was) == (lower > lower_was)
 }
 
-pub spec fn has_leap(limits: Limits, from: Voicing, to: Voicing) -> Bool {
+pub spec fn has_wide_leap(limits: Limits, from: Voicing, to: Voicing) -> Bool {
   leaps_too_far(limits.widest_leap, from.alto, to.alto)
     or leaps_too_far(limits.widest_leap, from.tenor, to.tenor)
     or leaps_too_far(limits.widest_leap, from.bass, to.bass)
@@ -159,20 +159,20 @@ pub spec fn has_octaves(limits: Limits, from: Voicing, to: Voicing) -> Bool {
 
 pub spec fn allows_move(limits: Limits, from: Voicing, to: Voicing) -> Bool {
   opaque
-  not has_leap(limits, from, to)
+  not has_wide_leap(limits, from, to)
     and not has_awkward_leap(limits, from, to)
     and not has_fifths(from, to)
     and not has_octaves(limits, from, to)
 }
 
-// With no set chord and no stricter rule, a relay has just the rules that there were before those,
-// and the one on awkward leaps if it started under that.
-pub proof fn plain_relay_has_no_new_rule(limits: Limits, from: Voicing, to: Voicing) {
+// With no set chord and no stricter rule, a beat only has to be an allowed chord, in range and in
+// order, and a move is judged only for its leaps and for parallel fifths.
+pub proof fn plain_relay_has_only_the_common_rules(limits: Limits, from: Voicing, to: Voicing) {
   require limits.stricter
     == Stricter { no_parallel_octaves: false, close_spacing: false, no_six_fours: false }
   claim allows_beat(limits, none, to) == allows_chord(limits, to)
   claim allows_move(limits, from, to)
-    == (not has_leap(limits, from, to)
+    == (not has_wide_leap(limits, from, to)
       and not has_awkward_leap(limits, from, to)
       and not has_fifths(from, to))
 }
@@ -181,7 +181,7 @@ pub proof fn plain_relay_has_no_new_rule(limits: Limits, from: Voicing, to: Voic
 pub proof fn earlier_relay_keeps_its_moves(limits: Limits, from: Voicing, to: Voicing) {
   require not limits.no_awkward_leaps
   claim allows_move(limits, from, to)
-    == (not has_leap(limits, from, to)
+    == (not has_wide_leap(limits, from, to)
       and not has_fifths(from, to)
       and not has_octaves(limits, from, to))
 }
