@@ -4,9 +4,10 @@ import ../share/pieces { Limits }
 import ../share/pitches { Pitch }
 import ../share/scores { Beat, Place }
 import ../share/voices { Voice }
+import ./faults { Rule }
+import ./forced_faults { BadLeap, Stuck }
 import ./harmony { Voicing, can_fill }
 import ./lookahead { can_end_on }
-import ./refusals { BadLeap, Rule, Stuck }
 import ./rulebook {
   has_fifth_in_bass, has_octaves, move_in_octaves, above_root, has_fifths, has_wide_leap, is_set_bass,
   has_awkward_leap, leaps_awkwardly, is_within, leaps_too_far, move_in_fifths, shape, sings,

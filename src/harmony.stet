@@ -3,6 +3,7 @@ import ../share/chords { Chord, SetChord }
 import ../share/pieces { Limits, Ranges }
 import ../share/pitches { Pitch, octave }
 import ../share/scores { Beat }
+import ../share/voices { Voice }
 import ./rulebook
 
 const tritone = 6
@@ -104,6 +105,11 @@ pub fn written_voicing(beat: Beat) -> Voicing? {
 
 // One voice's way from a beat to the next.
 pub data Move { from: Pitch, to: Pitch }
+
+// This is none until the voice has a note on both beats.
+pub fn written_move(voice: Voice, before: Beat, beat: Beat) -> Move? {
+  Move { from: try before.note(voice), to: try beat.note(voice) }
+}
 
 fn Move.semitones(self) -> Int { (@to - @from).abs() }
 

@@ -2,6 +2,7 @@ import random
 import ../share/notation { all_three, piece_of }
 import ../share/pieces { Leap, Piece, Range, Stricter }
 import ../share/scores { score_of }
+import ./faults { Rule }
 import ./random_pieces { make_stricter, random_piece, random_sketch }
 
 // Judges the last entry, with the chords C, F and G, and leaps of up to a fourth.

@@ -3,7 +3,8 @@ import server/backend { Now, User }
 import ../share/pieces { Limits, Measure }
 import ../share/scores { Beat, Place, Turn }
 import ./blame
-import ./refusals { Refusal, Rule }
+import ./faults { Rule }
+import ./refusals { Refusal }
 import ./rulebook
 import ./state { Entry, State }
 
