@@ -5,13 +5,13 @@ import ../share/pitches { Pitch }
 import ../share/scores { Beat, Place }
 import ../share/voices { Voice }
 import ./faults { Rule }
-import ./forced_faults { BadLeap, Stuck }
+import ./forced_faults { LeapRule, Sections }
 import ./harmony { Voicing, can_fill }
 import ./lookahead { can_end_on }
 import ./rulebook {
-  has_fifth_in_bass, has_octaves, move_in_octaves, above_root, has_fifths, has_wide_leap, is_set_bass,
-  has_awkward_leap, leaps_awkwardly, is_within, leaps_too_far, move_in_fifths, shape, sings,
-  sings_as_set,
+  has_fifth_in_bass, has_octaves, move_in_octaves, above_root, has_fifths, has_wide_leap,
+  is_set_bass, has_awkward_leap, leaps_awkwardly, is_within, leaps_too_far, move_in_fifths, shape,
+  sings, sings_as_set,
 }
 
 // The place is that of the first beat that can't be completed, and the rule is what stops it.
@@ -34,7 +34,7 @@ pub spec fn stops(rule: Rule, limits: Limits, beats: [Beat], at: Int) -> Bool {
 
 // ## Notes that are written
 
-spec fn first_broken(limits: Limits, beats: [Beat], at: Int) -> Rule? {
+pub spec fn first_broken(limits: Limits, beats: [Beat], at: Int) -> Rule? {
   require 0 <= at < beats.size
 
   beat = beats[at]
@@ -45,7 +45,7 @@ spec fn first_broken(limits: Limits, beats: [Beat], at: Int) -> Rule? {
   if has_written_six_four(limits, beat) { return :six_four }
   if has_written_wide_spacing(limits, beat) { return :spacing }
   if at == 0 { return none }
-  if has_written_wide_leap(limits, beats[at - 1], beat) { return :leap }
+  if has_written_wide_leap(limits, beats[at - 1], beat) { return :wide_leap }
   if has_written_awkward_leap(limits, beats[at - 1], beat) { return :awkward_leap }
   if has_written_fifths(beats[at - 1], beat) { return :fifths }
   if has_written_octaves(limits, beats[at - 1], beat) { return :octaves }
@@ -138,12 +138,12 @@ pub spec fn has_written_octaves(limits: Limits, before: Beat, beat: Beat) -> Boo
 
 // ## Notes still to come
 
-spec fn first_forced(limits: Limits, beats: [Beat], at: Int) -> Rule? {
+pub spec fn first_forced(limits: Limits, beats: [Beat], at: Int) -> Rule? {
   require 0 <= at < beats.size
 
   if first_to_rule_out(limits, beats[at]) is some(rule) { return rule }
   if at == 0 { return none }
-  if forces_wide_leap(limits, beats, at) { return :leap }
+  if forces_wide_leap(limits, beats, at) { return :wide_leap }
   if forces_awkward_leap(limits, beats, at) { return :awkward_leap }
   if forces_fifths(limits, beats, at) { return :fifths }
   if forces_octaves(limits, beats, at) { return :octaves }
@@ -220,7 +220,9 @@ pub spec fn forces_fifths(limits: Limits, beats: [Beat], at: Int) -> Bool {
   every from: Voicing {
     every to: Voicing {
       if is_way_in(limits, beats, at, from, to) {
-        has_wide_leap(limits, from, to) or has_awkward_leap(limits, from, to) or has_fifths(from, to)
+        has_wide_leap(limits, from, to)
+          or has_awkward_leap(limits, from, to)
+          or has_fifths(from, to)
       }
     }
   }
@@ -242,32 +244,68 @@ pub spec fn forces_octaves(limits: Limits, beats: [Beat], at: Int) -> Bool {
   }
 }
 
+// The same order, for a beat that's known to be a dead end, and given the voicings that the beat
+// before it could have. If the other three rules leave a way, parallel octaves must be what stop
+// it.
+pub spec fn first_to_rule_out_move(limits: Limits, reachable: [Voicing], beat: Beat) -> Rule {
+  if every_way(limits, reachable, beat, (from, to) => has_wide_leap(limits, from, to)) {
+    return :wide_leap
+  }
+
+  if every_way(limits, reachable, beat, (from, to) => {
+    has_wide_leap(limits, from, to) or has_awkward_leap(limits, from, to)
+  }) {
+    return :awkward_leap
+  }
+
+  if every_way(limits, reachable, beat, (from, to) => {
+    has_wide_leap(limits, from, to) or has_awkward_leap(limits, from, to) or has_fifths(from, to)
+  }) {
+    return :fifths
+  }
+
+  :octaves
+}
+
+spec fn every_way(
+  limits: Limits,
+  reachable: [Voicing],
+  beat: Beat,
+  is_faulty: fn(Voicing, Voicing) -> Bool,
+) -> Bool {
+  every to: Voicing {
+    if to.completes(limits, beat) {
+      every from in reachable { is_faulty(from, to) }
+    }
+  }
+}
+
 // ## Who would have to leap
 
 // Just the sections that make the leap in every way in are named together. If there are none, each
 // that makes it in some way is named as one who might. `reachable` is for the beat before.
 pub spec fn names_leapers(
-  stuck: Stuck,
-  kind: BadLeap,
+  sections: Sections,
+  rule: LeapRule,
   limits: Limits,
   reachable: [Voicing],
   beat: Beat,
 ) -> Bool {
-  match stuck {
+  match sections {
     :each_of(named) => not named.is_empty() and every voice: Voice {
-      named.has(voice) == (voice != :soprano and always_leaps(voice, kind, limits, reachable, beat))
+      named.has(voice) == (voice != :soprano and always_leaps(voice, rule, limits, reachable, beat))
     }
     :one_of(named) => every voice: Voice {
-      (voice == :soprano or not always_leaps(voice, kind, limits, reachable, beat))
+      (voice == :soprano or not always_leaps(voice, rule, limits, reachable, beat))
         and named.has(voice)
-          == (voice != :soprano and ever_leaps(voice, kind, limits, reachable, beat))
+          == (voice != :soprano and ever_leaps(voice, rule, limits, reachable, beat))
     }
   }
 }
 
 spec fn always_leaps(
   voice: Voice,
-  kind: BadLeap,
+  rule: LeapRule,
   limits: Limits,
   reachable: [Voicing],
   beat: Beat,
@@ -275,7 +313,7 @@ spec fn always_leaps(
   every to: Voicing {
     if to.completes(limits, beat) {
       every from in reachable {
-        if keeps_earlier_rules(kind, limits, from, to) { leaps(voice, kind, limits, from, to) }
+        if keeps_earlier_rules(rule, limits, from, to) { leaps(voice, rule, limits, from, to) }
       }
     }
   }
@@ -283,23 +321,34 @@ spec fn always_leaps(
 
 spec fn ever_leaps(
   voice: Voice,
-  kind: BadLeap,
+  rule: LeapRule,
   limits: Limits,
   reachable: [Voicing],
   beat: Beat,
 ) -> Bool {
   any to: Voicing {
     to.completes(limits, beat) and any from in reachable {
-      keeps_earlier_rules(kind, limits, from, to) and leaps(voice, kind, limits, from, to)
+      keeps_earlier_rules(rule, limits, from, to) and leaps(voice, rule, limits, from, to)
     }
   }
 }
 
-pub spec fn keeps_earlier_rules(kind: BadLeap, limits: Limits, from: Voicing, to: Voicing) -> Bool {
-  not (kind == :awkward and has_wide_leap(limits, from, to))
+pub spec fn keeps_earlier_rules(
+  rule: LeapRule,
+  limits: Limits,
+  from: Voicing,
+  to: Voicing,
+) -> Bool {
+  not (rule == :awkward_leap and has_wide_leap(limits, from, to))
 }
 
-pub spec fn leaps(voice: Voice, kind: BadLeap, limits: Limits, from: Voicing, to: Voicing) -> Bool {
+pub spec fn leaps(
+  voice: Voice,
+  rule: LeapRule,
+  limits: Limits,
+  from: Voicing,
+  to: Voicing,
+) -> Bool {
   (was, now) = match voice {
     :soprano => (from.soprano, to.soprano)
     :alto => (from.alto, to.alto)
@@ -307,8 +356,6 @@ pub spec fn leaps(voice: Voice, kind: BadLeap, limits: Limits, from: Voicing, to
     :bass => (from.bass, to.bass)
   }
 
-  match kind {
-    :too_wide => leaps_too_far(limits.widest_leap, was, now)
-    :awkward => leaps_awkwardly(limits, was, now)
-  }
+  if rule == :awkward_leap { return leaps_awkwardly(limits, was, now) }
+  leaps_too_far(limits.widest_leap, was, now)
 }

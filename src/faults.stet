@@ -11,7 +11,7 @@ pub table Rule | title: Str {
   set_chord    | "not the set chord"
   six_four     | "fifth in the bass"
   spacing      | "voices too far apart"
-  leap         | "too large a leap"
+  wide_leap    | "too large a leap"
   awkward_leap | "awkward leap"
   fifths       | "parallel fifths"
   octaves      | "parallel octaves"
@@ -22,4 +22,3 @@ pub data Fault { rule: Rule, detail: Text }
 pub fn spell_notes(limits: Limits, beat: Beat) -> Text {
   listed(beat.notes().map(note => limits.spell(note)))
 }
-

@@ -55,10 +55,5 @@ fn explain(limits: Limits, beats: [Beat], dead_end: lookahead.DeadEnd) -> Fault 
   proved require dead_end.is_accurate(limits, beats)
   claim blame.stops(result.rule, limits, beats, dead_end.at)
 
-  beat = beats[dead_end.at]
-
-  // The first beat is compared with itself, since no voice moves to reach it.
-  before = beats[max(0, dead_end.at - 1)]
-  written_faults.find(limits, before, beat)
-    else forced_faults.find(limits, dead_end.reachable, before, beat)
+  written_faults.find(limits, beats, dead_end.at) else forced_faults.find(limits, beats, dead_end)
 }

@@ -8,7 +8,12 @@ import ./faults { Fault, spell_notes }
 import ./harmony { Move, written_move }
 import ./rulebook
 
-pub fn find(limits: Limits, before: Beat, beat: Beat) -> Fault? {
+pub fn find(limits: Limits, beats: [Beat], at: Size) -> Fault? {
+  proved require at < beats.size
+  claim result?.rule == blame.first_broken(limits, beats, at)
+
+  // The first beat is compared with itself, since no voice moves to reach it.
+  (before, beat) = (beats[max(0, at - 1)], beats[at])
   out_of_range(limits, beat)
     else crossed_voices(limits, beat)
     else outside_the_chords(limits, beat)
@@ -139,7 +144,7 @@ fn too_far_apart(limits: Limits, beat: Beat) -> Fault? {
 
 fn wide_leap(limits: Limits, before: Beat, beat: Beat) -> Fault? {
   claim if blame.has_written_wide_leap(limits, before, beat) {
-    result?.rule == :leap
+    result?.rule == :wide_leap
   } else {
     result is none
   }
@@ -148,7 +153,7 @@ fn wide_leap(limits: Limits, before: Beat, beat: Beat) -> Fault? {
     move = written_move(voice, before, beat) else continue
     if not move.is_too_wide(limits) { continue }
     detail = "The {voice.singers} leap from {spell_move(limits, move)}, which is more than {limits.widest_leap.phrase}."
-    return Fault { rule: :leap, detail }
+    return Fault { rule: :wide_leap, detail }
   }
 
   none
