@@ -138,7 +138,6 @@ pub fn State.take_turn(
   entry: Entry,
 ) -> refusals.Refusal? {
   claim if fails or result is not none { identical(self, old self) }
-  claim if succeeds and result is none { @relays.get(id)?.entries.last() == entry }
   claim if succeeds and result is none {
     @relays.get(id) is some(saved) and refusals.judge(saved.score()) is none
   }
@@ -160,7 +159,7 @@ pub fn State.take_turn(
     )
   }
 
-  // Accepting it changes nothing else.
+  // Accepting it adds the entry, and changes nothing else.
   claim if succeeds and result is none and before is some(was) {
     @relays.get(id) is some(saved)
       and saved.entries == was.entries + [entry]

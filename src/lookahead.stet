@@ -30,7 +30,6 @@ pub fn find_dead_end(limits: Limits, beats: [Beat]) -> DeadEnd? {
     if is_legal(limits, beats, path) { path.size <= filled }
   }
 
-  claim if result is some(dead_end) { dead_end.at < beats.size }
   claim if result is some(dead_end) { dead_end.is_accurate(limits, beats) }
 
   var reachable = List<Voicing>()
