@@ -5,49 +5,56 @@ import ../../share/pitches { Pitch }
 import ../../share/points
 import ../../share/scores { Beat, Score, Turn }
 import ../../share/voices { Voice }
-import ../../src/hints
-import ../../src/turns
+import ../../src/hints { Hint }
+import ../../src/turns { Objection }
 import ./set_chord_label { SetChordLabel }
-import ./sketches { Sketch }
+import ./sketches { Choice, turn_sketch }
 import ./synth
 
+// This only reads the sketch, and leaves each change to a handler. Those aren't called once the
+// view has gone, so a hint that arrives after the singer has left can't change the notes that are
+// kept.
 pub view Composer(
   relay_id: Text,
   score: Score,
   turn: Turn,
-  edit sketch: Sketch,
-  on.set_note: (Size, Pitch?),
+  sketch: turn_sketch,
+  on.choose: Choice,
+  on.refuse: Objection,
 ) {
   live limits = score.piece.limits
   live beats = score.beats().filter(beat => beat.place.measure == turn.measure)
-  live earned = points.for_each_beat(score.beats_with(@sketch.notes), turn)
+  live earned = points.for_each_beat(score.beats_with(sketch.notes), turn)
   live worth = @earned.sum(it => it else 0).with_noun("point", "points")
 
   fn choose(beat: Size, note: Pitch) {
-    on.set_note((beat, note))
+    on.choose(Choice { beat, note })
     for heard in @beats[beat].notes() + [note] { synth.sound(heard, 600ms) }
   }
 
-  fn ask_for_hint() {
-    chosen = copy @sketch.notes
-    hint = await Server.hints.ask(relay_id, turn, chosen)
-
-    // The answer is no use if the singer has chosen another note meanwhile.
-    if chosen != @sketch.notes { return }
-    match hint {
+  // An answer is no use if the notes have changed since it was asked for, in this tab or another.
+  fn show_answer(asked: [Pitch?], answer: Hint) {
+    if asked != sketch.notes { return }
+    match answer {
       :suggested(beat, note) => choose(beat, note)
-      :stuck(objection) => @sketch.objection = objection
+      :stuck(objection) => on.refuse(objection)
       :ready => toasts.show("This measure would be accepted.")
     }
   }
 
+  fn ask_for_hint() {
+    asked = copy sketch.notes
+    hint = await Server.hints.ask(relay_id, turn, asked)
+    show_answer(asked, hint)
+  }
+
   fn send() {
-    notes = @sketch.measure() else return
+    notes = sketch.measure else return
+    asked = copy sketch.notes
     good_news = "Measure {turn.measure + 1} is accepted, for {@worth}."
     match await Server.turns.write(relay_id, turn, notes) {
       :accepted => toasts.show(good_news, kind: :success)
-      // Another tab may have changed the notes meanwhile.
-      :refused(objection) => if @sketch.measure() == notes { @sketch.objection = objection }
+      :refused(objection) => show_answer(asked, :stuck(objection))
     }
   }
 
@@ -67,15 +74,15 @@ pub view Composer(
           limits={@limits}
           voice={turn.voice}
           beat={beat}
-          chosen={@sketch.notes[i]}
+          chosen={sketch.notes[i]}
           earned={@earned[i]}
-          class.refused={@sketch.objection?.place == beat.place}
+          class.refused={sketch.objection?.place == beat.place}
           on.choose={choose(i, value)}
-          on.clear={on.set_note((i, none))}
+          on.clear={on.choose(Choice { beat: i, note: none })}
         />
       }
     </div>
-    if @sketch.objection is some(objection) {
+    if sketch.objection is some(objection) {
       <div class="alert danger" role="alert">
         <p><strong>"{objection.place.name()}: {objection.rule}."</strong>" {objection.detail}"</p>
       </div>
@@ -83,9 +90,9 @@ pub view Composer(
     <footer>
       <output>{@worth}</output>
       <button type="button" on.click={await ask_for_hint()}>
-        if @sketch.measure() is none { "Hint" } else { "Check" }
+        if sketch.measure is none { "Hint" } else { "Check" }
       </button>
-      <button class="primary" disabled={@sketch.measure() is none}>"Send measure"</button>
+      <button class="primary" disabled={sketch.measure is none}>"Send measure"</button>
     </footer>
     <small class="muted">
       "Your section's first accepted entry stands. A refusal costs nothing."

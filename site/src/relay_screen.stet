@@ -1,6 +1,4 @@
 // One relay: its four parts, whose turn it is, and how the sections are doing.
-import storage
-import ../../share/pitches { Pitch }
 import ../../share/scores { Turn }
 import ../../src/choir
 import ../../src/relays { RelayView }
@@ -11,7 +9,7 @@ import ./relay_menu { RelayMenu }
 import ./rules_card { RulesCard }
 import ./score_lines { ScoreLines }
 import ./scoreboard { Scoreboard, TurnLog, standing }
-import ./sketches { KeptSketch, Sketch }
+import ./sketches { turn_sketch }
 
 view RelayScreen(id: Text) at "/relays/{id}" in Shell {
   live me = await Server.choir.me()
@@ -39,24 +37,10 @@ view RelayScreen(id: Text) at "/relays/{id}" in Shell {
 
 // This starts over at each turn, so that a sketch can't outlive the turn that it was for.
 view Workspace(relay: RelayView, edit sounding: Size?) {
-  live kept = storage.slot("sketch {relay.id}", KeptSketch {})
-  var sketch = Sketch(relay, @kept.value)
+  live sketch = turn_sketch(relay)
   live limits = relay.score.piece.limits
   live turn = relay.score.turn()
   live beats = relay.score.beats_with(@sketch.notes)
-
-  fn set_note(beat: Size, note: Pitch?) {
-    @sketch.set(beat, note)
-    (entry_count, beat_count) = (relay.score.entries.size, @sketch.notes.size)
-    @kept.change(it => it.set(entry_count, beat_count, beat, note))
-  }
-
-  task follow_other_tabs {
-    restart on @kept.value
-
-    shared = Sketch(relay, @kept.value)
-    if shared.notes != @sketch.notes { @sketch = shared }
-  }
 
   <div class="workspace">
     <div class="stack">
@@ -82,8 +66,9 @@ view Workspace(relay: RelayView, edit sounding: Size?) {
               relay_id={relay.id}
               score={relay.score}
               turn={turn}
-              sketch={edit @sketch}
-              on.set_note={set_note(value.0, value.1)}
+              sketch={@sketch}
+              on.choose={@sketch.choose(value)}
+              on.refuse={@sketch.refuse(value)}
             />
           } else {
             <Waiting turn={turn}/>
