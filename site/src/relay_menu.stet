@@ -6,6 +6,7 @@ import widgets/dialog
 import widgets/menus
 import ../../src/directing { Progress }
 import ../../src/relays { RelayView }
+import ./addresses { repeat_address }
 
 pub view RelayMenu(relay: RelayView) {
   live entry_count = relay.score.entries.size
@@ -27,7 +28,7 @@ pub view RelayMenu(relay: RelayView) {
 
   <menus.Menu class="ghost icon" aria-label="More">
     view label() { <Icon name={icons.ellipsis}/> }
-    <menus.MenuLink href="/relays/{relay.id}/again">"Start a new relay from this"</menus.MenuLink>
+    <menus.MenuLink href={repeat_address(relay.id)}>"Start a new relay from this"</menus.MenuLink>
     <menus.MenuItem on.click={await delete()}>"Delete this relay"</menus.MenuItem>
   </menus.Menu>
 }

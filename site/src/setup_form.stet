@@ -39,6 +39,8 @@ pub view SetupForm(first: Setup) {
     </hgroup>
     <SampleMenu on.pick={await use_sample(value)}/>
   </header>
+
+  // Stet asks a form that `edits` for a key that says which record it's for. Here there's only one.
   <form
     class="setup"
     edits={edit @setup}

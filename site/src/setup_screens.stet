@@ -1,8 +1,9 @@
 // Where a director starts a relay, from nothing or from an earlier one.
+import calls { CallError }
 import ../../share/setups { Setup }
 import ../../src/choir
-import ../../src/relays
-import ./kept_setups
+import ../../src/relays { RelayView }
+import ./kept_setups { OriginalKeeper }
 import ./layout { ErrorCard, Shell }
 import ./setup_form { SetupForm }
 
@@ -14,43 +15,47 @@ view NewRelay() at "/relays/new" in Shell {
   <SetupScreen is_director={@me.is_director} first={blank}/>
 }
 
+// Links to this screen come from `addresses.repeat_address`.
 view RepeatRelay(id: Text) at "/relays/{id}/again" in Shell {
   live me = await Server.choir.me()
 
   // This isn't awaited, since the form would then go if the relay were deleted.
   live relay = Server.relays.one(id)
-  live is_kept = kept_setups.relay_ids.has(id)
-  live original =
-    @relay.map(it => Setup.of_piece(it.title, it.score.piece)) else kept_setups.original(id)
 
-  // A draft that has no original is offered on a blank form, and brings its own back with it.
-  live available = if @is_kept and @relay.failure?.kind == :not_found {
-    @original else blank
-  } else {
-    @original
+  // Once the form is open, it stays as it began.
+  live source = first_known(find_source(id, @relay, @relay.failure))
+
+  match @source.value {
+    some(:original(setup)) => {
+      <OriginalKeeper relay_id={id} original={setup}/>
+      <SetupScreen is_director={@me.is_director} first={setup}/>
+    }
+    some(:draft_alone) => <SetupScreen is_director={@me.is_director} first={blank}/>
+    none => if @relay.failure is some(error) { <ErrorCard error={error}/> }
   }
+}
 
-  // Once the form is open, it stays.
-  var first: Setup? = none
+// What a copy's form opens from.
+type Source =
+  | original(Setup)  // The relay's own setup, from the server or as the browser kept it.
+  | draft_alone      // Only a draft is left. A blank form offers it, and it brings back the rest.
 
-  task open_form {
-    run while @first is none
-    restart on @available
+// This is none while the relay is loading, or if it can't be had and nothing is kept of it.
+fn find_source(id: Str, relay: RelayView?, failure: CallError?) -> Source? {
+  if relay is some(it) { return :original(Setup.of_piece(it.title, it.score.piece)) }
+  if kept_setups.original_of(id) is some(setup) { return :original(setup) }
+  if failure?.kind == :not_found and kept_setups.relay_ids.has(id) { :draft_alone } else { none }
+}
 
-    @first = @available
-  }
+// Holds on to the first source that's found, whatever becomes of it later.
+helper first_known(found: Source?) {
+  pub var value: Source? = none
 
-  task keep_original {
-    run while @is_kept
-    restart on @first
+  task wait_for_it {
+    run while @value is none
+    restart on found
 
-    if @first is some(setup) and setup != blank { kept_setups.keep_original(id, setup) }
-  }
-
-  if @first is some(first) {
-    <SetupScreen is_director={@me.is_director} first={first}/>
-  } else if @relay.failure is some(error) {
-    <ErrorCard error={error}/>
+    @value = found
   }
 }
 
