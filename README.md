@@ -42,11 +42,11 @@ The proofs judge the music by src/rulebook.stet, which states the rules of harmo
 
 **A finished relay keeps the rules that it started under.** It sings every chord and bass note that was set on its beats. Every new relay forbids the altos, tenors and basses to leap a tritone or a seventh, and that rule refuses no other distance. A relay from before that rule still allows those leaps.
 
-**Turns are fair, and entries stand.** Only the section whose turn it is can write, one whole measure at a time, in the writer's own name. An accepted measure is saved as it was given, and a refused one changes nothing. While a relay exists, its setup and its accepted entries never change.
+**Turns are fair, and entries stand.** Only the section whose turn it is can write, one whole measure at a time, in the writer's own name. An accepted measure is saved as it was given, and a refused one changes nothing. While a relay exists, its melody, chords, ranges, rules and accepted entries never change.
 
 **Only a director starts or deletes a relay, or decides who is in which section.** A relay is deleted only if it still has as many entries as the director's page said. Starting, sending and deleting each leave every other relay as it was.
 
-**A singer is refused for the right reason.** They're told the first beat that can't be completed, and the first rule in NOTES.md's order that stops it. For a forced leap, the function that picks the sections gives just those that would leap in every way, or else those that would in some way.
+**A singer is refused for the right reason.** They're told the first beat that can't be completed, and a rule that stops it. If several do, it's the one that NOTES.md puts first. For a forced leap, the function that picks the sections gives just those that would leap in every way, or else those that would in some way.
 
 **Hints and Check can be trusted.** Only the section whose turn it is gets a hint. It's for their first empty beat and leaves a way forward, and they're told that they're stuck exactly when their notes leave none. A measure passes Check exactly when Send would accept it at that moment, and the two refuse its notes in the same words.
 
@@ -70,7 +70,7 @@ Everything else is at most tested, including these:
 - A refusal's words give the right title, sections, notes, intervals and set chord.
 - An earlier release's relay opens without the rules that came later.
 - Joining, signing in and roles work, and a bad name is refused. Visitors see nothing, and only directors see email addresses and who is waiting.
-- The screens show the right relays, names, tints and set chords, and each note's name can be read on a phone. The "of 15" beside a total and the points for unsent notes are right.
+- The screens show the right relays, names, tints and set chords, and each note's name can be read on a phone. They also show the most points that a section could have earned, and what unsent notes would earn.
 - A singer's tabs show the same unsent notes, and a director's setup is kept, even if its relay is deleted. A browser has no lock on its storage, so of two changes that are made in two tabs within a few milliseconds, one may be lost.
 
 Speed is only measured, by test/largest_relay.py. No test listens to the sound.
